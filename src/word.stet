@@ -1,0 +1,155 @@
+// The machine's 256-bit word. A slot's number, its contents and a map key are each one word.
+
+pub const word_bytes = 32
+
+// Byte 0 is the least significant, which is the last pair of digits in hex.
+pub type ByteIndex = Int where 0 <= it < word_bytes
+pub type Width = Int where 1 <= it <= word_bytes
+
+// The least significant limb comes first.
+pub data Word { limbs: [u64; 4] }
+
+pub fn Word.of(n: u64) -> Word { Word { limbs: [n, 0, 0, 0] } }
+
+spec fn limb_base() -> Int { 1 << 64 }
+spec fn word_base() -> Int { limb_base() * limb_base() * limb_base() * limb_base() }
+
+spec fn Word.number(self) -> Int {
+  @limbs[0] + limb_base() * (@limbs[1] + limb_base() * (@limbs[2] + limb_base() * @limbs[3]))
+}
+
+// Slot numbers wrap around, so slot 0 follows the last one.
+pub inline fn Word.plus(self, n: Int) -> Word {
+  require n >= 0
+  claim result.number() == (@number() + n) % word_base()
+
+  a = @limbs[0] +% u64(n)
+  carries_a = a < @limbs[0]
+  b = @limbs[1] +% u64(carries_a)
+  carries_b = b < @limbs[1]
+  c = @limbs[2] +% u64(carries_b)
+  carries_c = c < @limbs[2]
+  Word { limbs: [a, b, c, @limbs[3] +% u64(carries_c)] }
+}
+
+pub inline fn Word.minus(self, other: Word) -> Word {
+  claim result.number() == (word_base() + @number() - other.number()) % word_base()
+
+  var limbs = [u64(0); 4], borrows = false
+  for at in 0..4 {
+    limbs[at] = @limbs[at] -% other.limbs[at] -% u64(borrows)
+    borrows = @limbs[at] < other.limbs[at] or (borrows and @limbs[at] == other.limbs[at])
+  }
+
+  Word { limbs }
+}
+
+pub fn Word.negated(self) -> Word { Word.of(0).minus(self) }
+
+pub inline fn Word.is_below(self, other: Word) -> Bool {
+  claim result == (@number() < other.number())
+
+  for at in reverse 0..4 {
+    if @limbs[at] != other.limbs[at] { return @limbs[at] < other.limbs[at] }
+  }
+
+  false
+}
+
+// Returns none if the word is too large for an Int.
+pub inline fn Word.to_int(self) -> Int? {
+  claim if result is some(n) { n == @number() } else { @number() > Int.max_value() }
+
+  if (@limbs[1] | @limbs[2] | @limbs[3]) != 0 { return none }
+  Int.of(@limbs[0])
+}
+
+pub inline fn Word.byte(self, at: ByteIndex) -> u8 { u8.wrap(@limbs[at / 8] >> (at % 8 * 8)) }
+
+// Returns `width` bytes from `offset` on, as a number.
+pub fn Word.field(self, offset: ByteIndex, width: Width) -> Word {
+  require offset + width <= word_bytes
+
+  var limbs = [u64(0); 4]
+  for at in 0..width { limbs[at / 8] |= u64(@byte(offset + at)) << (at % 8 * 8) }
+  Word { limbs }
+}
+
+// Takes the low `width` bytes as a signed number, and widens it to a whole word.
+pub fn Word.sign_extended(self, width: Width) -> Word {
+  var limbs = @field(0, width).limbs
+  if @byte(width - 1) >= 0x80 {
+    for at in width..word_bytes { limbs[at / 8] |= u64(0xff) << (at % 8 * 8) }
+  }
+
+  Word { limbs }
+}
+
+pub fn Word.is_negative(self) -> Bool { @byte(word_bytes - 1) >= 0x80 }
+
+// Reads a decimal number, or a hex one after 0x. Returns none if it's malformed or over 256 bits.
+pub fn parse(text: [u8]) -> Word? {
+  if text.strip_prefix("0x") is some(digits) { parse_hex(digits) } else { parse_decimal(text) }
+}
+
+fn parse_hex(digits: [u8]) -> Word? {
+  if digits.is_empty() { return none }
+  var limbs = [u64(0); 4], end = digits.size
+  for at in 0..4 {
+    if end == 0 { break }
+    start = max(end - 16, 0)
+    limbs[at] = try digits[start..end].parse_digits_u64(16)
+    end = start
+  }
+
+  if digits[..end].any(digit => digit != '0') { return none }
+  Word { limbs }
+}
+
+fn parse_decimal(digits: [u8]) -> Word? {
+  if digits.is_empty() { return none }
+  var limbs = [u64(0); 4]
+  for digit in digits {
+    var carry = u64(try digit.to_digit(10))
+    for edit limb in limbs {
+      high = limb.mul_high(10)
+      limb = limb *% 10 +% carry
+      carry = high + u64(limb < carry)
+    }
+
+    if carry != 0 { return none }
+  }
+
+  Word { limbs }
+}
+
+// Adds the low `width` bytes in hex, with their leading zeros.
+pub fn Word.add_hex(self, width: Width, edit out: Text) {
+  var digits = [u8(0); 2 * word_bytes]
+  for at in 0..width {
+    byte = @byte(width - 1 - at)
+    digits[2 * at] = "0123456789abcdef"[byte >> 4]
+    digits[2 * at + 1] = "0123456789abcdef"[byte & 15]
+  }
+
+  out.add("0x")
+  out.add(digits[..2 * width].utf8() else panic("hex digits are ASCII"))
+}
+
+pub fn Word.add_decimal(self, edit out: Text) {
+  if (@limbs[1] | @limbs[2] | @limbs[3]) == 0 { return out.add_u64(@limbs[0]) }
+
+  // This splits off the last 19 digits, which is as many as a limb can always hold.
+  var limbs = @limbs, rest: u64 = 0
+  for at in reverse 0..4 {
+    (limbs[at], rest) = rest.div_wide(limbs[at], u64(10).pow(19))
+  }
+
+  Word { limbs }.add_decimal(edit out)
+  out.add_padded_u64(rest, 19)
+}
+
+// Adds a slot's number: in decimal if it's small, as declared slots are, and otherwise in hex.
+pub fn Word.add_as_slot(self, edit out: Text) {
+  if @is_below(Word.of(1 << 32)) { @add_decimal(edit out) } else { @add_hex(word_bytes, edit out) }
+}
