@@ -131,6 +131,14 @@ pub fn Items.slots(self) -> Int { packing.slots_for_items(@shape.size, @count) }
 // The first slot after this field.
 pub fn Field.end_slot(self) -> Int { @position.slot + @shape.slots() }
 
+// The range of a record's fields that have bytes in the slots `from..to`.
+pub fn fields_in_slots(fields: [Field], from: Int, to: Int) -> (Int, Int) {
+  (
+    fields.partition_point(field => field.end_slot() <= from),
+    fields.partition_point(field => field.position.slot < to),
+  )
+}
+
 test "a key has to fit its type" {
   minus = Word.of(128).negated()
   expect Scalar { kind: :unsigned, width: 1 }.holds(Word.of(255))
@@ -138,4 +146,19 @@ test "a key has to fit its type" {
   expect Scalar { kind: :signed, width: 1 }.holds(each(Word.of(127), minus))
   expect not Scalar { kind: :signed, width: 1 }.holds(each(Word.of(128), Word.of(129).negated()))
   expect not Scalar { kind: :boolean, width: 1 }.holds(Word.of(2))
+}
+
+test "fields are found by the slots that they have bytes in" {
+  byte = scalar(Scalar { kind: :unsigned, width: 1 })
+  members: List<(Text, Frozen<Shape>)> = [
+    ("a", byte),
+    ("b", byte),
+    ("c", fixed_array(byte, 64)),
+    ("d", byte),
+  ]
+  :record(fields) = record("S", members).form else panic("expected a record")
+  expect fields_in_slots(fields, 0, 1) == (0, 2)
+  expect fields_in_slots(fields, 2, 3) == (2, 3)
+  expect fields_in_slots(fields, -5, 9) == (0, 4)
+  expect fields_in_slots(fields, 4, 9) == (4, 4)
 }

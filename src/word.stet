@@ -153,3 +153,8 @@ pub fn Word.add_decimal(self, edit out: Text) {
 pub fn Word.add_as_slot(self, edit out: Text) {
   if @is_below(Word.of(1 << 32)) { @add_decimal(edit out) } else { @add_hex(word_bytes, edit out) }
 }
+
+// Names `width` bytes of a slot, as "byte 20" or "bytes 0-19".
+pub fn byte_range(offset: ByteIndex, width: Width) -> Text {
+  if width == 1 { "byte {offset}" } else { "bytes {offset}-{offset + width - 1}" }
+}

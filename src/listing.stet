@@ -1,0 +1,84 @@
+// Lists where each declared variable is, and which other modules' variables share its slots.
+import ./layout { Layout, Module }
+import ./shapes { Field }
+import ./word { Word }
+
+pub data Listing { text: Text, has_shared_slots: Bool }
+
+pub fn list(declared: Layout) -> Listing {
+  var listing = Listing { text: "", has_shared_slots: false }
+  for module in declared.modules {
+    listing.text.add("module {module.name()}\n")
+    for variable in module.variables() {
+      slot = module.base.plus(variable.position.slot)
+      listing.text.add("  {variable.name}: {variable.shape.name} at {extent(slot, variable)}\n")
+      for other in declared.modules {
+        if other.name() == module.name() { continue }
+        for rival in variables_in_slots(other, slot, variable.shape.slots()) {
+          listing.text.add("    !! shares a slot with {other.name()}.{rival.name}\n")
+          listing.has_shared_slots = true
+        }
+      }
+    }
+  }
+
+  listing
+}
+
+fn extent(slot: Word, variable: Field) -> Text {
+  var text = if variable.shape.slots() == 1 { "slot " } else { "slots " }
+  slot.add_as_slot(edit text)
+  if variable.shape.form is :scalar(scalar) {
+    text.add(", {word.byte_range(variable.position.offset, scalar.width)}")
+  } else if variable.shape.slots() > 1 {
+    text.add("-")
+    slot.plus(variable.shape.slots() - 1).add_as_slot(edit text)
+  }
+
+  text
+}
+
+// The module's variables that have bytes in the `count` slots from `first` on.
+fn variables_in_slots(module: Module, first: Word, count: Int) -> [Field] {
+  start = if first.minus(module.base).to_int() is some(after) and after < module.shape.slots() {
+    after
+  } else if module.base.minus(first).to_int() is some(before) and before < count {
+    -before
+  } else {
+    return []
+  }
+
+  (from, to) = shapes.fields_in_slots(module.variables(), start, start + count)
+  module.variables()[from..to]
+}
+
+test "a slot is shared even if the bytes aren't" {
+  listing = list(layout.parse(`module A { x: u8, y: bool } module B { z: u8, gap: [u256; 9] }`))
+  expect listing.has_shared_slots
+  expect listing.text.lines() == [
+    "module A",
+    "  x: u8 at slot 0, byte 0",
+    "    !! shares a slot with B.z",
+    "  y: bool at slot 0, byte 1",
+    "    !! shares a slot with B.z",
+    "module B",
+    "  z: u8 at slot 0, byte 0",
+    "    !! shares a slot with A.x",
+    "    !! shares a slot with A.y",
+    "  gap: [u256; 9] at slots 1-9",
+  ]
+}
+
+// The bases lie on both sides of the point where slot numbers wrap around.
+test "two modules share slots just when their ranges meet" {
+  a = each(0..7)
+  b = each(0..7)
+  var text = ""
+  for (name, start, count) in [("A", a, 3), ("B", b, 2)] {
+    text.add("module {name} at ")
+    Word.of(4).negated().plus(start).add_decimal(edit text)
+    text.add(" \{ x: [u256; {count}] }\n")
+  }
+
+  expect list(layout.parse(text)).text.count("!!") == if a < b + 2 and b < a + 3 { 2 } else { 0 }
+}
