@@ -1,0 +1,75 @@
+// The map keys that the auditor knows, and how keys and values are written.
+import ./layout
+import ./shapes { Scalar }
+import ./word { Word }
+
+// Each key is held once, however often it's listed, or an entry would compete with itself.
+pub type Keys { pub readonly all: Set<Word>, names: Map<Word, Text>, by_name: Map<Text, Word> }
+
+pub table KeyError | message: Str {
+  bad_key          | "expected KEY or NAME = KEY, where KEY is a number of up to 256 bits"
+  bad_name         | "a name is letters, digits and _, starts with no digit, and isn't true or false"
+  name_is_taken    | "another key has this name"
+  named_twice      | "this key already has another name"
+}
+
+pub fn Keys.new() -> Keys { Keys { all: Set(), names: Map(), by_name: Map() } }
+
+pub fn Keys.add_line(edit self, line: [u8]) {
+  content = line.cut('#').0.trim()
+  if content.is_empty() { return }
+
+  (before, after) = content.cut('=')
+  key = parse_value((after else before).trim()) else fail KeyError.bad_key
+  if after is not none { @name(key, before.trim().utf8_lossy()) }
+  @all.add(key)
+}
+
+fn Keys.name(edit self, key: Word, name: Str) {
+  if not layout.is_name(name) or parse_value(name) is not none { fail KeyError.bad_name }
+  if @by_name.get(name) is some(other) and other != key { fail KeyError.name_is_taken }
+  if @names.get(key) is some(other) and other != name { fail KeyError.named_twice }
+  @by_name[name] = key
+  @names[key] = name
+}
+
+// Reads a key that's written out, or given by its name.
+pub fn Keys.resolve(self, text: Str) -> Word? { parse_value(text) else @by_name.get(text) }
+
+fn parse_value(text: [u8]) -> Word? {
+  if text == "false" { return Word.of(0) }
+  if text == "true" { return Word.of(1) }
+  digits = text.strip_prefix("-") else return word.parse(text)
+  value = (try word.parse(digits)).negated()
+  if value.is_negative() or value == Word.of(0) { value } else { none }
+}
+
+// Adds the value in the low bytes of `bits`. An amount that happens to equal a named key stays a
+// number, so only addresses and bytes are shown by name.
+pub fn Keys.add_value(self, scalar: Scalar, bits: Word, edit out: Text) {
+  value = bits.field(0, scalar.width)
+  match scalar.kind {
+    :boolean => match value.byte(0) {
+      0 => out.add("false")
+      1 => out.add("true")
+      else => out.add("invalid(0x{value.byte(0).hex(2)})")
+    }
+    :unsigned => value.add_decimal(edit out)
+    :signed => {
+      signed = value.sign_extended(scalar.width)
+      if signed.is_negative() {
+        out.add("-")
+        signed.negated().add_decimal(edit out)
+      } else {
+        signed.add_decimal(edit out)
+      }
+    }
+    :address | :raw_bytes => {
+      if @names.get(value) is some(name) {
+        out.add(name)
+      } else {
+        value.add_hex(scalar.width, edit out)
+      }
+    }
+  }
+}
