@@ -1,5 +1,6 @@
 // Lists where each declared variable is, and which other modules' variables share its slots.
 import ./layout { Layout, Module }
+import ./routes
 import ./shapes { Field }
 import ./word { Word }
 
@@ -10,11 +11,11 @@ pub fn list(declared: Layout) -> Listing {
   for module in declared.modules {
     listing.text.add("module {module.name()}\n")
     for variable in module.variables() {
-      slot = module.base.plus(variable.position.slot)
-      listing.text.add("  {variable.name}: {variable.shape.name} at {extent(slot, variable)}\n")
+      place = routes.inside(module.base, variable.position, variable.shape)
+      listing.text.add("  {variable.name}: {place.description()}\n")
       for other in declared.modules {
         if other.name() == module.name() { continue }
-        for rival in variables_in_slots(other, slot, variable.shape.slots()) {
+        for rival in variables_in_slots(other, place.slot, variable.shape.slots()) {
           listing.text.add("    !! shares a slot with {other.name()}.{rival.name}\n")
           listing.has_shared_slots = true
         }
@@ -23,19 +24,6 @@ pub fn list(declared: Layout) -> Listing {
   }
 
   listing
-}
-
-fn extent(slot: Word, variable: Field) -> Text {
-  var text = if variable.shape.slots() == 1 { "slot " } else { "slots " }
-  slot.add_as_slot(edit text)
-  if variable.shape.form is :scalar(scalar) {
-    text.add(", {word.byte_range(variable.position.offset, scalar.width)}")
-  } else if variable.shape.slots() > 1 {
-    text.add("-")
-    slot.plus(variable.shape.slots() - 1).add_as_slot(edit text)
-  }
-
-  text
 }
 
 // The module's variables that have bytes in the `count` slots from `first` on.

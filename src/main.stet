@@ -2,16 +2,27 @@
 import cli
 import io
 import system
+import ./keys { Keys }
 import ./layout { Layout }
 import ./listing
+import ./routes
 
 // Explains a contract machine's raw storage writes as changes to named variables.
 data Options { command: Command }
 
 type Command =
   | layout(layout: cli.File)  // list each variable's slots, and those that modules share
+  // print the slot of a name such as Token.balances[ann]
+  | locate(layout: cli.File, names: Names, Locate)
+
+type Names = List<Text> where it.size > 0
+
+data Locate {
+  keys: cli.File?,  // a file of known keys, each on a line as KEY or NAME = KEY
+}
 
 Options is cli.Cli { command as "COMMAND" }
+Locate is cli.Cli { keys as "-k --keys" }
 
 table Outcome | exit_code: u8 {
   clean       | 0
@@ -35,6 +46,22 @@ fn read_layout(file: cli.File) -> Layout {
   }
 }
 
+fn read_keys(file: cli.File?) -> Keys {
+  var known = Keys.new(), line_number = 0
+  named = file else return known
+  io.reader(named.path()).each_line(line => {
+    line_number += 1
+    known.add_line(line)
+  }) catch e {
+    match e {
+      keys.KeyError(problem) => fail bad_input("{named.path()}:{line_number}: {problem.message}")
+      io.Error(cause) => fail bad_input("{cause.unquoted()}")
+    }
+  }
+
+  known
+}
+
 fn print(text: Str) {
   io.with_stdout(add => add(text)) catch e { fail lost_output(e) }
 }
@@ -45,9 +72,27 @@ fn list_layout(layout_file: cli.File) -> Outcome {
   if listed.has_shared_slots { :flagged } else { :clean }
 }
 
+fn locate(layout_file: cli.File, names: Names, options: Locate) -> Outcome {
+  declared = read_layout(layout_file)
+  known = read_keys(options.keys)
+  var text = ""
+  for name in names {
+    (route, place) = routes.parse(name, declared, known) catch e {
+      fail bad_input("{name}: {e.message}")
+    }
+
+    route.add_name(declared, known, edit text)
+    text.add(": {place.description()}\n")
+  }
+
+  print(text)
+  :clean
+}
+
 fn run(command: Command) -> Outcome {
   match command {
     :layout(layout_file) => list_layout(layout_file)
+    :locate(layout_file, names, options) => locate(layout_file, names, options)
   }
 }
 

@@ -36,6 +36,21 @@ test "a missing or malformed layout is refused" with scenarios {
   })
 }
 
+test "locate prints each name's place, or nothing if one is wrong" with scenarios {
+  with_tool(() => {
+    write_file("keys", "ann = 0xa1\n")
+    found = run_command("locate token Token.paused Token.balances[0xa1] --keys keys").stdout.lines()
+    expect found[0] == "Token.paused: bool at slot 0, byte 20"
+    expect found[1].starts_with("Token.balances[ann]: u256 at slot 0x")
+    expect run_command("locate token Token.paused Token.x") == refusal("Token.x: Token has no .x")
+
+    write_file("keys", "ann = 1\nann = 2\n")
+    expect run_command("locate token Token -k keys") == refusal("keys:2: another key has this name")
+    expect run_command("locate token Token -k nothing")
+      == refusal("nothing: no such file or folder")
+  })
+}
+
 test "a reader that goes away ends the tool with 141" with scenarios {
   with_tool(() => {
     process = start_command("layout token")

@@ -1,0 +1,129 @@
+// A route is a name such as Token.orders[ann][2].price. This module derives its place in storage.
+import scan
+import ./keys { Keys }
+import ./layout { Layout, name_bytes }
+import ./mix
+import ./packing { ItemIndex, Position }
+import ./shapes { Shape }
+import ./word { ByteIndex, Word }
+
+// Modules and fields are given by their positions in the layout.
+pub type Step = field(Int) | item(ItemIndex) | key(Word)
+pub data Route { module: Int, steps: List<Step> }
+
+// Where a value starts.
+pub data Place { slot: Word, offset: ByteIndex, shape: Frozen<Shape> }
+
+pub fn inside(first_slot: Word, position: Position, shape: Frozen<Shape>) -> Place {
+  Place { slot: first_slot.plus(position.slot), offset: position.offset, shape }
+}
+
+pub fn module_place(module: layout.Module) -> Place {
+  Place { slot: module.base, offset: 0, shape: module.shape }
+}
+
+// Returns none if the value here has no such part.
+pub fn Place.follow(self, step: Step) -> Place? {
+  match @shape.form {
+    :scalar(_) => none
+    :record(fields) => {
+      :field(index) = step else return none
+      field = try fields.get(index)
+      inside(@slot, field.position, field.shape)
+    }
+    :fixed_array(items) => item_place(@slot, items, step)
+    :growing_array(items) => item_place(mix.first_item(@slot), items, step)
+    :mapping(key_type, value) => {
+      :key(key) = step else return none
+      if not key_type.holds(key) { return none }
+      Place { slot: mix.MapMixer(@slot).entry(key), offset: 0, shape: value }
+    }
+  }
+}
+
+fn item_place(first_slot: Word, items: shapes.Items, step: Step) -> Place? {
+  :item(index) = step else return none
+  if index >= items.count { return none }
+  inside(first_slot, packing.item_position(items.shape.size, index), items.shape)
+}
+
+pub fn Route.locate(self, declared: Layout) -> Place? {
+  var place = module_place(try declared.modules.get(@module))
+  for step in @steps { place = try place.follow(step) }
+  place
+}
+
+// The route has to be one that can be located.
+pub fn Route.add_name(self, declared: Layout, known: Keys, edit out: Text) {
+  var shape = declared.modules[@module].shape
+  out.add(shape.name)
+  for step in @steps {
+    shape = match (shape.form, step) {
+      (:record(fields), :field(index)) => {
+        out.add(".{fields[index].name}")
+        fields[index].shape
+      }
+      (:fixed_array(items) | :growing_array(items), :item(index)) => {
+        out.add("[{index}]")
+        items.shape
+      }
+      (:mapping(key_type, value), :key(key)) => {
+        out.add("[")
+        known.add_value(key_type, key, edit out)
+        out.add("]")
+        value
+      }
+      else => panic("a route's steps match its types")
+    }
+  }
+}
+
+pub fn parse(text: Str, declared: Layout, known: Keys) -> (Route, Place) {
+  var input = scan.new(text), steps = List<Step>()
+  module_name = input.eat_word(name_bytes)
+  module = declared.modules.find_where(each => each.name() == module_name)
+    else fail input.error("expected a module's name")
+
+  var place = module_place(declared.modules[module])
+  while input.skip_to_token() is not none {
+    start = input.offset()
+    step = read_step(edit input, place.shape, known)
+    next = if step is some(found) { place.follow(found) } else { none }
+    (some(taken), some(reached)) =
+      (step, next) else fail input.error("{place.shape.name} has no {input.text_since(start)}")
+    steps.push(taken)
+    place = reached
+  }
+
+  (Route { module, steps }, place)
+}
+
+// Returns none for a field or an index that the shape doesn't have.
+fn read_step(edit input: scan.Scanner, shape: Shape, known: Keys) -> Step? {
+  if input.eat_token(".") {
+    name = input.eat_word(name_bytes)
+    :record(fields) = shape.form else return none
+    return :field(try fields.find_where(field => field.name == name))
+  }
+
+  input.expect_token("[")
+  written = input.eat_until(']').trim()
+  input.expect_token("]")
+  key = known.resolve(written) else fail input.error("[{written}] isn't a number or a known key")
+  if shape.form is :mapping(_, _) { :key(key) } else { :item(try ItemIndex.of(try key.to_int())) }
+}
+
+// Such as "u64 at slot 3, bytes 8-15".
+pub fn Place.description(self) -> Text {
+  slots = @shape.slots()
+  var text = "{@shape.name} at {if slots == 1 { "slot" } else { "slots" }} "
+  @slot.add_as_slot(edit text)
+  if @shape.form is :scalar(scalar) {
+    text.add(", {word.byte_range(@offset, scalar.width)}")
+  } else if slots > 1 {
+    text.add("-")
+    @slot.plus(slots - 1).add_as_slot(edit text)
+  }
+
+  text
+}
