@@ -1,0 +1,44 @@
+// The list of raw writes.
+import ./word { ByteIndex, Word }
+
+pub data Write { line_number: Int, slot: Word, before: Word, after: Word }
+
+pub table WriteError | message: Str {
+  wrong_count        | "expected three numbers: SLOT OLD NEW"
+  bad_slot           | "the slot isn't a number of up to 256 bits"
+  bad_before         | "the old value isn't a number of up to 256 bits"
+  bad_after          | "the new value isn't a number of up to 256 bits"
+}
+
+// Returns none for a line that's blank or only a comment.
+pub fn parse_line(line: [u8], line_number: Int) -> Write? {
+  var words = line.cut('#').0.words()
+  slot = try words.next()
+  (some(before), some(after), none) =
+    (words.next(), words.next(), words.next()) else fail WriteError.wrong_count
+
+  Write {
+    line_number,
+    slot: word.parse(slot) else fail WriteError.bad_slot,
+    before: word.parse(before) else fail WriteError.bad_before,
+    after: word.parse(after) else fail WriteError.bad_after,
+  }
+}
+
+pub fn Write.changes(self, at: ByteIndex) -> Bool { @before.byte(at) != @after.byte(at) }
+
+// Comparing bytes misses no difference between two values.
+pub proof fn a_change_shows_in_some_byte(write: Write) {
+  require write.before != write.after
+  claim any at in 0..32 { write.changes(at) }
+}
+
+test "a write is a slot, an old value and a new one" {
+  expect parse_line(" 7\t0x10  255 # mint", 3)
+    == Write { line_number: 3, slot: Word.of(7), before: Word.of(16), after: Word.of(255) }
+  expect parse_line(each("", "  ", "# 1 2 3"), 1) is none
+  expect parse_line(each("1", "1 2", "1 2 3 4", "1 2 # 3"), 1) fails :wrong_count
+  expect parse_line("x 2 3", 1) fails :bad_slot
+  expect parse_line("1 -2 3", 1) fails :bad_before
+  expect parse_line("1 2 0x", 1) fails :bad_after
+}
