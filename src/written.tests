@@ -1,0 +1,39 @@
+// Slots gather around the places where a span crosses a bucket or a group, or wraps around.
+table Edge | top: u64 {
+  zero     | 0
+  bucket   | 1 << 48
+  group    | 1 << 54
+}
+
+type Near = Int where 0 <= it < 8
+data Spot { edge: Edge, near: Near }
+
+fn Spot.slot(self) -> Word {
+  Word { limbs: [0, 0, 0, @edge.top] }.minus(Word.of(4)).plus(@near)
+}
+
+fn index_of(slots: [Word]) -> WrittenSlots {
+  WrittenSlots(slots.map(slot => Write { line_number: 1, slot, before: slot, after: slot }))
+}
+
+fn found_within(index: WrittenSlots, first: Word, count: Int) -> List<(Word, Int)> {
+  var found = List<(Word, Int)>()
+  index.each_within(first, count, (at, distance) => found.push((index.slots[at], distance)))
+  found
+}
+
+test "it finds what trying every slot would" (spots: List<Spot>, first: Spot, count: Near) {
+  slots = spots.map(spot => spot.slot())
+  index = index_of(slots)
+  expect index.slot_of_write.map(at => index.slots[at]) == slots
+
+  span = List.filled_by(count, distance => (first.slot().plus(distance), distance))
+  expect found_within(index, first.slot(), count) == span.filter(((slot, _)) => slots.has(slot))
+}
+
+test "the longest span reaches in from another bucket" {
+  slot = Word { limbs: [0, 0, 0, each(Edge.all).top] }
+  index = index_of([slot])
+  expect found_within(index, slot.minus(Word.of(max_span - 1)), max_span) == [(slot, max_span - 1)]
+  expect found_within(index, slot.minus(Word.of(max_span)), max_span).is_empty()
+}
