@@ -1,0 +1,61 @@
+import ./writes { Write }
+
+const sample = `
+  struct Order { price: u256, amount: u64, is_open: bool, fills: [u80] }
+  module Market {
+    owner: address, fee: i16
+    orders: map<address, map<u8, Order>>
+    sides: [map<bool, u8>; 3]
+    notes: map<u256, u8>
+  }
+  module Proxy { admin: address }
+  `
+
+fn slot_of(name: Str) -> Word { routes.parse(name, layout.parse(sample), Keys.new()).1.slot }
+
+// The names of the claims on `slot`, if that's the only one written.
+fn names_at(slot: Word, key_lines: Str) -> List<Text> {
+  declared = layout.parse(sample)
+  var known = Keys.new()
+  for line in key_lines.lines() { known.add_line(line) }
+  written = WrittenSlots([Write { line_number: 1, slot, before: Word.of(0), after: Word.of(1) }])
+  run(declared, known, written).claims_on(0, slot, declared).map(made => {
+    var name = ""
+    made.route.add_name(declared, known, edit name)
+    name
+  })
+}
+
+test "every module's claims are found" {
+  expect names_at(Word.of(0), "") == ["Market.owner", "Market.fee", "Proxy.admin"]
+  expect names_at(Word.of(3), "") == ["Market.sides[1]"]
+  expect names_at(Word.of(6), "").is_empty()
+}
+
+test "a nested entry is named only if both keys are known" {
+  slot = slot_of("Market.orders[0xa11ce][7].amount")
+  expect names_at(slot, "ann = 0xa11ce\n7")
+    == ["Market.orders[ann][7].amount", "Market.orders[ann][7].is_open"]
+  expect names_at(slot, each("", "7", "0xa11ce", "0xa11cf\n7", "0xa11ce\n0x107")).is_empty()
+}
+
+test "the slots beside an entry aren't part of it" {
+  slot = slot_of("Market.notes[5]")
+  expect names_at(slot, "5") == ["Market.notes[5]"]
+  expect names_at(each(slot.plus(1), slot.minus(Word.of(1))), "4\n5\n6").is_empty()
+}
+
+test "a growing array's items are found up to the last that the machine allows" {
+  fills = "Market.orders[0xa11ce][7].fills"
+  keys_text = "ann = 0xa11ce\n7"
+  expect names_at(slot_of("{fills}[4]"), keys_text)
+    == [3, 4, 5].map(index => "Market.orders[ann][7].fills[{index}]")
+
+  last = slot_of("{fills}[4294967295]")
+  expect names_at(last, keys_text) == ["Market.orders[ann][7].fills[4294967295]"]
+  expect names_at(last.plus(1), keys_text).is_empty()
+}
+
+test "bools needn't be listed as keys" {
+  expect names_at(slot_of("Market.sides[2][true]"), "") == ["Market.sides[2][true]"]
+}
