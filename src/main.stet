@@ -5,15 +5,24 @@ import system
 import ./keys { Keys }
 import ./layout { Layout }
 import ./listing
+import ./report
 import ./routes
+import ./writes { Write }
 
 // Explains a contract machine's raw storage writes as changes to named variables.
 data Options { command: Command }
 
 type Command =
-  | layout(layout: cli.File)  // list each variable's slots, and those that modules share
+  // show what each write changed, by name
+  | explain(layout: cli.File, writes: cli.FileOrDash, Explain)
+  // list each variable's slots, and those that modules share
+  | layout(layout: cli.File)
   // print the slot of a name such as Token.balances[ann]
   | locate(layout: cli.File, names: Names, Locate)
+
+data Explain {
+  keys: cli.File?,  // a file of known keys, each on a line as KEY or NAME = KEY
+}
 
 type Names = List<Text> where it.size > 0
 
@@ -22,6 +31,7 @@ data Locate {
 }
 
 Options is cli.Cli { command as "COMMAND" }
+Explain is cli.Cli { keys as "-k --keys" }
 Locate is cli.Cli { keys as "-k --keys" }
 
 table Outcome | exit_code: u8 {
@@ -62,8 +72,35 @@ fn read_keys(file: cli.File?) -> Keys {
   known
 }
 
+fn read_writes(file: cli.FileOrDash) -> List<Write> {
+  var all = List<Write>(), line_number = 0
+  io.reader_or_stdin(file.path()).each_line(line => {
+    line_number += 1
+    if writes.parse_line(line, line_number) is some(write) { all.push(write) }
+  }) catch e {
+    match e {
+      writes.WriteError(problem) => fail bad_input("{file.text()}:{line_number}: {problem.message}")
+      io.Error(cause) => fail bad_input("{cause.unquoted()}")
+    }
+  }
+
+  all
+}
+
 fn print(text: Str) {
   io.with_stdout(add => add(text)) catch e { fail lost_output(e) }
+}
+
+fn explain(layout_file: cli.File, writes_file: cli.FileOrDash, options: Explain) -> Outcome {
+  declared = read_layout(layout_file)
+  known = read_keys(options.keys)
+  all = read_writes(writes_file)
+  var totals = report.Totals {}
+  io.with_stdout(add => totals = report.explain(declared, known, all, add)) catch e {
+    fail lost_output(e)
+  }
+
+  if totals.needs_attention() { :flagged } else { :clean }
 }
 
 fn list_layout(layout_file: cli.File) -> Outcome {
@@ -91,6 +128,7 @@ fn locate(layout_file: cli.File, names: Names, options: Locate) -> Outcome {
 
 fn run(command: Command) -> Outcome {
   match command {
+    :explain(layout_file, writes_file, options) => explain(layout_file, writes_file, options)
     :layout(layout_file) => list_layout(layout_file)
     :locate(layout_file, names, options) => locate(layout_file, names, options)
   }

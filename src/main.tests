@@ -11,6 +11,34 @@ fn refusal(message: Str) -> CommandResult {
   CommandResult { exit_code: 2, stderr: "slotlens: {message}\n" }
 }
 
+test "explain exits with 1 if a byte is unexplained or a slot is contested" with scenarios {
+  with_tool(() => {
+    write_file("keys", "ann = 0xa1\nbob = 0xb0b\n")
+    write_file("writes", "# a new owner\r\n0 0xa1 0xb0b\r\n")
+    expect run_command("explain token writes --keys keys") == CommandResult {
+      stdout: """
+        line 2: slot 0
+          Token.owner: ann -> bob  (address, bytes 0-19)
+        1 write, 1 named change, 0 unexplained bytes, 0 contested slots
+
+        """,
+    }
+
+    expect run_command("explain token -", input: "").exit_code == 0
+    expect run_command("explain token -", input: "9 0 1").exit_code == 1
+    write_file("both", token + `module Proxy { admin: address }`)
+    expect run_command("explain both writes").exit_code == 1
+  })
+}
+
+test "one bad write stops the whole report" with scenarios {
+  with_tool(() => {
+    expect run_command("explain token -", input: "0 0 1\n0 1\n")
+      == refusal("-:2: expected three numbers: SLOT OLD NEW")
+    expect run_command("explain token nothing") == refusal("nothing: no such file or folder")
+  })
+}
+
 test "layout lists the variables, and exits with 1 if modules share a slot" with scenarios {
   with_tool(() => {
     expect run_command("layout token") == CommandResult {

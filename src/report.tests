@@ -1,0 +1,62 @@
+import ./mix
+import ./routes
+import ./word { Word }
+
+// Each write is a slot, or the name of something in it, with its old and new values.
+fn report_for(layout_text: Str, key_lines: Str, changes: [(Str, u64, u64)]) -> List<Text> {
+  declared = layout.parse(layout_text)
+  var known = Keys.new(), all = List<Write>(), out = List<u8>()
+  for line in key_lines.lines() { known.add_line(line) }
+  for at, (name, before, after) in changes {
+    slot = word.parse(name) else routes.parse(name, declared, known).1.slot
+    all.push(Write { line_number: at + 1, slot, before: Word.of(before), after: Word.of(after) })
+  }
+
+  _ = explain(declared, known, all, piece => out.extend(piece))
+  out.lines().map(line => line.utf8_lossy())
+}
+
+test "a packed slot shows just the fields that changed" {
+  declared = `module A { low: u8, delta: i16, on: bool }`
+  expect report_for(declared, "", [
+    ("0", 0x01_0001_07, 0xab_01_ffff_07),
+    ("0", 0xab_01_ffff_07, 0xab_01_ffff_07),
+  ])
+    == [
+      "line 1: slot 0",
+      "  A.delta: 1 -> -1  (i16, bytes 1-2)",
+      "  ?? unexplained byte 4: 0x00 -> 0xab",
+      "line 2: slot 0, no change",
+      "2 writes, 1 named change, 1 unexplained byte, 0 contested slots",
+    ]
+}
+
+test "a contested slot shows every claim, and counts once" {
+  declared = `module A { x: u8, y: u8 } module B { list: [u8] } module C { votes: map<u8, u8> }`
+  lines = report_for(declared, "", [("0", 0x105, 0x205), ("0", 0x205, 0x305)])
+  expect lines[..6] == [
+    "line 1: slot 0",
+    "  !! contested: claimed by A and B and C",
+    "  A.x: unchanged at 5  (u8, byte 0)",
+    "  A.y: 1 -> 2  (u8, byte 1)",
+    "  B.list.length: 261 -> 517  (u32, bytes 0-3)",
+    "  C.votes: a map, which reserves this slot",
+  ]
+  expect lines.last() == "2 writes, 4 named changes, 0 unexplained bytes, 1 contested slot"
+}
+
+test "a forged key that lands on a variable of its own module is a contest" {
+  var key = "forged = "
+  mix.key_for(Word.of(1), Word.of(0)).add_hex(32, edit key)
+  expect report_for(`module A { owner: u8, notes: map<bytes32, u8> }`, key, [("0", 1, 2)])[..4] == [
+    "line 1: slot 0",
+    "  !! contested: variables of A collide here",
+    "  A.owner: 1 -> 2  (u8, byte 0)",
+    "  A.notes[forged]: 1 -> 2  (u8, byte 0)",
+  ]
+}
+
+test "an entry whose key isn't known is unexplained" {
+  expect report_for(`module A { m: map<u8, u16> }`, "1", [("A.m[2]", 0, 0x1234)])[1]
+    == "  ?? unexplained bytes 0-1: 0x0000 -> 0x1234"
+}
