@@ -7,6 +7,7 @@ import ./layout { Layout }
 import ./listing
 import ./report
 import ./routes
+import ./search
 import ./writes { Write }
 
 // Explains a contract machine's raw storage writes as changes to named variables.
@@ -22,6 +23,8 @@ type Command =
 
 data Explain {
   keys: cli.File?,  // a file of known keys, each on a line as KEY or NAME = KEY
+  // search this many items at each end of a growing array for maps and arrays inside them
+  reach: search.Reach = search.default_reach,
 }
 
 type Names = List<Text> where it.size > 0
@@ -96,7 +99,7 @@ fn explain(layout_file: cli.File, writes_file: cli.FileOrDash, options: Explain)
   known = read_keys(options.keys)
   all = read_writes(writes_file)
   var totals = report.Totals {}
-  io.with_stdout(add => totals = report.explain(declared, known, all, add)) catch e {
+  io.with_stdout(add => totals = report.explain(declared, known, all, options.reach, add)) catch e {
     fail lost_output(e)
   }
 

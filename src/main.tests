@@ -31,6 +31,16 @@ test "explain exits with 1 if a byte is unexplained or a slot is contested" with
   })
 }
 
+test "--reach finds an array inside an item that's further in" with scenarios {
+  with_tool(() => {
+    write_file("grid", `module A { grid: [[u256]] }`)
+    slot = run_command("locate grid A.grid[100][0]").stdout.words().list()[4].trim_suffix(",")
+    write_file("writes", "{slot} 0 1")
+    expect run_command("explain grid writes").stdout.contains("?? unexplained byte 0")
+    expect run_command("explain grid writes --reach 101").stdout.contains("A.grid[100][0]: 0 -> 1")
+  })
+}
+
 test "one bad write stops the whole report" with scenarios {
   with_tool(() => {
     expect run_command("explain token -", input: "0 0 1\n0 1\n")

@@ -35,9 +35,15 @@ type Reporter {
 }
 
 // Passes the report to `print`, a piece at a time.
-pub fn explain<E>(declared: Layout, known: Keys, all: [Write], print: fn([u8]) fails E) -> Totals {
+pub fn explain<E>(
+  declared: Layout,
+  known: Keys,
+  all: [Write],
+  reach: search.Reach,
+  print: fn([u8]) fails E,
+) -> Totals {
   written = WrittenSlots(all)
-  found = search.run(declared, known, written)
+  found = search.run(declared, known, written, reach)
   var reporter = Reporter { declared, known }
   var was_written = List.filled(written.slots.size, false)
   for at, write in all {

@@ -12,7 +12,7 @@ fn report_for(layout_text: Str, key_lines: Str, changes: [(Str, u64, u64)]) -> L
     all.push(Write { line_number: at + 1, slot, before: Word.of(before), after: Word.of(after) })
   }
 
-  _ = explain(declared, known, all, piece => out.extend(piece))
+  _ = explain(declared, known, all, search.default_reach, piece => out.extend(piece))
   out.lines().map(line => line.utf8_lossy())
 }
 

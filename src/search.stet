@@ -7,11 +7,15 @@ import ./attribution { Claim }
 import ./keys { Keys }
 import ./layout { Layout }
 import ./mix
-import ./packing
+import ./packing { ItemIndex }
 import ./routes { Route }
 import ./shapes { Form, Items, Scalar, Shape }
 import ./word { Word }
 import ./written { WrittenSlots }
+
+// How many items to try at each end of a growing array whose items hold maps or growing arrays.
+pub type Reach = Int where 0 <= it <= packing.max_items
+pub const default_reach = 100
 
 type Region { route: Route, content: Content }
 type Content = value(Frozen<Shape>) | items(Items)
@@ -24,15 +28,19 @@ pub type Found { regions: List<Region>, hits_by_slot: List<List<Hit>> }
 type Search {
   written: read WrittenSlots,
   known: read Keys,
+  reach: Reach,
+  index_keys: List<ItemIndex>,  // The known keys that could also be an array's indexes.
   keys_by_type: Map<Scalar, Frozen<List<Word>>>,
   route: Route,  // The route to the value that's being searched.
   found: Found,
 }
 
-pub fn run(declared: Layout, known: Keys, written: WrittenSlots) -> Found {
+pub fn run(declared: Layout, known: Keys, written: WrittenSlots, reach: Reach) -> Found {
   var search = Search {
     written,
     known,
+    reach,
+    index_keys: known.all.keys().filter_map(key => ItemIndex.of(try key.to_int())),
     keys_by_type: Map(),
     route: Route { module: 0, steps: [] },
     found: Found { regions: [], hits_by_slot: List.filled(written.slots.size, List<Hit>()) },
@@ -73,9 +81,34 @@ fn Search.visit_derived(edit self, slot: Word, shape: Shape) {
       _ = @route.steps.pop()
     }
     :fixed_array(items) => @visit_items(slot, items, 0, items.count)
-    :growing_array(items) => @note_region(mix.first_item(slot), items.slots(), :items(items))
+    :growing_array(items) => @visit_growing_array(slot, items)
     :mapping(key_type, value) => @visit_entries(slot, key_type, value)
   }
+}
+
+fn Search.visit_growing_array(edit self, slot: Word, items: Items) {
+  first = mix.first_item(slot)
+  @note_region(first, items.slots(), :items(items))
+  if not items.shape.has_derived_slots { return }
+
+  // The ranges may overlap, and an item that was visited twice would compete with itself.
+  var next = 0
+  for (from, to) in @likely_items(slot, first, items).sorted() {
+    @visit_items(first, items, max(from, next), to)
+    next = max(next, to)
+  }
+}
+
+// There are too many items to derive slots from them all, so this picks the ranges to try.
+fn Search.likely_items(self, slot: Word, first: Word, items: Items) -> List<(Int, Int)> {
+  var ranges: List<(Int, Int)> = [(0, @reach)]
+  for length in @written.lengths_at(slot) { ranges.push((max(Int(length) - @reach, 0), length)) }
+  for index in @index_keys { ranges.push((index, index + 1)) }
+  @written.each_within(first, items.slots(), (_, distance) => {
+    ranges.push(packing.items_in_slot(items.shape.size, items.count, distance))
+  })
+
+  ranges
 }
 
 fn Search.visit_items(edit self, first: Word, items: Items, from: Int, to: Int) {

@@ -2,24 +2,31 @@ import ./writes { Write }
 
 const sample = `
   struct Order { price: u256, amount: u64, is_open: bool, fills: [u80] }
+  struct Round { prize: u256, votes: map<address, u8> }
   module Market {
     owner: address, fee: i16
     orders: map<address, map<u8, Order>>
     sides: [map<bool, u8>; 3]
     notes: map<u256, u8>
+    rounds: [Round]
+    grid: [[u256]]
   }
   module Proxy { admin: address }
   `
 
 fn slot_of(name: Str) -> Word { routes.parse(name, layout.parse(sample), Keys.new()).1.slot }
 
-// The names of the claims on `slot`, if that's the only one written.
-fn names_at(slot: Word, key_lines: Str) -> List<Text> {
+fn write_to(slot: Word, after: u64) -> Write {
+  Write { line_number: 1, slot, before: Word.of(0), after: Word.of(after) }
+}
+
+// The names of the claims on `slot`, with a reach of 3.
+fn names_at(slot: Word, key_lines: Str, other_writes: [Write] = []) -> List<Text> {
   declared = layout.parse(sample)
   var known = Keys.new()
   for line in key_lines.lines() { known.add_line(line) }
-  written = WrittenSlots([Write { line_number: 1, slot, before: Word.of(0), after: Word.of(1) }])
-  run(declared, known, written).claims_on(0, slot, declared).map(made => {
+  written = WrittenSlots([write_to(slot, 1)] + other_writes)
+  run(declared, known, written, 3).claims_on(written.slot_of_write[0], slot, declared).map(made => {
     var name = ""
     made.route.add_name(declared, known, edit name)
     name
@@ -29,7 +36,7 @@ fn names_at(slot: Word, key_lines: Str) -> List<Text> {
 test "every module's claims are found" {
   expect names_at(Word.of(0), "") == ["Market.owner", "Market.fee", "Proxy.admin"]
   expect names_at(Word.of(3), "") == ["Market.sides[1]"]
-  expect names_at(Word.of(6), "").is_empty()
+  expect names_at(Word.of(8), "").is_empty()
 }
 
 test "a nested entry is named only if both keys are known" {
@@ -58,4 +65,28 @@ test "a growing array's items are found up to the last that the machine allows" 
 
 test "bools needn't be listed as keys" {
   expect names_at(slot_of("Market.sides[2][true]"), "") == ["Market.sides[2][true]"]
+}
+
+test "maps in a growing array are searched near its start and its end" {
+  index = each(0, 2, 3, 996, 997, 999, 1000)
+  name = "Market.rounds[{index}].votes[0x{"a".repeat(40)}]"
+  found = names_at(slot_of(name), "0x" + "a".repeat(40), [write_to(slot_of("Market.rounds"), 1000)])
+  expect found == if index is 3 | 996 | 1000 { List<Text>() } else { [name].list() }
+}
+
+test "an item in the middle is searched if it was written, or its index is a known key" {
+  slot = slot_of("Market.grid[500][9]")
+  expect names_at(slot, "").is_empty()
+  expect names_at(slot, "500") == ["Market.grid[500][9]"]
+  expect names_at(slot, "", [write_to(slot_of("Market.grid[500]"), 10)]) == ["Market.grid[500][9]"]
+}
+
+test "an item that's likely for several reasons is claimed once" {
+  others = [write_to(slot_of("Market.grid"), 2), write_to(slot_of("Market.grid[1]"), 1)]
+  expect names_at(slot_of("Market.grid[1][0]"), "1", others) == ["Market.grid[1][0]"]
+}
+
+test "a length that has wrapped around doesn't make the search endless" {
+  name = "Market.grid[4294967294][0]"
+  expect names_at(slot_of(name), "", [write_to(slot_of("Market.grid"), u64.max_value())]) == [name]
 }

@@ -1,5 +1,6 @@
 // The slots that were written, indexed so that a search can ask about millions of others.
 import ./packing
+import ./shapes
 import ./word { Word }
 import ./writes { Write }
 
@@ -10,6 +11,8 @@ const max_span = packing.max_slots * packing.max_items
 pub type WrittenSlots {
   pub readonly slots: List<Word>,  // Sorted, with no repeats. Other modules name one by its index.
   pub readonly slot_of_write: List<Int>,
+  lengths: List<u32>,  // Each old and new value, read as an array's length, in the slots' order.
+  length_starts: List<Int>,
   bucket_shift: Int,
   live_buckets: List<u64>,  // A clear bit means that no span from that bucket has a written slot.
   group_starts: List<Int>,
@@ -20,10 +23,19 @@ pub fn WrittenSlots.new(all: [Write]) -> WrittenSlots {
   order.sort_with((a, b) => all[a].slot.is_below(all[b].slot))
 
   var slots = List<Word>(), slot_of_write = List.filled(all.size, 0)
+  var lengths = List<u32>(), length_starts = List<Int>()
   for at in order {
-    if slots.last() != all[at].slot { slots.push(all[at].slot) }
+    write = all[at]
+    if slots.last() != write.slot {
+      slots.push(write.slot)
+      length_starts.push(lengths.size)
+    }
+
     slot_of_write[at] = slots.size - 1
+    lengths.extend([shapes.length_in(write.before), shapes.length_in(write.after)])
   }
+
+  length_starts.push(lengths.size)
 
   // With a group for each slot, at most about one bucket in 64 is live.
   group_bits = max(u64(slots.size).bit_width(), 10)
@@ -41,7 +53,15 @@ pub fn WrittenSlots.new(all: [Write]) -> WrittenSlots {
   }
 
   for group in 1..group_starts.size { group_starts[group] += group_starts[group - 1] }
-  WrittenSlots { slots, slot_of_write, bucket_shift, live_buckets, group_starts }
+  WrittenSlots {
+    slots,
+    slot_of_write,
+    lengths,
+    length_starts,
+    bucket_shift,
+    live_buckets,
+    group_starts,
+  }
 }
 
 // A quick test, which rules out most slots as the start of a value that was written.
@@ -65,4 +85,15 @@ pub fn WrittenSlots.each_within(self, first: Word, count: Int, visit: fn(Int, In
     visit(index, distance)
     index += 1
   }
+}
+
+// Every length that the writes show for the growing array at `slot`.
+pub fn WrittenSlots.lengths_at(self, slot: Word) -> [u32] {
+  var from = 0, to = 0
+  @each_within(
+    slot,
+    1,
+    (index, _) => (from, to) = (@length_starts[index], @length_starts[index + 1]),
+  )
+  @lengths[from..to]
 }
