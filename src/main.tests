@@ -19,7 +19,7 @@ test "explain exits with 1 if a byte is unexplained or a slot is contested" with
       stdout: """
         line 2: slot 0
           Token.owner: ann -> bob  (address, bytes 0-19)
-        1 write, 1 named change, 0 unexplained bytes, 0 contested slots
+        1 write, 1 named change, 0 unexplained bytes, 0 contested slots, 0 warnings
 
         """,
     }

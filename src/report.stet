@@ -2,6 +2,7 @@
 import ./attribution { ByteRun, Claim, Explanation }
 import ./keys { Keys }
 import ./layout { Layout }
+import ./routes { Route }
 import ./search
 import ./word
 import ./writes { Write }
@@ -12,9 +13,12 @@ pub data Totals {
   changes: Int = 0,
   unexplained_bytes: Int = 0,
   contested_slots: Int = 0,
+  warnings: Int = 0,
 }
 
-pub fn Totals.needs_attention(self) -> Bool { @unexplained_bytes > 0 or @contested_slots > 0 }
+pub fn Totals.needs_attention(self) -> Bool {
+  @unexplained_bytes > 0 or @contested_slots > 0 or @warnings > 0
+}
 
 fn Totals.summary(self) -> Text {
   counts = [
@@ -22,6 +26,7 @@ fn Totals.summary(self) -> Text {
     @changes.with_noun("named change", "named changes"),
     @unexplained_bytes.with_noun("unexplained byte", "unexplained bytes"),
     @contested_slots.with_noun("contested slot", "contested slots"),
+    @warnings.with_noun("warning", "warnings"),
   ]
 
   counts.join(", ") + "\n"
@@ -30,6 +35,7 @@ fn Totals.summary(self) -> Text {
 type Reporter {
   declared: read Layout,
   known: read Keys,
+  written: read WrittenSlots,
   totals: Totals = Totals {},
   out: Text = "",
 }
@@ -44,7 +50,7 @@ pub fn explain<E>(
 ) -> Totals {
   written = WrittenSlots(all)
   found = search.run(declared, known, written, reach)
-  var reporter = Reporter { declared, known }
+  var reporter = Reporter { declared, known, written }
   var was_written = List.filled(written.slots.size, false)
   for at, write in all {
     index = written.slot_of_write[at]
@@ -99,6 +105,26 @@ fn Reporter.add_claim(edit self, write: Write, owner: Claim, is_changed: Bool) {
 
   @known.add_value(scalar, write.after.field(owner.offset, scalar.width), edit @out)
   @out.add("  ({scalar.name()}, {word.byte_range(owner.offset, scalar.width)})\n")
+  if is_changed { @check_lengths(owner.route) }
+}
+
+// A push may write its item before the new length, and a pop after it. So an item is only past the
+// end if it's beyond every length that the writes show.
+fn Reporter.check_lengths(edit self, route: Route) {
+  if not route.steps.any(step => step is :item(_)) { return }
+
+  var place = routes.module_place(@declared.modules[route.module])
+  for step in route.steps {
+    if place.shape.form is :growing_array(_)
+        and step is :item(index)
+        and @written.lengths_at(place.slot).last() is some(longest)
+        and index >= longest {
+      @totals.warnings += 1
+      @out.add("    !! item {index} is past the end: the array's length is at most {longest}\n")
+    }
+
+    place = place.follow(step) else panic("a claim's route can be followed")
+  }
 }
 
 fn Reporter.add_unexplained(edit self, write: Write, run: ByteRun) {

@@ -27,7 +27,7 @@ test "a packed slot shows just the fields that changed" {
       "  A.delta: 1 -> -1  (i16, bytes 1-2)",
       "  ?? unexplained byte 4: 0x00 -> 0xab",
       "line 2: slot 0, no change",
-      "2 writes, 1 named change, 1 unexplained byte, 0 contested slots",
+      "2 writes, 1 named change, 1 unexplained byte, 0 contested slots, 0 warnings",
     ]
 }
 
@@ -42,7 +42,8 @@ test "a contested slot shows every claim, and counts once" {
     "  B.list.length: 261 -> 517  (u32, bytes 0-3)",
     "  C.votes: a map, which reserves this slot",
   ]
-  expect lines.last() == "2 writes, 4 named changes, 0 unexplained bytes, 1 contested slot"
+  expect lines.last()
+    == "2 writes, 4 named changes, 0 unexplained bytes, 1 contested slot, 0 warnings"
 }
 
 test "a forged key that lands on a variable of its own module is a contest" {
@@ -59,4 +60,23 @@ test "a forged key that lands on a variable of its own module is a contest" {
 test "an entry whose key isn't known is unexplained" {
   expect report_for(`module A { m: map<u8, u16> }`, "1", [("A.m[2]", 0, 0x1234)])[1]
     == "  ?? unexplained bytes 0-1: 0x0000 -> 0x1234"
+}
+
+test "an item beyond every length that the writes show gets a warning" {
+  declared = `module A { list: [u8] }`
+  expect report_for(declared, "", [("A.list[0]", 0, 0x07_06_00), ("0", 1, 2), ("0", 2, 1)])[1..4]
+    == [
+      "  A.list[1]: 0 -> 6  (u8, byte 1)",
+      "  A.list[2]: 0 -> 7  (u8, byte 2)",
+      "    !! item 2 is past the end: the array's length is at most 2",
+    ]
+
+  // Without a write to the length, nothing is known about it.
+  expect report_for(declared, "", [("A.list[0]", 0, 0x07_06_00)])
+    .all(line => not line.contains("!!"))
+}
+
+test "an outer array's length counts too" {
+  expect report_for(`module A { grid: [[u8]] }`, "", [("0", 2, 3), ("A.grid[3][0]", 0, 1)])
+    .has("    !! item 3 is past the end: the array's length is at most 3")
 }

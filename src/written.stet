@@ -36,6 +36,9 @@ pub fn WrittenSlots.new(all: [Write]) -> WrittenSlots {
   }
 
   length_starts.push(lengths.size)
+  for index in 0..slots.size {
+    lengths[length_starts[index]..length_starts[index + 1]].sort()
+  }
 
   // With a group for each slot, at most about one bucket in 64 is live.
   group_bits = max(u64(slots.size).bit_width(), 10)
@@ -87,7 +90,7 @@ pub fn WrittenSlots.each_within(self, first: Word, count: Int, visit: fn(Int, In
   }
 }
 
-// Every length that the writes show for the growing array at `slot`.
+// Every length that the writes show for the growing array at `slot`, from the shortest up.
 pub fn WrittenSlots.lengths_at(self, slot: Word) -> [u32] {
   var from = 0, to = 0
   @each_within(
