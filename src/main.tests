@@ -11,7 +11,7 @@ fn refusal(message: Str) -> CommandResult {
   CommandResult { exit_code: 2, stderr: "slotlens: {message}\n" }
 }
 
-test "explain exits with 1 if a byte is unexplained or a slot is contested" with scenarios {
+test "explain exits with 1 for an unexplained byte, a contested slot or a warning" with scenarios {
   with_tool(() => {
     write_file("keys", "ann = 0xa1\nbob = 0xb0b\n")
     write_file("writes", "# a new owner\r\n0 0xa1 0xb0b\r\n")
@@ -26,6 +26,7 @@ test "explain exits with 1 if a byte is unexplained or a slot is contested" with
 
     expect run_command("explain token -", input: "").exit_code == 0
     expect run_command("explain token -", input: "9 0 1").exit_code == 1
+    expect run_command("explain token -", input: "0 0 1\n0 2 3").exit_code == 1
     write_file("both", token + `module Proxy { admin: address }`)
     expect run_command("explain both writes").exit_code == 1
   })

@@ -51,14 +51,20 @@ pub fn explain<E>(
   written = WrittenSlots(all)
   found = search.run(declared, known, written, reach)
   var reporter = Reporter { declared, known, written }
-  var was_written = List.filled(written.slots.size, false)
+  var last_write = List<Int?>()
+  last_write.grow_to(written.slots.size, none)
   for at, write in all {
     index = written.slot_of_write[at]
     claims = found.claims_on(index, write.slot, declared)
     explanation = attribution.explain(write, claims)
     reporter.add_write(write, claims, explanation)
-    if explanation.is_contested and not was_written[index] { reporter.totals.contested_slots += 1 }
-    was_written[index] = true
+    if last_write[index] is some(earlier) {
+      reporter.check_continuity(all[earlier], write)
+    } else if explanation.is_contested {
+      reporter.totals.contested_slots += 1
+    }
+
+    last_write[index] = at
 
     print(reporter.out)
     reporter.out.clear()
@@ -125,6 +131,13 @@ fn Reporter.check_lengths(edit self, route: Route) {
 
     place = place.follow(step) else panic("a claim's route can be followed")
   }
+}
+
+// If a slot changed between two of its writes, then the list is missing one, or is out of order.
+fn Reporter.check_continuity(edit self, earlier: Write, write: Write) {
+  if earlier.after == write.before { return }
+  @totals.warnings += 1
+  @out.add("  !! the old value isn't what line {earlier.line_number} left in this slot\n")
 }
 
 fn Reporter.add_unexplained(edit self, write: Write, run: ByteRun) {

@@ -80,3 +80,11 @@ test "an outer array's length counts too" {
   expect report_for(`module A { grid: [[u8]] }`, "", [("0", 2, 3), ("A.grid[3][0]", 0, 1)])
     .has("    !! item 3 is past the end: the array's length is at most 3")
 }
+
+test "a write that doesn't start from the slot's last value gets a warning" {
+  lines = report_for(`module A { x: u8 }`, "", [("0", 1, 2), ("0", 2, 3), ("0", 4, 5)])
+  expect lines[6..] == [
+    "  !! the old value isn't what line 2 left in this slot",
+    "3 writes, 3 named changes, 0 unexplained bytes, 0 contested slots, 1 warning",
+  ]
+}
