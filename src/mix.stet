@@ -4,11 +4,12 @@ import ./word { Word }
 
 const multiplier: u64 = 0x9e37_79b9_7f4a_7c15
 
-// Each use has its own seed, so that an array and a map at one slot lead to different places.
+// Each use has its own seed, so that an array and a map at one slot lead to different places. The
+// seed goes into every step. If it only went into the first, adding 1 to a slot would cancel it.
 inline fn stir(word: Word, seed: u64) -> Word {
-  var limbs = word.limbs, last = seed
+  var limbs = word.limbs, last: u64 = 0
   for step in 0..8 {
-    product = (limbs[step % 4] +% last) *% multiplier
+    product = (limbs[step % 4] +% last +% seed) *% multiplier
     last = product ^ (product >> 32)
     limbs[step % 4] = last
   }
