@@ -1,0 +1,215 @@
+#!/usr/bin/env python3
+"""Compares whole reports with a slow, plain model of the machine, on random contracts.
+
+The model lists every variable that the keys lead to, and then looks each write up in that list.
+A type is ("scalar", name, width), ("struct", name, fields), ("fixed", item, count),
+("growing", item) or ("map", key, value).
+"""
+import collections
+import difflib
+import os
+import random
+import subprocess
+import sys
+
+WORD = 2**256
+GROWING_SLOTS = 8  # Only this many of a growing array's slots are listed, and written.
+SCALARS = [("scalar", name, width) for name, width in [
+    ("bool", 1), ("address", 20), ("u8", 1), ("u24", 3), ("u96", 12), ("u128", 16), ("u256", 32),
+    ("i8", 1), ("i88", 11), ("i256", 32), ("bytes2", 2), ("bytes31", 31)]]
+KEYS = [0, 1, 200, 0xA11CE << 130, WORD - 1, WORD - 300]
+
+# `scalar` is none for a map's own slot. `indexes` pairs each growing array's slot with an index.
+Leaf = collections.namedtuple("Leaf", "module name offset scalar indexes")
+
+
+def stir(word, seed):
+    limbs, last = [(word >> 64 * i) % 2**64 for i in range(4)], 0
+    for i in [0, 1, 2, 3, 0, 1, 2, 3]:
+        product = (limbs[i] + last + seed) * 0x9E3779B97F4A7C15 % 2**64
+        last = limbs[i] = product ^ (product >> 32)
+    return sum(limb << 64 * i for i, limb in enumerate(limbs))
+
+
+def pack(types):
+    """Returns each value's (slot, offset), and the number of slots that they take."""
+    places, slot, used = [], 0, 0
+    for each in types:
+        if used > 0 and (each[0] != "scalar" or used + each[2] > 32):
+            slot, used = slot + 1, 0
+        places.append((slot, used))
+        if each[0] == "scalar":
+            used += each[2]
+        else:
+            slot += pack([part for _, part in parts(each)])[1] if parts(each) else 1
+    return places, slot + (used > 0)
+
+
+def parts(of):
+    if of[0] == "struct":
+        return [("." + name, each) for name, each in of[2]]
+    return [(f"[{i}]", of[1]) for i in range(of[2])] if of[0] == "fixed" else []
+
+
+def show(scalar, value):
+    _, name, width = scalar
+    value %= 256**width
+    if name == "bool":
+        return {0: "false", 1: "true"}.get(value, f"invalid(0x{value:02x})")
+    if name[0] == "i":
+        return str(value - 256**width if value >= 256**width // 2 else value)
+    return str(value) if name[0] == "u" else f"0x{value:0{2 * width}x}"
+
+
+def keys_for(scalar, keys):
+    _, name, width = scalar
+    if name == "bool":
+        return [0, 1]
+    bias = 256**width // 2 if name[0] == "i" else 0
+    return [key for key in keys if (key + bias) % WORD < 256**width]
+
+
+def leaves(of, slot, leaf, keys, array_start=None):
+    slot %= WORD
+    if array_start is not None and (slot - array_start) % WORD >= GROWING_SLOTS:
+        return
+    if of[0] == "scalar":
+        yield slot, leaf._replace(scalar=of)
+    elif of[0] == "map":
+        yield slot, leaf
+        for key in keys_for(of[1], keys):
+            entry = leaf._replace(name=f"{leaf.name}[{show(of[1], key)}]")
+            yield from leaves(of[2], stir(stir(slot, 2) ^ key, 3), entry, keys)
+    elif of[0] == "growing":
+        yield slot, leaf._replace(name=leaf.name + ".length", scalar=("scalar", "u32", 4))
+        first = stir(slot, 1)
+        count = GROWING_SLOTS * (32 if of[1][0] == "scalar" else 1)
+        for i, (distance, offset) in enumerate(pack([of[1]] * count)[0]):
+            item = Leaf(leaf.module, f"{leaf.name}[{i}]", offset, None, leaf.indexes + [(slot, i)])
+            yield from leaves(of[1], first + distance, item, keys, first)
+    else:
+        for (name, each), (distance, offset) in zip(parts(of), pack([p for _, p in parts(of)])[0]):
+            part = leaf._replace(name=leaf.name + name, offset=offset)
+            yield from leaves(each, slot + distance, part, keys, array_start)
+
+
+def storage(modules, keys):
+    slots = collections.defaultdict(list)
+    for base, module in modules:
+        for slot, leaf in leaves(module, base, Leaf(module[1], module[1], 0, None, []), keys):
+            slots[slot].append(leaf)
+    return slots
+
+
+def byte_range(offset, width):
+    return f"byte {offset}" if width == 1 else f"bytes {offset}-{offset + width - 1}"
+
+
+def report(slots, writes):
+    out, contested, last, changes, stray_bytes, warnings = [], set(), {}, 0, 0, 0
+    for line, (slot, old, new) in enumerate(writes, 1):
+        name = slot if slot < 2**32 else f"0x{slot:064x}"
+        out.append(f"line {line}: slot {name}" + (", no change" if old == new else ""))
+        modules = sorted({leaf.module for leaf in slots[slot]})
+        if len(modules) > 1:
+            contested.add(slot)
+            out.append("  !! contested: claimed by " + " and ".join(modules))
+
+        stray = {at for at in range(32) if ((old ^ new) >> 8 * at) % 256}
+        for leaf in slots[slot]:
+            if not leaf.scalar:
+                if slot in contested:
+                    out.append(f"  {leaf.name}: a map, which reserves this slot")
+                continue
+            stray -= set(range(leaf.offset, leaf.offset + leaf.scalar[2]))
+            was, now = (show(leaf.scalar, value >> 8 * leaf.offset) for value in (old, new))
+            where = f"({leaf.scalar[1]}, {byte_range(leaf.offset, leaf.scalar[2])})"
+            if was != now:
+                changes += 1
+                out.append(f"  {leaf.name}: {was} -> {now}  {where}")
+                for array, index in leaf.indexes:
+                    lengths = [n % 2**32 for write in writes if write[0] == array for n in write[1:]]
+                    if lengths and index >= max(lengths):
+                        warnings += 1
+                        out.append(f"    !! item {index} is past the end: "
+                                   f"the array's length is at most {max(lengths)}")
+            elif slot in contested:
+                out.append(f"  {leaf.name}: unchanged at {now}  {where}")
+
+        stray_bytes += len(stray)
+        for start in sorted(at for at in stray if at - 1 not in stray):
+            width = next(n for n in range(1, 33) if start + n not in stray)
+            was, now = (show(("scalar", "bytes", width), n >> 8 * start) for n in (old, new))
+            out.append(f"  ?? unexplained {byte_range(start, width)}: {was} -> {now}")
+        if slot in last and last[slot][1] != old:
+            warnings += 1
+            out.append(f"  !! the old value isn't what line {last[slot][0]} left in this slot")
+        last[slot] = (line, new)
+
+    counts = [(len(writes), "write"), (changes, "named change"), (stray_bytes, "unexplained byte"),
+              (len(contested), "contested slot"), (warnings, "warning")]
+    out.append(", ".join(f"{n} {noun}{'' if n == 1 else 's'}" for n, noun in counts))
+    return out, int(bool(stray_bytes or contested or warnings))
+
+
+def random_type(depth, declarations):
+    """Returns a type and its spelling, and declares any struct in it."""
+    kind = random.choice(["scalar"] * 3 + (["struct", "fixed", "growing", "map"] if depth else []))
+    if kind == "scalar":
+        scalar = random.choice(SCALARS)
+        return scalar, scalar[1]
+    if kind == "struct":
+        fields, body = random_fields(depth - 1, declarations)
+        name = f"S{len(declarations)}"
+        declarations.append(f"struct {name} {body}")
+        return ("struct", name, fields), name
+    inner, text = random_type(depth - 1, declarations)
+    if kind == "fixed":
+        count = random.randint(1, 4)
+        return ("fixed", inner, count), f"[{text}; {count}]"
+    if kind == "growing":
+        return ("growing", inner), f"[{text}]"
+    key = random.choice(SCALARS)
+    return ("map", key, inner), f"map<{key[1]}, {text}>"
+
+
+def random_fields(depth, declarations):
+    fields = [(f"f{i}", random_type(depth, declarations)) for i in range(random.randint(1, 5))]
+    body = ", ".join(f"{name}: {text}" for name, (_, text) in fields)
+    return [(name, each) for name, (each, _) in fields], "{ " + body + " }"
+
+
+def check(seed):
+    random.seed(seed)
+    declarations, modules = [], []
+    for name in "ABC"[:random.randint(1, 3)]:
+        fields, body = random_fields(3, declarations)
+        base = random.choice([0, 0, 2, WORD - 2, 2**200])
+        declarations.append(f"module {name} at {base} {body}")
+        modules.append((base, ("struct", name, fields)))
+
+    # The contract uses every key, and the auditor knows only some.
+    known = random.sample(KEYS, 4)
+    targets, values, writes = list(storage(modules, KEYS)) + [7, 2**100], {}, []
+    for slot in random.choices(targets, k=40):
+        old = random.choice([0, 2, random.getrandbits(256)] + [values.get(slot, 1)] * 6)
+        flips = [random.randrange(256) << 8 * random.randrange(32) for _ in range(2)]
+        values[slot] = old ^ random.choice([0, 1, random.getrandbits(256), flips[0] | flips[1]])
+        writes.append((slot, old, values[slot]))
+
+    for name, lines in [("layout", declarations), ("keys", map(hex, known + known)),
+                        ("writes", (f"{s:#x} {old} {new:#x}" for s, old, new in writes))]:
+        with open(name, "w") as file:
+            file.write("\n".join(lines))
+    command = [os.environ["PROGRAM"], "explain", "layout", "writes", "-k", "keys",
+               "--reach", str(GROWING_SLOTS)]
+    actual = subprocess.run(command, capture_output=True, text=True)
+    expected, exit_code = report(storage(modules, known), writes)
+    if (actual.stdout.splitlines(), actual.returncode) != (expected, exit_code):
+        difference = difflib.unified_diff(expected, actual.stdout.splitlines(), lineterm="")
+        sys.exit("\n".join([f"seed {seed} exited with {actual.returncode}: {actual.stderr}",
+                            *declarations, *difference]))
+
+
+for seed in range(600):
+    check(seed)
