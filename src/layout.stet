@@ -25,7 +25,8 @@ pub fn is_name(text: [u8]) -> Bool {
 type Parser { input: Scanner, structs: Map<Text, Frozen<Shape>> }
 
 pub fn parse(text: Str) -> Layout {
-  var parser = Parser { input: scan.new(text, scan.Comments { line: "#" }), structs: Map() }
+  input = scan.new(text.trim_prefix("\u{feff}"), scan.Comments { line: "#" })
+  var parser = Parser { input, structs: Map() }
   parser.read_layout() catch e {
     match e {
       scan.ParseError(problem) => fail problem

@@ -32,6 +32,10 @@ test "variables are packed, and anything but a scalar has its slots to itself" {
     ]
 }
 
+test "a layout may have a byte-order mark and CR LF, as the other files may" {
+  expect problem("\u{feff}module A \{\r\n  x: u8\r\n}\r\n") == "accepted"
+}
+
 test "a mistake is refused, with its place" {
   expect problem("") == "1:1: expected at least one module"
   expect problem("contract A") == "1:1: expected `struct` or `module`"
