@@ -15,3 +15,17 @@
 4. When claims on a slot compete, the slot is highlighted and every claim is shown.
 5. Packing never gives one byte to two fields, or splits a small field between slots.
 6. Input that can't be read is refused, with its place. No line is skipped or guessed at.
+
+## Other rules that a user would notice
+- A slot that two modules claim is contested even if their bytes don't overlap, or the write
+  changed nothing. A map's own slot counts as a claim, though it explains no bytes.
+- Two variables of one module contest a slot if the mixing function puts them both there.
+- An item is only past the end if it's beyond every length that any write shows for its array.
+- A write whose old value isn't what the slot's previous write left gets a warning.
+- A map with bool keys is always searched, with no keys listed.
+- A key that's listed twice counts once. A key with two names, or a name with two keys, is refused.
+- A key's name stands for it wherever an address or bytes value equals it. Numbers stay numbers.
+- A bool that's neither 0 nor 1 is shown as `invalid(0x02)`.
+- Slots below 2^32 are shown in decimal, and the rest as 64 hex digits.
+- One bad line of input means that no report is printed.
+- A struct or a module needs at least one field, and a fixed array at least one item.

@@ -42,6 +42,21 @@ test "--reach finds an array inside an item that's further in" with scenarios {
   })
 }
 
+const example_layout: [u8] = embed "../examples/vault.layout"
+const example_keys: [u8] = embed "../examples/vault.keys"
+const example_writes: [u8] = embed "../examples/vault.writes"
+const example_report: [u8] = embed "../examples/vault.report"
+
+test "the README's example" with scenarios {
+  with_tool(() => {
+    write_file("layout", example_layout)
+    write_file("keys", example_keys)
+    write_file("writes", example_writes)
+    expect run_command("explain layout writes --keys keys")
+      == CommandResult { exit_code: 1, stdout: example_report.utf8_lossy() }
+  })
+}
+
 test "one bad write stops the whole report" with scenarios {
   with_tool(() => {
     expect run_command("explain token -", input: "0 0 1\n0 1\n")
