@@ -15,14 +15,14 @@ pub type ItemCount = Int where 1 <= it <= max_items
 // `slot` counts from the first slot of the struct or the array.
 pub data Position { slot: Int, offset: ByteIndex } where slot >= 0
 
-spec fn Position.byte(self) -> Int { @slot * 32 + @offset }
+pub spec fn Position.byte(self) -> Int { @slot * 32 + @offset }
 
-spec fn stays_in_slot_or_starts_one(position: Position, size: Int) -> Bool {
+pub spec fn stays_in_slot_or_starts_one(position: Position, size: Int) -> Bool {
   position.offset + size <= 32 or position.offset == 0
 }
 
 // The rule: a value takes the next free bytes if it fits in their slot, or else starts a new slot.
-spec fn start_after(end: Int, size: Int) -> Int {
+pub spec fn start_after(end: Int, size: Int) -> Int {
   if end % 32 == 0 or end % 32 + size <= 32 { end } else { end - end % 32 + 32 }
 }
 
@@ -77,6 +77,13 @@ pub proof fn items_never_overlap(size: ByteSize, earlier: ItemIndex, later: Item
 }
 
 pub fn slots_for_items(size: ByteSize, count: ItemCount) -> Int {
+  // They hold every item, and none of them is spare.
+  claim every index: ItemIndex {
+    if index < count { item_position(size, index).slot + slots_for(size) <= result }
+  }
+
+  claim (result - 1) * 32 < item_position(size, count - 1).byte() + size
+
   item_position(size, count - 1).slot + slots_for(size)
 }
 

@@ -14,6 +14,11 @@ pub data Route { module: Int, steps: List<Step> }
 // Where a value starts.
 pub data Place { slot: Word, offset: ByteIndex, shape: Frozen<Shape> }
 
+// A scalar lies within one slot, and anything else starts at byte 0.
+pub spec fn Place.is_aligned(self) -> Bool {
+  if @shape.form is :scalar(scalar) { @offset + scalar.width <= 32 } else { @offset == 0 }
+}
+
 pub fn inside(first_slot: Word, position: Position, shape: Frozen<Shape>) -> Place {
   Place { slot: first_slot.plus(position.slot), offset: position.offset, shape }
 }
@@ -24,6 +29,8 @@ pub fn module_place(module: layout.Module) -> Place {
 
 // Returns none if the value here has no such part.
 pub fn Place.follow(self, step: Step) -> Place? {
+  claim if result is some(place) { place.is_aligned() }
+
   match @shape.form {
     :scalar(_) => none
     :record(fields) => {
@@ -48,6 +55,8 @@ fn item_place(first_slot: Word, items: shapes.Items, step: Step) -> Place? {
 }
 
 pub fn Route.locate(self, declared: Layout) -> Place? {
+  claim if result is some(place) { place.is_aligned() }
+
   var place = module_place(try declared.modules.get(@module))
   for step in @steps { place = try place.follow(step) }
   place

@@ -25,6 +25,47 @@ pub type Shape {
   pub readonly has_derived_slots: Bool,  // It is, or holds, a map or a growing array.
   depth: Int,
 }
+  claim @form.takes(@size)
+  claim @has_derived_slots == @form.has_derived_slots()
+
+// A scalar takes just its own bytes. Anything else takes the fewest whole slots that hold it.
+spec fn Form.takes(self, size: Int) -> Bool {
+  match self {
+    :scalar(value) => size == value.width
+    :record(fields) =>
+      are_packed(fields) and size == fields[fields.size - 1].end().ceil_div(32) * 32
+    :fixed_array(items) => size == items.slots() * 32
+    :growing_array(items) => size == 32 and items.count == packing.max_items
+    :mapping(_, _) => size == 32
+  }
+}
+
+spec fn Field.start(self) -> Int { @position.byte() }
+spec fn Field.end(self) -> Int { @position.byte() + @shape.size }
+
+// The fields follow the packing rule, so none is split between slots and no byte has two owners.
+pub spec fn are_packed(fields: [Field]) -> Bool {
+  fields.size > 0
+    and fields[0].start() == 0
+    and (every i in 1..fields.size {
+      fields[i].start() == packing.start_after(fields[i - 1].end(), fields[i].shape.size)
+    })
+    and (every field in fields {
+      packing.stays_in_slot_or_starts_one(field.position, field.shape.size)
+    })
+    and every j in 0..fields.size {
+      every i in 0..j { fields[i].end() <= fields[j].start() }
+    }
+}
+
+spec fn Form.has_derived_slots(self) -> Bool {
+  match self {
+    :scalar(_) => false
+    :record(fields) => any field in fields { field.shape.has_derived_slots }
+    :fixed_array(items) => items.shape.has_derived_slots
+    :growing_array(_) | :mapping(_, _) => true
+  }
+}
 
 pub table ShapeError | message: Text {
   too_large          | "a value can't take more than {packing.max_slots} slots"
@@ -91,6 +132,8 @@ fn container(
   inner_depth: Int,
   has_derived_slots: Bool,
 ) -> Frozen<Shape> {
+  proved require form.takes(slots * word_bytes) and has_derived_slots == form.has_derived_slots()
+
   if slots > packing.max_slots { fail ShapeError.too_large }
   if inner_depth >= max_nesting { fail ShapeError.too_deep }
   size = slots * word_bytes
@@ -135,10 +178,19 @@ pub fn Field.end_slot(self) -> Int { @position.slot + @shape.slots() }
 
 // The range of a record's fields that have bytes in the slots `from..to`.
 pub fn fields_in_slots(fields: [Field], from: Int, to: Int) -> (Int, Int) {
-  (
-    fields.partition_point(field => field.end_slot() <= from),
-    fields.partition_point(field => field.position.slot < to),
-  )
+  claim if are_packed(fields) {
+    every index, field in fields {
+      (result.0 <= index < result.1) == (from * 32 < field.end() and field.start() < to * 32)
+    }
+  }
+
+  first = fields.partition_point(field => field.end_slot() <= from)
+  end = fields.partition_point(field => field.position.slot < to)
+  prove if are_packed(fields) {
+    every index in 0..first { fields[index].end() <= from * 32 }
+  }
+
+  (first, end)
 }
 
 test "a key has to fit its type" {
