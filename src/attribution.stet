@@ -8,19 +8,35 @@ import ./writes { Write }
 // A map stores nothing in its own slot, but it still keeps that slot to itself.
 pub type Role = value(Scalar) | array_length | map_root
 
+spec fn Role.describes(self, form: shapes.Form) -> Bool {
+  match self {
+    :value(scalar) => form is :scalar(declared) and declared == scalar
+    :array_length => form is :growing_array(_)
+    :map_root => form is :mapping(_, _)
+  }
+}
+
 // Only `derive` makes one, so a search can't name a slot that the name doesn't lead to.
 pub type Claim {
   pub readonly route: Route,
   pub readonly offset: ByteIndex,
   pub readonly role: Role,
 }
+  claim if @role is :value(scalar) { @offset + scalar.width <= word_bytes } else { @offset == 0 }
 
 // Works the route out from its module's base, and returns none unless it ends at `slot`.
 pub fn Claim.derive(take route: Route, declared: Layout, slot: Word) -> Claim? {
   claim if result is some(made) {
-    made.route.locate(declared) is some(place)
+    made.route == old route
+      and made.route.locate(declared) is some(place)
       and place.slot == slot
       and place.offset == made.offset
+      and made.role.describes(place.shape.form)
+  }
+
+  // No route is turned down if it ends there, at something that has no smaller parts in the slot.
+  claim if (old route).locate(declared) is some(place) and place.slot == slot {
+    (result is none) == (place.shape.form is :record(_) | :fixed_array(_))
   }
 
   place = try route.locate(declared)
@@ -52,6 +68,8 @@ fn Claim.reserved_end(self) -> Int {
 
 // Packed neighbors in one module don't compete. Anything else that shares a slot does.
 fn Claim.competes_with(self, other: Claim) -> Bool {
+  claim result == not are_neighbors(self, other)
+
   @route.module != other.route.module
     or (@offset < other.reserved_end() and other.offset < @reserved_end())
 }
@@ -67,6 +85,14 @@ spec fn Claim.stores(self, at: Int) -> Bool {
     :array_length => @offset <= at < @offset + 4
     :map_root => false
   }
+}
+
+// Two values of one module that were packed side by side. A length or a map has a slot to itself.
+spec fn are_neighbors(a: Claim, b: Claim) -> Bool {
+  a.route.module == b.route.module
+    and a.role is :value(_)
+    and b.role is :value(_)
+    and every at in 0..32 { not (a.stores(at) and b.stores(at)) }
 }
 
 spec fn ByteRun.has(self, at: Int) -> Bool { @offset <= at < @offset + @width }
@@ -124,6 +150,11 @@ pub fn explain(write: Write, claims: [Claim]) -> Explanation {
     }
   }
 
+  // Only packed neighbors share a slot without a contest, and they never cause one.
+  claim result.is_contested == any j in 0..claims.size {
+    any i in 0..j { not are_neighbors(claims[i], claims[j]) }
+  }
+
   is_contested = has_rivals(claims)
   var findings = List<Finding>()
   for index, owner in claims {
@@ -136,7 +167,7 @@ pub fn explain(write: Write, claims: [Claim]) -> Explanation {
 
 fn has_rivals(claims: [Claim]) -> Bool {
   claim result == any j in 0..claims.size {
-    any i in 0..j { claims[i].competes_with(claims[j]) }
+    any i in 0..j { not are_neighbors(claims[i], claims[j]) }
   }
 
   for j in 0..claims.size {

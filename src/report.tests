@@ -46,14 +46,31 @@ test "a contested slot shows every claim, and counts once" {
     == "2 writes, 4 named changes, 0 unexplained bytes, 1 contested slot, 0 warnings"
 }
 
+// Names the key whose entry is at slot 0, in a map at slot 1.
+fn forged_key() -> Text {
+  var line = "forged = "
+  mix.key_for(Word.of(1), Word.of(0)).add_hex(32, edit line)
+  line
+}
+
 test "a forged key that lands on a variable of its own module is a contest" {
-  var key = "forged = "
-  mix.key_for(Word.of(1), Word.of(0)).add_hex(32, edit key)
-  expect report_for(`module A { owner: u8, notes: map<bytes32, u8> }`, key, [("0", 1, 2)])[..4] == [
+  declared = `module A { owner: u8, notes: map<bytes32, u8> }`
+  expect report_for(declared, forged_key(), [("0", 1, 2)])[..4] == [
     "line 1: slot 0",
     "  !! contested: variables of A collide here",
     "  A.owner: 1 -> 2  (u8, byte 0)",
     "  A.notes[forged]: 1 -> 2  (u8, byte 0)",
+  ]
+}
+
+test "a forged key that lands on a map's own slot is a contest" {
+  declared = `module A { roles: map<address, bool>, notes: map<bytes32, u8> }`
+  expect report_for(declared, forged_key(), [("0", 1, 2)]) == [
+    "line 1: slot 0",
+    "  !! contested: variables of A collide here",
+    "  A.roles: a map, which reserves this slot",
+    "  A.notes[forged]: 1 -> 2  (u8, byte 0)",
+    "1 write, 1 named change, 0 unexplained bytes, 1 contested slot, 0 warnings",
   ]
 }
 
