@@ -11,6 +11,10 @@ fn refusal(message: Str) -> CommandResult {
   CommandResult { exit_code: 2, stderr: "slotlens: {message}\n" }
 }
 
+fn slot_of(layout_file: Str, name: Str) -> Text {
+  run_command("locate {layout_file} {name}").stdout.words().list()[4].trim_suffix(",")
+}
+
 test "explain exits with 1 for an unexplained byte, a contested slot or a warning" with scenarios {
   with_tool(() => {
     write_file("keys", "ann = 0xa1\nbob = 0xb0b\n")
@@ -35,10 +39,27 @@ test "explain exits with 1 for an unexplained byte, a contested slot or a warnin
 test "--reach finds an array inside an item that's further in" with scenarios {
   with_tool(() => {
     write_file("grid", `module A { grid: [[u256]] }`)
-    slot = run_command("locate grid A.grid[100][0]").stdout.words().list()[4].trim_suffix(",")
-    write_file("writes", "{slot} 0 1")
+    write_file("writes", "{slot_of("grid", "A.grid[100][0]")} 0 1")
     expect run_command("explain grid writes").stdout.contains("?? unexplained byte 0")
     expect run_command("explain grid writes --reach 101").stdout.contains("A.grid[100][0]: 0 -> 1")
+  })
+}
+
+test "by default, the first 100 items and the 100 below each length are searched" with scenarios {
+  with_tool(() => {
+    write_file("rounds", `module A { r: [map<bool, u8>] }`)
+    for (lengths, searched, skipped) in [
+      ("", [0, 99], [100, 499]),
+      ("0 1000 500", [400, 499], [399, 500]),
+      ("0 1000 500", [900, 999], [899, 1000]),
+    ] {
+      for index in searched.list() + skipped.list() {
+        name = "A.r[{index}][true]"
+        result = run_command("explain rounds -", input: "{lengths}\n{slot_of("rounds", name)} 0 1")
+        expect result.stdout.contains("  {name}: 0 -> 1") == searched.has(index)
+        expect result.exit_code == if searched.has(index) { 0 } else { 1 }
+      }
+    }
   })
 }
 

@@ -74,6 +74,18 @@ test "maps in a growing array are searched near its start and its end" {
   expect found == if index is 3 | 996 | 1000 { List<Text>() } else { [name].list() }
 }
 
+test "an array that shrank or grew is searched below each of its lengths" {
+  grid = slot_of("Market.grid")
+  lengths = [(1000, 500), (500, 700)].map(((before, after)) => {
+    Write { line_number: 1, slot: grid, before: Word.of(u64(before)), after: Word.of(u64(after)) }
+  })
+
+  index = each(496, 497, 499, 500, 696, 697, 699, 700, 996, 997, 999, 1000)
+  name = "Market.grid[{index}][0]"
+  expect names_at(slot_of(name), "", lengths)
+    == if index % 100 >= 97 { [name].list() } else { List<Text>() }
+}
+
 test "an item in the middle is searched if it was written, or its index is a known key" {
   slot = slot_of("Market.grid[500][9]")
   expect names_at(slot, "").is_empty()
