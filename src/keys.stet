@@ -3,6 +3,8 @@ import ./layout
 import ./shapes { Scalar }
 import ./word { Word }
 
+part proofs/keys
+
 // Each key is held once, however often it's listed, or an entry would compete with itself.
 pub type Keys { pub readonly all: Set<Word>, names: Map<Word, Text>, by_name: Map<Text, Word> }
 
@@ -44,32 +46,77 @@ fn parse_value(text: [u8]) -> Word? {
   if value.is_negative() or value == Word.of(0) { value } else { none }
 }
 
+// How a value is written, given its bytes.
+pub spec fn Keys.text_of(self, kind: shapes.Kind, bytes: [u8]) -> [u8] {
+  match kind {
+    :boolean => bool_text(bytes.first() else 0)
+    :unsigned => decimal(little_endian(bytes))
+    :signed => signed_decimal(word.twos_complement(bytes))
+    :address | :raw_bytes => match @name_of(little_endian(bytes)) {
+      some(name) => name
+      none => "0x" + word.hex_digits(bytes)
+    }
+  }
+}
+
+spec fn bool_text(byte: u8) -> [u8] {
+  match byte {
+    0 => "false"
+    1 => "true"
+    else => "invalid(0x" + word.hex_digits([byte]) + ")"
+  }
+}
+
+spec fn Keys.name_of(self, number: Int) -> Text? {
+  @names.entry_list().first_where(entry => entry.key.number() == number)?.value
+}
+
 // Adds the value in the low bytes of `bits`. An amount that happens to equal a named key stays a
 // number, so only addresses and bytes are shown by name.
 pub fn Keys.add_value(self, scalar: Scalar, bits: Word, edit out: Text) {
+  claim out == old out + @text_of(scalar.kind, bits.bytes()[..scalar.width])
+
   value = bits.field(0, scalar.width)
+  proof word.field_is_unsigned(bits, 0, scalar.width)
+  prove value.bytes()[..scalar.width] == bits.bytes()[..scalar.width]
   match scalar.kind {
-    :boolean => match value.byte(0) {
-      0 => out.add("false")
-      1 => out.add("true")
-      else => out.add("invalid(0x{value.byte(0).hex(2)})")
-    }
+    :boolean => add_bool(value, edit out)
     :unsigned => value.add_decimal(edit out)
-    :signed => {
-      signed = value.sign_extended(scalar.width)
-      if signed.is_negative() {
-        out.add("-")
-        signed.negated().add_decimal(edit out)
-      } else {
-        signed.add_decimal(edit out)
-      }
-    }
+    :signed => add_signed(value, scalar.width, edit out)
     :address | :raw_bytes => {
+      proof name_goes_by_number(self, value)
       if @names.get(value) is some(name) {
         out.add(name)
       } else {
         value.add_hex(scalar.width, edit out)
       }
     }
+  }
+}
+
+fn add_bool(value: Word, edit out: Text) {
+  claim out == old out + bool_text(value.bytes()[0])
+
+  match value.byte(0) {
+    0 => out.add("false")
+    1 => out.add("true")
+    else => {
+      out.add("invalid(")
+      value.add_hex(1, edit out)
+      out.add(")")
+    }
+  }
+}
+
+fn add_signed(value: Word, width: word.Width, edit out: Text) {
+  claim out == old out + signed_decimal(word.twos_complement(value.bytes()[..width]))
+
+  signed = value.sign_extended(width)
+  proof word.extended_is_signed(value, width)
+  if signed.is_negative() {
+    out.add("-")
+    signed.negated().add_decimal(edit out)
+  } else {
+    signed.add_decimal(edit out)
   }
 }

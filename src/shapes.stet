@@ -75,7 +75,11 @@ pub table ShapeError | message: Text {
 // A growing array keeps its length in the low bytes of its own slot.
 pub const array_length = Scalar { kind: :unsigned, width: 4 }
 
-pub fn length_in(contents: Word) -> u32 { u32.wrap(contents.limbs[0]) }
+pub fn length_in(contents: Word) -> u32 {
+  claim result == little_endian(contents.bytes()[..array_length.width])
+
+  u32.wrap(contents.limbs[0])
+}
 
 pub fn Scalar.name(self) -> Text {
   match @kind {

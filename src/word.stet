@@ -1,4 +1,5 @@
 // The machine's 256-bit word. A slot's number, its contents and a map key are each one word.
+part proofs/word
 
 pub const word_bytes = 32
 
@@ -12,9 +13,9 @@ pub data Word { limbs: [u64; 4] }
 pub fn Word.of(n: u64) -> Word { Word { limbs: [n, 0, 0, 0] } }
 
 spec fn limb_base() -> Int { 1 << 64 }
-spec fn word_base() -> Int { limb_base() * limb_base() * limb_base() * limb_base() }
+pub spec fn word_base() -> Int { limb_base() * limb_base() * limb_base() * limb_base() }
 
-spec fn Word.number(self) -> Int {
+pub spec fn Word.number(self) -> Int {
   @limbs[0] + limb_base() * (@limbs[1] + limb_base() * (@limbs[2] + limb_base() * @limbs[3]))
 }
 
@@ -66,9 +67,26 @@ pub inline fn Word.to_int(self) -> Int? {
 
 pub inline fn Word.byte(self, at: ByteIndex) -> u8 { u8.wrap(@limbs[at / 8] >> (at % 8 * 8)) }
 
+pub spec fn Word.bytes(self) -> [u8] {
+  opaque
+
+  claim result.size == 32 and every at in 0..32 { result[at] == @byte(at) }
+
+  range_list(0, 32).map(at => @byte(at))
+}
+
+// The signed number that some bytes represent, with the least significant first.
+pub spec fn twos_complement(bytes: [u8]) -> Int {
+  low = bytes.first() else return 0
+  if bytes.size == 1 and low >= 128 { low - 256 } else { low + 256 * twos_complement(bytes[1..]) }
+}
+
 // Returns `width` bytes from `offset` on, as a number.
 pub fn Word.field(self, offset: ByteIndex, width: Width) -> Word {
   require offset + width <= word_bytes
+  claim every at in 0..32 {
+    result.byte(at) == if at < width { @byte(offset + at) } else { 0 }
+  }
 
   var limbs = [u64(0); 4]
   for at in 0..width { limbs[at / 8] |= u64(@byte(offset + at)) << (at % 8 * 8) }
@@ -77,6 +95,11 @@ pub fn Word.field(self, offset: ByteIndex, width: Width) -> Word {
 
 // Takes the low `width` bytes as a signed number, and widens it to a whole word.
 pub fn Word.sign_extended(self, width: Width) -> Word {
+  claim every at in 0..32 {
+    result.byte(at)
+      == if at < width { @byte(at) } else if @byte(width - 1) >= 128 { 255 } else { 0 }
+  }
+
   var limbs = @field(0, width).limbs
   if @byte(width - 1) >= 0x80 {
     for at in width..word_bytes { limbs[at / 8] |= u64(0xff) << (at % 8 * 8) }
@@ -123,10 +146,28 @@ fn parse_decimal(digits: [u8]) -> Word? {
   Word { limbs }
 }
 
+spec fn hex_digit(n: Int) -> u8 {
+  require 0 <= n < 16
+
+  u8(if n < 10 { '0' + n } else { 'a' + n - 10 })
+}
+
+// Two digits for each byte, from the last to the first.
+pub spec fn hex_digits(bytes: [u8]) -> [u8] {
+  claim result.size == 2 * bytes.size
+
+  low = bytes.first() else return []
+  hex_digits(bytes[1..]) + [hex_digit(low / 16), hex_digit(low % 16)]
+}
+
 // Adds the low `width` bytes in hex, with their leading zeros.
 pub fn Word.add_hex(self, width: Width, edit out: Text) {
+  claim out == old out + "0x" + hex_digits(@bytes()[..width])
+
   var digits = [u8(0); 2 * word_bytes]
   for at in 0..width {
+    invariant digits[..2 * at] == hex_digits(@bytes()[width - at..width])
+
     byte = @byte(width - 1 - at)
     digits[2 * at] = "0123456789abcdef"[byte >> 4]
     digits[2 * at + 1] = "0123456789abcdef"[byte & 15]
@@ -137,14 +178,18 @@ pub fn Word.add_hex(self, width: Width, edit out: Text) {
 }
 
 pub fn Word.add_decimal(self, edit out: Text) {
+  claim out == old out + decimal(@number())
+
   if (@limbs[1] | @limbs[2] | @limbs[3]) == 0 { return out.add_u64(@limbs[0]) }
 
   // This splits off the last 19 digits, which is as many as a limb can always hold.
   var limbs = @limbs, rest: u64 = 0
   for at in reverse 0..4 {
-    (limbs[at], rest) = rest.div_wide(limbs[at], u64(10).pow(19))
+    (limbs[at], rest) = rest.div_wide(limbs[at], 10_000_000_000_000_000_000)
   }
 
+  prove Word { limbs }.number() * 10_000_000_000_000_000_000 + rest == @number()
+  proof splits_off_19_digits(Word { limbs }.number(), rest)
   Word { limbs }.add_decimal(edit out)
   out.add_padded_u64(rest, 19)
 }

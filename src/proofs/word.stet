@@ -1,0 +1,91 @@
+// Lemmas that relate a word's bytes and digits to its number.
+part of word
+
+pub proof fn number_decides_word(a: Word, b: Word) { claim (a.number() == b.number()) == (a == b) }
+
+proof fn limb_from_bytes(limb: u64, bytes: [u8], at: Int) {
+  require 0 <= at, at + 8 <= bytes.size
+  require every k in 0..8 { bytes[at + k] == u8.wrap(limb >> (k * 8)) }
+  claim little_endian(bytes[at..]) == limb + limb_base() * little_endian(bytes[at + 8..])
+}
+
+pub proof fn number_from_bytes(word: Word) {
+  claim word.number() == little_endian(word.bytes())
+
+  limb_from_bytes(word.limbs[0], word.bytes(), 0)
+}
+
+proof fn zeros_add_nothing(bytes: [u8], width: Int) {
+  require 0 <= width <= bytes.size, every at in width..bytes.size { bytes[at] == 0 }
+  claim little_endian(bytes) == little_endian(bytes[..width])
+  decreases bytes.size
+
+  if bytes.size > 0 { zeros_add_nothing(bytes[1..], max(width - 1, 0)) }
+}
+
+proof fn sign_adds_nothing(bytes: [u8], width: Int) {
+  require 1 <= width <= bytes.size
+  require every at in width..bytes.size {
+    bytes[at] == if bytes[width - 1] >= 128 { 255 } else { 0 }
+  }
+
+  claim twos_complement(bytes) == twos_complement(bytes[..width])
+  decreases bytes.size
+
+  if bytes.size > 1 { sign_adds_nothing(bytes[1..], max(width - 1, 1)) }
+}
+
+proof fn sign_is_top_bit(bytes: [u8]) {
+  require bytes.size > 0
+  claim twos_complement(bytes)
+    == little_endian(bytes) - if bytes[bytes.size - 1] >= 128 { pow256(bytes.size) } else { 0 }
+  decreases bytes.size
+
+  if bytes.size > 1 { sign_is_top_bit(bytes[1..]) }
+}
+
+// A field is the number that its bytes of the slot represent.
+pub proof fn field_is_unsigned(word: Word, offset: ByteIndex, width: Width) {
+  require offset + width <= 32
+  claim word.field(offset, width).number() == little_endian(word.bytes()[offset..offset + width])
+
+  spec field = word.field(offset, width)
+  number_from_bytes(field)
+  zeros_add_nothing(field.bytes(), width)
+}
+
+pub proof fn extended_is_signed(word: Word, width: Width) {
+  claim word.sign_extended(width).number()
+      - (if word.sign_extended(width).is_negative() { word_base() } else { 0 })
+    == twos_complement(word.bytes()[..width])
+
+  spec extended = word.sign_extended(width)
+  number_from_bytes(extended)
+  sign_is_top_bit(extended.bytes())
+  sign_adds_nothing(extended.bytes(), width)
+  prove extended.bytes()[..width] == word.bytes()[..width]
+}
+
+spec fn power_of_ten(n: Int) -> Int {
+  claim result >= 1
+
+  if n <= 0 { 1 } else { 10 * power_of_ten(n - 1) }
+}
+
+proof fn splits_off_digits(high: Int, low: Int, digits: Int) {
+  require high > 0, digits >= 1, 0 <= low < power_of_ten(digits)
+  claim decimal(high * power_of_ten(digits) + low) == decimal(high) + zero_padded(low, digits)
+  decreases digits
+
+  if digits > 1 {
+    splits_off_digits(high, low / 10, digits - 1)
+    prove zero_padded(low, digits) == zero_padded(low / 10, digits - 1) + [u8(48 + low % 10)]
+  }
+}
+
+proof fn splits_off_19_digits(high: Int, low: Int) {
+  require high > 0, 0 <= low < 10_000_000_000_000_000_000
+  claim decimal(high * 10_000_000_000_000_000_000 + low) == decimal(high) + zero_padded(low, 19)
+
+  splits_off_digits(high, low, 19)
+}
