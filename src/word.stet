@@ -110,40 +110,77 @@ pub fn Word.sign_extended(self, width: Width) -> Word {
 
 pub fn Word.is_negative(self) -> Bool { @byte(word_bytes - 1) >= 0x80 }
 
+// The number that some digits spell, if there are any and they're all digits.
+spec fn in_radix(digits: [u8], radix: Int) -> Int? {
+  if digits.size == 0 or any digit in digits { digit_of(digit) >= radix } { return none }
+  value_of_digits(digits, radix)
+}
+
+pub spec fn spelled(text: [u8]) -> Int? {
+  if text.starts_with("0x") { in_radix(text[2..], 16) } else { in_radix(text, 10) }
+}
+
+// The word has that number. There's no word only if there's no number, or it's over 256 bits.
+pub spec fn is_word_for(word: Word?, number: Int?) -> Bool {
+  match number {
+    some(n) if n < word_base() => word is some(found) and found.number() == n
+    else => word is none
+  }
+}
+
 // Reads a decimal number, or a hex one after 0x. Returns none if it's malformed or over 256 bits.
 pub fn parse(text: [u8]) -> Word? {
+  claim is_word_for(result, spelled(text))
+
   if text.strip_prefix("0x") is some(digits) { parse_hex(digits) } else { parse_decimal(text) }
 }
 
 fn parse_hex(digits: [u8]) -> Word? {
+  claim is_word_for(result, in_radix(digits, 16))
+
   if digits.is_empty() { return none }
   var limbs = [u64(0); 4], end = digits.size
   for at in 0..4 {
+    invariant every i in end..digits.size { digit_of(digits[i]) < 16 }
+    invariant value_of_digits(digits, 16)
+      == Word { limbs }.number() + limbs_above(value_of_digits(digits[..end], 16), at)
+
     if end == 0 { break }
     start = max(end - 16, 0)
+    proof splits_off_a_limb(digits[..end])
     limbs[at] = try digits[start..end].parse_digits_u64(16)
     end = start
   }
 
+  proof only_zeros_spell_zero(digits[..end])
   if digits[..end].any(digit => digit != '0') { return none }
   Word { limbs }
 }
 
 fn parse_decimal(digits: [u8]) -> Word? {
+  claim is_word_for(result, in_radix(digits, 10))
+
   if digits.is_empty() { return none }
   var limbs = [u64(0); 4]
-  for digit in digits {
-    var carry = u64(try digit.to_digit(10))
-    for edit limb in limbs {
-      high = limb.mul_high(10)
-      limb = limb *% 10 +% carry
-      carry = high + u64(limb < carry)
-    }
+  for at, digit in digits {
+    invariant Word { limbs }.number() == value_of_digits(digits[..at], 10)
 
+    var carry = u64(try digit.to_digit(10))
+    for edit limb in limbs { (carry, limb) = times_ten_plus(limb, carry) }
+    prove Word { limbs }.number() + carry * word_base() == value_of_digits(digits[..at + 1], 10)
+    proof valued_on(digits, 10, at + 1)
     if carry != 0 { return none }
   }
 
   Word { limbs }
+}
+
+// Returns the high limb and the low one.
+inline fn times_ten_plus(limb: u64, carry: u64) -> (u64, u64) {
+  claim result.0 * limb_base() + result.1 == limb * 10 + carry
+
+  low = limb *% 10 +% carry
+  (limb.mul_high(10) + u64(low < carry), low)
 }
 
 spec fn hex_digit(n: Int) -> u8 {

@@ -12,6 +12,22 @@ pub table WriteError | message: Str {
 
 // Returns none for a line that's blank or only a comment.
 pub fn parse_line(line: [u8], line_number: Int) -> Write? {
+  // No line is skipped or guessed at: it's blank, or it's read exactly, or it's refused.
+  spec parts = line.cut('#').0.word_list()
+  claim fails
+    == not (parts.size == 0
+      or (parts.size == 3 and every part in parts { word.parse(part) is not none }))
+  claim if succeeds {
+    match result {
+      some(write) => parts.size == 3
+        and write.line_number == line_number
+        and write.slot == word.parse(parts[0])
+        and write.before == word.parse(parts[1])
+        and write.after == word.parse(parts[2])
+      none => parts.size == 0
+    }
+  }
+
   var words = line.cut('#').0.words()
   slot = try words.next()
   (some(before), some(after), none) =

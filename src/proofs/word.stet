@@ -89,3 +89,59 @@ proof fn splits_off_19_digits(high: Int, low: Int) {
 
   splits_off_digits(high, low, 19)
 }
+
+spec fn limbs_above(n: Int, limbs: Int) -> Int {
+  match limbs {
+    0 => n
+    1 => n * limb_base()
+    2 => n * limb_base() * limb_base()
+    3 => n * limb_base() * limb_base() * limb_base()
+    else => n * word_base()
+  }
+}
+
+spec fn power_of_16(n: Int) -> Int {
+  claim result >= 1
+
+  if n <= 0 { 1 } else { 16 * power_of_16(n - 1) }
+}
+
+proof fn splits_hex(digits: [u8], count: Int) {
+  require 0 <= count <= digits.size
+  claim value_of_digits(digits, 16)
+    == value_of_digits(digits[..digits.size - count], 16) * power_of_16(count)
+      + value_of_digits(digits[digits.size - count..], 16)
+  decreases count
+
+  if count > 0 { splits_hex(digits[..digits.size - 1], count - 1) }
+}
+
+proof fn hex_is_bounded(digits: [u8]) {
+  claim if every digit in digits { digit_of(digit) < 16 } {
+    value_of_digits(digits, 16) < power_of_16(digits.size)
+  }
+
+  decreases digits.size
+
+  if digits.size > 0 { hex_is_bounded(digits[..digits.size - 1]) }
+}
+
+proof fn splits_off_a_limb(digits: [u8]) {
+  spec start = max(digits.size - 16, 0)
+  claim value_of_digits(digits, 16)
+    == value_of_digits(digits[..start], 16) * limb_base() + value_of_digits(digits[start..], 16)
+  claim if every digit in digits[start..] { digit_of(digit) < 16 } {
+    value_of_digits(digits[start..], 16) < limb_base()
+  }
+
+  splits_hex(digits, digits.size - start)
+  hex_is_bounded(digits[start..])
+  prove power_of_16(16) == limb_base() by { unfold power_of_16(16) 17 }
+}
+
+proof fn only_zeros_spell_zero(digits: [u8]) {
+  claim (value_of_digits(digits, 16) == 0) == every digit in digits { digit == '0' }
+  decreases digits.size
+
+  if digits.size > 0 { only_zeros_spell_zero(digits[..digits.size - 1]) }
+}
