@@ -7,6 +7,8 @@ part proofs/keys
 
 // Each key is held once, however often it's listed, or an entry would compete with itself.
 pub type Keys { pub readonly all: Set<Word>, names: Map<Word, Text>, by_name: Map<Text, Word> }
+  // A name that's printed for a key stands for that key, and can't be taken for a number.
+  claim every key, name in @names { @by_name.get(name) == key and parse_value(name) is none }
 
 pub table KeyError | message: Str {
   bad_key          | "expected KEY or NAME = KEY, where KEY is a number of up to 256 bits"
@@ -37,6 +39,19 @@ fn Keys.name(edit self, key: Word, name: Str) {
 
 // Reads a key that's written out, or given by its name.
 pub fn Keys.resolve(self, text: Str) -> Word? { parse_value(text) else @by_name.get(text) }
+
+// A key that's printed in a name reads back as that key, and no other.
+pub proof fn a_printed_key_reads_back(known: Keys, key_type: Scalar, key: Word, text: Str) {
+  require key_type.holds(key), text == known.text_of(key_type.kind, key.bytes()[..key_type.width])
+  claim known.resolve(text) == key
+
+  match key_type.kind {
+    :boolean => prove key == Word.of(0) or key == Word.of(1)
+    :unsigned => unsigned_reads_back(key, key_type.width, text)
+    :signed => signed_reads_back(key, key_type.width, text)
+    :address | :raw_bytes => bytes_read_back(known, key, key_type.width, text)
+  }
+}
 
 fn parse_value(text: [u8]) -> Word? {
   if text == "false" { return Word.of(0) }

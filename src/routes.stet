@@ -54,19 +54,58 @@ fn item_place(first_slot: Word, items: shapes.Items, step: Step) -> Place? {
   inside(first_slot, packing.item_position(items.shape.size, index), items.shape)
 }
 
+// Where the route's first `count` steps lead.
+pub spec fn Route.place_after(self, count: Int, declared: Layout) -> Place? {
+  if count <= 0 { return module_place(try declared.modules.get(@module)) }
+  (try @place_after(count - 1, declared)).follow(try @steps.get(count - 1))
+}
+
 pub fn Route.locate(self, declared: Layout) -> Place? {
+  claim identical(result, @place_after(@steps.size, declared))
   claim if result is some(place) { place.is_aligned() }
 
   var place = module_place(try declared.modules.get(@module))
-  for step in @steps { place = try place.follow(step) }
+  for at, step in @steps {
+    invariant identical(@place_after(at, declared), some(place)) and place.is_aligned()
+
+    place = try place.follow(step)
+  }
+
   place
+}
+
+// The name of the route's first `count` steps. Each is named by the type that `locate` finds there.
+pub spec fn Route.name_after(self, count: Int, declared: Layout, known: Keys) -> [u8] {
+  place = @place_after(max(count - 1, 0), declared) else return []
+  if count <= 0 { return place.shape.name }
+  step = @steps.get(count - 1) else return []
+  @name_after(count - 1, declared, known) + step_name(place.shape.form, step, known)
+}
+
+spec fn step_name(form: shapes.Form, step: Step, known: Keys) -> [u8] {
+  match (form, step) {
+    (:record(fields), :field(index)) if 0 <= index < fields.size =>
+      ".".bytes + fields[index].name.bytes
+    (_, :item(index)) => "[" + decimal(index) + "]"
+    (:mapping(key_type, _), :key(key)) =>
+      "[" + known.text_of(key_type.kind, key.bytes()[..key_type.width]) + "]"
+    else => []
+  }
 }
 
 // The route has to be one that can be located.
 pub fn Route.add_name(self, declared: Layout, known: Keys, edit out: Text) {
+  claim if @locate(declared) is not none {
+    out == old out + @name_after(@steps.size, declared, known)
+  }
+
   var shape = declared.modules[@module].shape
   out.add(shape.name)
-  for step in @steps {
+  for at, step in @steps {
+    invariant if @place_after(at, declared) is some(place) {
+      identical(place.shape, shape) and out == old out + @name_after(at, declared, known)
+    }
+
     shape = match (shape.form, step) {
       (:record(fields), :field(index)) => {
         out.add(".{fields[index].name}")

@@ -145,3 +145,8 @@ proof fn only_zeros_spell_zero(digits: [u8]) {
 
   if digits.size > 0 { only_zeros_spell_zero(digits[..digits.size - 1]) }
 }
+
+pub proof fn hex_reads_back(bytes: [u8]) {
+  require bytes.size > 0
+  claim spelled("0x" + hex_digits(bytes)) == little_endian(bytes)
+}
