@@ -4,7 +4,8 @@ import ./keys { Keys }
 import ./layout { Layout }
 import ./routes { Route }
 import ./search
-import ./word
+import ./shapes { Scalar }
+import ./word { ByteIndex }
 import ./writes { Write }
 import ./written { WrittenSlots }
 
@@ -101,17 +102,36 @@ fn Reporter.add_claim(edit self, write: Write, owner: Claim, is_changed: Bool) {
   scalar = owner.scalar() else return @out.add(": a map, which reserves this slot\n")
 
   @out.add(if owner.role is :array_length { ".length: " } else { ": " })
+  @add_values(write, owner.offset, scalar, is_changed)
+  @out.add("  ({scalar.name()}, {word.byte_range(owner.offset, scalar.width)})\n")
   if is_changed {
     @totals.changes += 1
-    @known.add_value(scalar, write.before.field(owner.offset, scalar.width), edit @out)
+    @check_lengths(owner.route)
+  }
+}
+
+fn Reporter.add_values(
+  edit self,
+  write: Write,
+  offset: ByteIndex,
+  scalar: Scalar,
+  is_changed: Bool,
+) {
+  require offset + scalar.width <= word.word_bytes
+
+  // The old and new values are those of the variable's own bytes, before and after the write.
+  spec was = (old @known).text_of(scalar.kind, write.before.bytes()[offset..offset + scalar.width])
+  spec now = (old @known).text_of(scalar.kind, write.after.bytes()[offset..offset + scalar.width])
+  claim @out == old @out + if is_changed { was + " -> " + now } else { "unchanged at " + now }
+
+  if is_changed {
+    @known.add_value(scalar, write.before.field(offset, scalar.width), edit @out)
     @out.add(" -> ")
   } else {
     @out.add("unchanged at ")
   }
 
-  @known.add_value(scalar, write.after.field(owner.offset, scalar.width), edit @out)
-  @out.add("  ({scalar.name()}, {word.byte_range(owner.offset, scalar.width)})\n")
-  if is_changed { @check_lengths(owner.route) }
+  @known.add_value(scalar, write.after.field(offset, scalar.width), edit @out)
 }
 
 // A push may write its item before the new length, and a pop after it. So an item is only past the
