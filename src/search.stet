@@ -60,14 +60,14 @@ fn Search.visit_value(edit self, slot: Word, shape: Frozen<Shape>) {
 }
 
 fn Search.note_region(edit self, first: Word, slots: Int, content: Content) {
-  region = @found.regions.size
-  var is_hit = false
-  @written.each_within(first, slots, (index, distance) => {
-    @found.hits_by_slot[index].push(Hit { region, distance })
-    is_hit = true
-  })
+  nearby = @written.within(first, slots)
+  if nearby.is_empty() { return }
 
-  if is_hit { @found.regions.push(Region { route: @route, content }) }
+  region = @found.regions.size
+  @found.regions.push(Region { route: @route, content })
+  for near in nearby {
+    @found.hits_by_slot[near.index].push(Hit { region, distance: near.distance })
+  }
 }
 
 // Visits the regions that are derived from the value at `slot`.
@@ -104,9 +104,9 @@ fn Search.likely_items(self, slot: Word, first: Word, items: Items) -> List<(Int
   var ranges: List<(Int, Int)> = [(0, @reach)]
   for length in @written.lengths_at(slot) { ranges.push((max(Int(length) - @reach, 0), length)) }
   for index in @index_keys { ranges.push((index, index + 1)) }
-  @written.each_within(first, items.slots(), (_, distance) => {
-    ranges.push(packing.items_in_slot(items.shape.size, items.count, distance))
-  })
+  for near in @written.within(first, items.slots()) {
+    ranges.push(packing.items_in_slot(items.shape.size, items.count, near.distance))
+  }
 
   ranges
 }

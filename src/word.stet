@@ -19,6 +19,13 @@ pub spec fn Word.number(self) -> Int {
   @limbs[0] + limb_base() * (@limbs[1] + limb_base() * (@limbs[2] + limb_base() * @limbs[3]))
 }
 
+// How many slots it takes to get here from `first`, going upward and wrapping around.
+pub spec fn Word.distance_from(self, first: Word) -> Int {
+  claim 0 <= result < word_base()
+
+  @number() - first.number() + if @number() < first.number() { word_base() } else { 0 }
+}
+
 // Slot numbers wrap around, so slot 0 follows the last one.
 pub inline fn Word.plus(self, n: Int) -> Word {
   require n >= 0

@@ -4,29 +4,72 @@ import ./shapes
 import ./word { Word }
 import ./writes { Write }
 
+part proofs/written
+
 // The most slots that one value or array can span.
-const max_span = packing.max_slots * packing.max_items
+pub const max_span = packing.max_slots * packing.max_items
 
 // A slot's top bits choose its bucket, and every 64 buckets are a group.
 pub type WrittenSlots {
   pub readonly slots: List<Word>,  // Sorted, with no repeats. Other modules name one by its index.
   pub readonly slot_of_write: List<Int>,
+  pub readonly writes: ProofOnly<List<Write>>,
   lengths: List<u32>,  // Each old and new value, read as an array's length, in the slots' order.
   length_starts: List<Int>,
-  bucket_shift: Int,
+  bucket_shift: Shift,
   live_buckets: List<u64>,  // A clear bit means that no span from that bucket has a written slot.
   group_starts: List<Int>,
 }
+  // Every write's slot is here, with both of the lengths that it shows.
+  claim @slot_of_write.size == @writes.size
+  claim every at, write in @writes { @slots.get(@slot_of_write[at]) == write.slot }
+  claim @length_starts.size == @slots.size + 1 and are_starts(@length_starts, @lengths.size)
+  claim every at, write in @writes {
+    has_lengths(run_of(@lengths, @length_starts, @slot_of_write[at]), write)
+  }
+  claim are_rising(@slots)
+  claim every slot in @slots { is_marked(@live_buckets, slot, @bucket_shift) }
+  claim are_group_starts(@group_starts, @slots, @bucket_shift)
+
+type Shift = Int where 1 <= it <= 48
+
+// The written slot at `index` is `distance` slots into a span.
+pub data Nearby { index: Int, distance: Int }
+
+pub spec fn has_lengths(lengths: [u32], write: Write) -> Bool {
+  lengths.has(shapes.length_in(write.before)) and lengths.has(shapes.length_in(write.after))
+}
+
+inline fn bucket_of(slot: Word, shift: Shift) -> Int { Int(slot.limbs[3] >> shift) }
+
+inline fn has_bit(bits: [u64], at: Int) -> Bool { ((bits[at >> 6] >> (at & 63)) & 1) != 0 }
 
 pub fn WrittenSlots.new(all: [Write]) -> WrittenSlots {
+  claim result.writes == all
+
   var order = List.filled_by(all.size, at => at)
   order.sort_with((a, b) => all[a].slot.is_below(all[b].slot))
 
   var slots = List<Word>(), slot_of_write = List.filled(all.size, 0)
   var lengths = List<u32>(), length_starts = List<Int>()
-  for at in order {
+  for done, at in order {
+    invariant slot_of_write.size == all.size and are_rising(slots)
+    invariant if done == 0 { slots.size == 0 } else { slots.last() == all[order[done - 1]].slot }
+    invariant every i in 0..done { slots.get(slot_of_write[order[i]]) == all[order[i]].slot }
+
+    invariant length_starts.size == slots.size and lengths.size == 2 * done
+    invariant are_starts(length_starts, lengths.size)
+    invariant every i in 0..done {
+      spec index = slot_of_write[order[i]]
+      length_starts[index] <= 2 * i
+        and (index + 1 == slots.size or 2 * i + 2 <= length_starts[index + 1])
+        and lengths[2 * i] == shapes.length_in(all[order[i]].before)
+        and lengths[2 * i + 1] == shapes.length_in(all[order[i]].after)
+    }
+
     write = all[at]
     if slots.last() != write.slot {
+      proof word.number_decides_word(slots.last() else write.slot, write.slot)
       slots.push(write.slot)
       length_starts.push(lengths.size)
     }
@@ -36,29 +79,25 @@ pub fn WrittenSlots.new(all: [Write]) -> WrittenSlots {
   }
 
   length_starts.push(lengths.size)
-  for index in 0..slots.size {
-    lengths[length_starts[index]..length_starts[index + 1]].sort()
+  prove every at in order {
+    has_lengths(run_of(lengths, length_starts, slot_of_write[at]), all[at])
   }
+
+  prove every at, write in all {
+    has_lengths(run_of(lengths, length_starts, slot_of_write[at]), write)
+  }
+
+  sort_runs(edit lengths, length_starts)
 
   // With a group for each slot, at most about one bucket in 64 is live.
   group_bits = max(u64(slots.size).bit_width(), 10)
   bucket_shift = 64 - 6 - group_bits
-  var live_buckets = List.filled(1 << group_bits, u64(0))
-  var group_starts = List.filled((1 << group_bits) + 1, 0)
-  for slot in slots {
-    // A span is far shorter than a bucket, so it can only reach in from the one before.
-    for start in [slot, slot.minus(Word.of(max_span))] {
-      bucket = Int(start.limbs[3] >> bucket_shift)
-      live_buckets[bucket / 64] |= u64(1) << (bucket % 64)
-    }
-
-    group_starts[Int(slot.limbs[3] >> bucket_shift) / 64 + 1] += 1
-  }
-
-  for group in 1..group_starts.size { group_starts[group] += group_starts[group - 1] }
+  live_buckets = mark_buckets(slots, 1 << group_bits, bucket_shift)
+  group_starts = find_group_starts(slots, 1 << group_bits, bucket_shift)
   WrittenSlots {
     slots,
     slot_of_write,
+    writes: proof_only(all),
     lengths,
     length_starts,
     bucket_shift,
@@ -67,36 +106,143 @@ pub fn WrittenSlots.new(all: [Write]) -> WrittenSlots {
   }
 }
 
-// A quick test, which rules out most slots as the start of a value that was written.
-pub inline fn WrittenSlots.may_follow(self, first: Word) -> Bool {
-  bucket = Int(first.limbs[3] >> @bucket_shift)
-  ((@live_buckets[bucket >> 6] >> (bucket & 63)) & 1) != 0
+fn sort_runs(edit lengths: List<u32>, starts: [Int]) {
+  proved require starts.size > 0 and are_starts(starts, lengths.size)
+  claim lengths.size == old lengths.size
+  claim every index in 0..starts.size - 1 {
+    run_of(lengths, starts, index) == run_of(old lengths, starts, index).sorted()
+  }
+
+  for index in 0..starts.size - 1 { lengths[starts[index]..starts[index + 1]].sort() }
 }
 
-// Visits each written slot among the `count` from `first` on, with its index and its distance.
-pub fn WrittenSlots.each_within(self, first: Word, count: Int, visit: fn(Int, Int)) {
-  require count <= max_span
+fn mark_buckets(slots: [Word], groups: Int, shift: Shift) -> List<u64> {
+  claim every slot in slots { is_marked(result, slot, shift) }
 
-  if not @may_follow(first) { return }
-  group = Int(first.limbs[3] >> @bucket_shift) / 64
-  from = @group_starts[group]
-  var index = from + @slots[from..@group_starts[group + 1]].partition_point(s => s.is_below(first))
-  for _ in 0..@slots.size {
-    if index == @slots.size { index = 0 }  // The span may wrap around to slot 0.
-    distance = @slots[index].minus(first).to_int() else return
-    if distance >= count { return }
-    visit(index, distance)
-    index += 1
+  var live_buckets = List.filled(groups, u64(0))
+  for at, slot in slots {
+    invariant every done in slots[..at] { is_marked(live_buckets, done, shift) }
+
+    // A span is far shorter than a bucket, so it can only reach in from the one before.
+    set_bit(edit live_buckets, bucket_of(slot, shift))
+    set_bit(edit live_buckets, bucket_of(slot.minus(Word.of(max_span)), shift))
   }
+
+  live_buckets
+}
+
+fn set_bit(edit bits: List<u64>, at: Size) {
+  claim is_set(bits, at)
+  claim every other: Int {
+    if is_set(old bits, other) { is_set(bits, other) }
+  }
+
+  bits[at >> 6] |= u64(1) << (at & 63)
+}
+
+fn find_group_starts(slots: [Word], groups: Int, shift: Shift) -> List<Int> {
+  proved require are_rising(slots)
+  claim are_group_starts(result, slots, shift)
+
+  var starts = List<Int>(), next = 0
+  for group in 0..groups + 1 {
+    while next < slots.size and bucket_of(slots[next], shift) / 64 < group {
+      invariant 0 <= next <= slots.size and every i in 0..next { group_of(slots[i], shift) < group }
+
+      next += 1
+    }
+
+    prove every i in next..slots.size { group_of(slots[i], shift) >= group } by {
+      groups_rise(slots[next], slots[i], shift)
+    }
+
+    starts.push(next)
+  }
+
+  starts
+}
+
+// A quick test, which rules out most slots as the start of a value that was written.
+pub inline fn WrittenSlots.may_follow(self, first: Word) -> Bool {
+  claim result or every slot in @slots { slot.distance_from(first) >= max_span }
+
+  prove every slot in @slots {
+    if slot.distance_from(first) < max_span { is_set(@live_buckets, bucket(first, @bucket_shift)) }
+  } by {
+    span_starts_in_a_marked_bucket(first, slot, @bucket_shift)
+  }
+
+  has_bit(@live_buckets, bucket_of(first, @bucket_shift))
+}
+
+// The number of written slots that are below `slot`.
+fn WrittenSlots.count_below(self, slot: Word) -> Int {
+  claim 0 <= result <= @slots.size
+  claim every index, other in @slots { (index < result) == (other.number() < slot.number()) }
+
+  group = bucket_of(slot, @bucket_shift) / 64
+  prove every other in @slots {
+    (other.number() >= slot.number() or group_of(other, @bucket_shift) <= group)
+      and (other.number() < slot.number() or group_of(other, @bucket_shift) >= group)
+  } by {
+    groups_rise(other, slot, @bucket_shift)
+  }
+
+  from = @group_starts[group]
+  from + @slots[from..@group_starts[group + 1]].partition_point(other => other.is_below(slot))
+}
+
+// Lists the written slots among the `count` from `first` on.
+pub fn WrittenSlots.within(self, first: Word, count: Int) -> List<Nearby> {
+  require count <= max_span
+  claim every index, slot in @slots {
+    if slot.distance_from(first) < count {
+      any near in result {
+        near.index == index and near.distance == slot.distance_from(first)
+      }
+    }
+  }
+
+  claim every near in result {
+    @slots.get(near.index) is some(slot)
+      and near.distance == slot.distance_from(first)
+      and near.distance < count
+  }
+
+  var found = List<Nearby>()
+  if not @may_follow(first) { return found }
+  start = @count_below(first)
+  for at in start..start + @slots.size {
+    invariant found.size == at - start
+    invariant every i, near in found {
+      near.index == (if start + i < @slots.size { start + i } else { start + i - @slots.size })
+        and near.distance == @slots[near.index].distance_from(first)
+        and near.distance < count
+    }
+
+    // The span may wrap around to slot 0.
+    index = if at < @slots.size { at } else { at - @slots.size }
+    distance = @slots[index].minus(first).to_int() else break
+    if distance >= count { break }
+    found.push(Nearby { index, distance })
+  }
+
+  prove every index, slot in @slots {
+    spec rank = if index >= start { index - start } else { index + @slots.size - start }
+    if slot.distance_from(first) < count { rank < found.size and found[rank].index == index }
+  }
+
+  found
 }
 
 // Every length that the writes show for the growing array at `slot`, from the shortest up.
 pub fn WrittenSlots.lengths_at(self, slot: Word) -> [u32] {
-  var from = 0, to = 0
-  @each_within(
-    slot,
-    1,
-    (index, _) => (from, to) = (@length_starts[index], @length_starts[index + 1]),
-  )
-  @lengths[from..to]
+  claim every write in @writes {
+    if write.slot == slot { has_lengths(result, write) }
+  }
+
+  prove every other in @slots { (other.distance_from(slot) == 0) == (other == slot) }
+
+  near = @within(slot, 1).first() else return []
+  @lengths[@length_starts[near.index]..@length_starts[near.index + 1]]
 }

@@ -17,9 +17,7 @@ fn index_of(slots: [Word]) -> WrittenSlots {
 }
 
 fn found_within(index: WrittenSlots, first: Word, count: Int) -> List<(Word, Int)> {
-  var found = List<(Word, Int)>()
-  index.each_within(first, count, (at, distance) => found.push((index.slots[at], distance)))
-  found
+  index.within(first, count).map(near => (index.slots[near.index], near.distance))
 }
 
 test "it finds what trying every slot would" (spots: List<Spot>, first: Spot, count: Near) {

@@ -1,0 +1,53 @@
+// What the index's tables say, and why they let a search skip slots.
+part of written
+
+spec fn are_rising(slots: [Word]) -> Bool {
+  every j in 0..slots.size {
+    every i in 0..j { slots[i].number() < slots[j].number() }
+  }
+}
+
+spec fn are_starts(starts: [Int], size: Int) -> Bool {
+  every j in 0..starts.size {
+    0 <= starts[j] <= size and every i in 0..j { starts[i] <= starts[j] }
+  }
+}
+
+spec fn run_of(lengths: [u32], starts: [Int], index: Int) -> [u32] {
+  require 0 <= index < starts.size - 1, are_starts(starts, lengths.size)
+
+  lengths[starts[index]..starts[index + 1]]
+}
+
+spec fn bucket(slot: Word, shift: Shift) -> Int {
+  opaque
+  Int(slot.limbs[3] >> shift)
+}
+
+spec fn group_of(slot: Word, shift: Shift) -> Int { bucket(slot, shift) / 64 }
+
+spec fn is_set(bits: [u64], at: Int) -> Bool {
+  0 <= at < 64 * bits.size and ((bits[at / 64] >> (at % 64)) & 1) != 0
+}
+
+spec fn is_marked(live_buckets: [u64], slot: Word, shift: Shift) -> Bool {
+  is_set(live_buckets, bucket(slot, shift))
+    and is_set(live_buckets, bucket(slot.minus(Word.of(max_span)), shift))
+}
+
+spec fn are_group_starts(starts: [Int], slots: [Word], shift: Shift) -> Bool {
+  every group, start in starts {
+    0 <= start <= slots.size
+      and every index, slot in slots { (index < start) == (group_of(slot, shift) < group) }
+  }
+}
+
+proof fn groups_rise(low: Word, high: Word, shift: Shift) {
+  claim if low.number() <= high.number() { group_of(low, shift) <= group_of(high, shift) }
+}
+
+proof fn span_starts_in_a_marked_bucket(first: Word, slot: Word, shift: Shift) {
+  require slot.distance_from(first) < max_span
+  claim bucket(first, shift) == bucket(slot, shift)
+    or bucket(first, shift) == bucket(slot.minus(Word.of(max_span)), shift)
+}
