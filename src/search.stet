@@ -8,10 +8,12 @@ import ./keys { Keys }
 import ./layout { Layout }
 import ./mix
 import ./packing { ItemIndex }
-import ./routes { Route }
+import ./routes { Place, Route, Step }
 import ./shapes { Form, Items, Scalar, Shape }
 import ./word { Word }
 import ./written { WrittenSlots }
+
+part proofs/search
 
 // How many items to try at each end of a growing array whose items hold maps or growing arrays.
 pub type Reach = Int where 0 <= it <= packing.max_items
@@ -146,8 +148,21 @@ pub fn Found.claims_on(self, index: Int, slot: Word, declared: Layout) -> List<C
     made.route.locate(declared) is some(place) and place.slot == slot
   }
 
+  // Every variable that a region has in the slot is listed.
+  claim every target: Route {
+    if @has(index, target) {
+      any made in result { made.route == target }
+    }
+  }
+
   var tenants = List<Route>()
-  for hit in @hits_by_slot[index] {
+  for at, hit in @hits_by_slot[index] {
+    invariant every target: Route {
+      if any done in @hits_by_slot[index][..at] { done.leads_to(target, @regions) } {
+        tenants.has(target)
+      }
+    }
+
     region = @regions[hit.region]
     var route = copy region.route
     match region.content {
@@ -157,7 +172,10 @@ pub fn Found.claims_on(self, index: Int, slot: Word, declared: Layout) -> List<C
   }
 
   var claims = List<Claim>()
-  for route in take tenants {
+  spec routes_found = tenants
+  for at, route in take tenants {
+    invariant claims.size == at and every i in 0..at { claims[i].route == routes_found[i] }
+
     claims.push(Claim.derive(route, declared, slot) else panic("a route missed its slot"))
   }
 
@@ -166,12 +184,36 @@ pub fn Found.claims_on(self, index: Int, slot: Word, declared: Layout) -> List<C
 
 // Adds a route for each part of a value that's `distance` slots into it.
 fn add_tenants(form: Form, distance: Int, edit route: Route, edit tenants: List<Route>) {
+  proved require if form is :record(fields) { shapes.are_packed(fields) }
+  claim route == old route and (old tenants).is_prefix_of(tenants)
+  claim every target: Route {
+    if is_tenant(target, route, form, distance) { tenants.has(target) }
+  }
+
   match form {
     :scalar(_) | :growing_array(_) | :mapping(_, _) => tenants.push(route)
     :fixed_array(items) => add_item_tenants(items, distance, edit route, edit tenants)
     :record(fields) => {
       (from, to) = shapes.fields_in_slots(fields, distance, distance + 1)
+      prove every target: Route {
+        if is_tenant(target, route, form, distance) {
+          target.steps.get(route.steps.size) is some(:field(i)) and from <= i < to
+        }
+      } by {
+        if target.steps.get(route.steps.size) is some(:field(i)) and fields.get(i) is some(field) {
+          stays_within(field.shape, target.steps, route.steps.size + 1)
+        }
+      }
+
       for index in from..to {
+        invariant every target: Route {
+          if is_tenant(target, route, form, distance)
+              and target.steps[route.steps.size] is :field(i)
+              and i < index {
+            tenants.has(target)
+          }
+        }
+
         field = fields[index]
         route.steps.push(:field(index))
         add_tenants(field.shape.form, distance - field.position.slot, edit route, edit tenants)
@@ -182,8 +224,29 @@ fn add_tenants(form: Form, distance: Int, edit route: Route, edit tenants: List<
 }
 
 fn add_item_tenants(items: Items, distance: Int, edit route: Route, edit tenants: List<Route>) {
+  claim route == old route and (old tenants).is_prefix_of(tenants)
+  claim every target: Route {
+    if is_tenant(target, route, :fixed_array(items), distance) { tenants.has(target) }
+  }
+
   (from, to) = packing.items_in_slot(items.shape.size, items.count, distance)
+  prove every target: Route {
+    if is_tenant(target, route, :fixed_array(items), distance) {
+      target.steps.get(route.steps.size) is some(:item(i)) and from <= i < to
+    }
+  } by {
+    stays_within(items.shape, target.steps, route.steps.size + 1)
+  }
+
   for index in from..to {
+    invariant every target: Route {
+      if is_tenant(target, route, :fixed_array(items), distance)
+          and target.steps[route.steps.size] is :item(i)
+          and i < index {
+        tenants.has(target)
+      }
+    }
+
     start = packing.item_position(items.shape.size, index).slot
     route.steps.push(:item(index))
     add_tenants(items.shape.form, distance - start, edit route, edit tenants)

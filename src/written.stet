@@ -58,7 +58,6 @@ pub fn WrittenSlots.new(all: [Write]) -> WrittenSlots {
     invariant every i in 0..done { slots.get(slot_of_write[order[i]]) == all[order[i]].slot }
 
     invariant length_starts.size == slots.size and lengths.size == 2 * done
-    invariant are_starts(length_starts, lengths.size)
     invariant every i in 0..done {
       spec index = slot_of_write[order[i]]
       length_starts[index] <= 2 * i
@@ -79,13 +78,6 @@ pub fn WrittenSlots.new(all: [Write]) -> WrittenSlots {
   }
 
   length_starts.push(lengths.size)
-  prove every at in order {
-    has_lengths(run_of(lengths, length_starts, slot_of_write[at]), all[at])
-  }
-
-  prove every at, write in all {
-    has_lengths(run_of(lengths, length_starts, slot_of_write[at]), write)
-  }
 
   sort_runs(edit lengths, length_starts)
 
@@ -240,8 +232,6 @@ pub fn WrittenSlots.lengths_at(self, slot: Word) -> [u32] {
   claim every write in @writes {
     if write.slot == slot { has_lengths(result, write) }
   }
-
-  prove every other in @slots { (other.distance_from(slot) == 0) == (other == slot) }
 
   near = @within(slot, 1).first() else return []
   @lengths[@length_starts[near.index]..@length_starts[near.index + 1]]
