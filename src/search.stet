@@ -11,9 +11,10 @@ import ./packing { ItemIndex }
 import ./routes { Place, Route, Step }
 import ./shapes { Form, Items, Scalar, Shape }
 import ./word { Word }
+import ./writes { Write }
 import ./written { WrittenSlots }
 
-part proofs/search
+part search_scope, proofs/search
 
 // How many items to try at each end of a growing array whose items hold maps or growing arrays.
 pub type Reach = Int where 0 <= it <= packing.max_items
@@ -36,8 +37,20 @@ type Search {
   route: Route,  // The route to the value that's being searched.
   found: Found,
 }
+  claim every index: ItemIndex {
+    if @known.all.has(Word.of(u64(index))) { @index_keys.has(index) }
+  }
+  claim every key_type, keys in @keys_by_type { has_every_key(keys.value, key_type, @known) }
 
 pub fn run(declared: Layout, known: Keys, written: WrittenSlots, reach: Reach) -> Found {
+  // Every variable that's in scope at a written slot is found.
+  spec scope = Scope { known, writes: written.writes, reach }
+  claim every index, slot in written.slots {
+    every target: Route {
+      if scope.has(target, slot, declared) { result.has(index, target) }
+    }
+  }
+
   var search = Search {
     written,
     known,
@@ -49,35 +62,87 @@ pub fn run(declared: Layout, known: Keys, written: WrittenSlots, reach: Reach) -
   }
 
   for index, module in declared.modules {
+    invariant search.route.steps.size == 0
+      and identical(search.written, written)
+      and identical(search.scope(), scope)
+    invariant every goal: Goal {
+      if goal.route.module < index
+          and written.slots.get(goal.index) is some(slot)
+          and scope.has(goal.route, slot, declared) {
+        search.found.meets(goal)
+      }
+    }
+
     search.route.module = index
     search.visit_value(module.base, module.shape)
+  }
+
+  prove every index, slot in written.slots {
+    every target: Route {
+      if scope.has(target, slot, declared) { search.found.meets(Goal { route: target, index }) }
+    }
   }
 
   take search.found
 }
 
 fn Search.visit_value(edit self, slot: Word, shape: Frozen<Shape>) {
+  claim @continues(old self)
+  claim every goal: Goal {
+    if (old self).owes(goal, slot, shape) { @found.meets(goal) }
+  }
+
+  proof @goals_are_near_or_derived(slot, shape)
   @note_region(slot, shape.slots(), :value(shape))
   @visit_derived(slot, shape)
 }
 
 fn Search.note_region(edit self, first: Word, slots: Int, content: Content) {
+  claim @continues(old self)
+  claim every goal: Goal {
+    if @written.slots.get(goal.index) is some(end)
+        and end.distance_from(first) < slots
+        and is_tenant(goal.route, @route, content.form(), end.distance_from(first)) {
+      @found.meets(goal)
+    }
+  }
+
   nearby = @written.within(first, slots)
   if nearby.is_empty() { return }
 
   region = @found.regions.size
   @found.regions.push(Region { route: @route, content })
-  for near in nearby {
+  for at, near in nearby {
+    invariant every done in nearby[..at] {
+      @found.hits_by_slot.get(done.index) is some(hits)
+        and hits.has(Hit { region, distance: done.distance })
+    }
+
     @found.hits_by_slot[near.index].push(Hit { region, distance: near.distance })
   }
 }
 
 // Visits the regions that are derived from the value at `slot`.
-fn Search.visit_derived(edit self, slot: Word, shape: Shape) {
+fn Search.visit_derived(edit self, slot: Word, shape: Frozen<Shape>) {
+  claim @continues(old self)
+  claim every goal: Goal {
+    if (old self).owes_derived(goal, slot, shape) { @found.meets(goal) }
+  }
+
+  proof @goals_are_near_or_derived(slot, shape)
   if not shape.has_derived_slots { return }
   match shape.form {
     :scalar(_) => {}
     :record(fields) => for index, field in fields {
+      invariant @continues(old self)
+      invariant every goal: Goal {
+        if (old self).owes_derived(goal, slot, shape)
+            and goal.route.steps.get(@route.steps.size) is some(:field(done))
+            and done < index {
+          @found.meets(goal)
+        }
+      }
+
       @route.steps.push(:field(index))
       @visit_derived(slot.plus(field.position.slot), field.shape)
       _ = @route.steps.pop()
@@ -89,13 +154,26 @@ fn Search.visit_derived(edit self, slot: Word, shape: Shape) {
 }
 
 fn Search.visit_growing_array(edit self, slot: Word, items: Items) {
+  proved require items.count == packing.max_items
+  claim @continues(old self)
+  claim every goal: Goal {
+    if (old self).owes_from_array(goal, slot, items) { @found.meets(goal) }
+  }
+
   first = mix.first_item(slot)
+  proof @item_goals_are_near_or_derived(slot, items)
   @note_region(first, items.slots(), :items(items))
   if not items.shape.has_derived_slots { return }
 
   // The ranges may overlap, and an item that was visited twice would compete with itself.
   var next = 0
-  for (from, to) in @likely_items(slot, first, items).sorted() {
+  ranges = @likely_items(slot, first, items).sorted()
+  spec noted = self
+  for at, (from, to) in ranges {
+    invariant @continues(noted)
+    invariant every done in ranges[..at] { @has_searched(noted, first, items, done.0, done.1) }
+    invariant next == 0 or (next > 0 and any done in ranges[..at] { done.1 == next })
+
     @visit_items(first, items, max(from, next), to)
     next = max(next, to)
   }
@@ -103,18 +181,57 @@ fn Search.visit_growing_array(edit self, slot: Word, items: Items) {
 
 // There are too many items to derive slots from them all, so this picks the ranges to try.
 fn Search.likely_items(self, slot: Word, first: Word, items: Items) -> List<(Int, Int)> {
+  proved require first == mix.first_item(slot) and items.count == packing.max_items
+  claim every index: ItemIndex {
+    if @scope().is_likely(slot, items, index) { covers(result, index) }
+  }
+
   var ranges: List<(Int, Int)> = [(0, @reach)]
-  for length in @written.lengths_at(slot) { ranges.push((max(Int(length) - @reach, 0), length)) }
-  for index in @index_keys { ranges.push((index, index + 1)) }
-  for near in @written.within(first, items.slots()) {
-    ranges.push(packing.items_in_slot(items.shape.size, items.count, near.distance))
+  ranges.extend(@last_items(slot))
+  ranges.extend(@index_keys.map(index => (Int(index), index + 1)))
+  ranges.extend(@written_items(first, items))
+  ranges
+}
+
+fn Search.last_items(self, slot: Word) -> List<(Int, Int)> {
+  claim every index: ItemIndex {
+    if @scope().is_near_an_end(slot, index) { covers(result, index) }
+  }
+
+  @written.lengths_at(slot).map(length => (max(Int(length) - @reach, 0), Int(length)))
+}
+
+fn Search.written_items(self, first: Word, items: Items) -> List<(Int, Int)> {
+  proved require items.count == packing.max_items
+  claim every index: ItemIndex {
+    if @scope().is_written(first, items, index) { covers(result, index) }
+  }
+
+  ranges = @written.within(first, items.slots()).map(near => {
+    packing.items_in_slot(items.shape.size, items.count, near.distance)
+  })
+
+  prove every index: ItemIndex {
+    every write in @written.writes {
+      if write.slot.distance_from(item_slot(first, items, index)) < items.shape.slots() {
+        covers(ranges, index)
+      }
+    }
+  } by {
+    distances_add(first, packing.item_position(items.shape.size, index).slot, write.slot)
   }
 
   ranges
 }
 
 fn Search.visit_items(edit self, first: Word, items: Items, from: Int, to: Int) {
+  claim @continues(old self)
+  claim @has_searched(old self, first, items, from, to)
+
   for index in from..to {
+    invariant @continues(old self)
+    invariant @has_searched(old self, first, items, from, index)
+
     @route.steps.push(:item(index))
     @visit_derived(first.plus(packing.item_position(items.shape.size, index).slot), items.shape)
     _ = @route.steps.pop()
@@ -123,10 +240,25 @@ fn Search.visit_items(edit self, first: Word, items: Items, from: Int, to: Int) 
 
 // Nearly all of a long search is spent in this loop, on entries that weren't written.
 fn Search.visit_entries(edit self, slot: Word, key_type: Scalar, value: Frozen<Shape>) {
+  claim @continues(old self)
+  claim every goal: Goal {
+    if (old self).owes_from_map(goal, slot, key_type, value) { @found.meets(goal) }
+  }
+
   mixer = mix.MapMixer(slot)
   candidates = @keys_of_type(key_type)
-  for key in candidates.value {
+  for at, key in candidates.value {
+    invariant @continues(old self)
+    invariant every goal: Goal {
+      if (old self).owes_from_map(goal, slot, key_type, value)
+          and goal.route.steps.get(@route.steps.size) is some(:key(done))
+          and candidates.value[..at].has(done) {
+        @found.meets(goal)
+      }
+    }
+
     entry = mixer.entry(key)
+    proof @entry_goals_are_near_or_derived(entry, value)
     if value.has_derived_slots or @written.may_follow(entry) {
       @route.steps.push(:key(key))
       @visit_value(entry, value)
@@ -136,6 +268,8 @@ fn Search.visit_entries(edit self, slot: Word, key_type: Scalar, value: Frozen<S
 }
 
 fn Search.keys_of_type(edit self, key_type: Scalar) -> Frozen<List<Word>> {
+  claim @continues(old self) and has_every_key(result.value, key_type, @known)
+
   @keys_by_type.get_or_insert_by(key_type, () => {
     if key_type.kind is :boolean { return Frozen.of([Word.of(0), Word.of(1)].list()) }
     Frozen.of(@known.all.filter(key => key_type.holds(key)).keys())

@@ -1,26 +1,6 @@
 // The terms that the search's helpers use in their claims, and the lemmas about them.
 part of search
 
-// How many slots into a value the steps from `at` on end. It's none if they go through a map or a
-// growing array, or stop short at a struct or a fixed array.
-spec fn slots_into(form: Form, steps: [Step], at: Int) -> Int? {
-  decreases steps.size - at
-
-  step = steps.get(at) else return if form is :record(_) | :fixed_array(_) { none } else { 0 }
-  match (form, step) {
-    (:record(fields), :field(index)) => {
-      field = try fields.get(index)
-      rest = try slots_into(field.shape.form, steps, at + 1)
-      field.position.slot + rest
-    }
-    (:fixed_array(items), :item(index)) if index < items.count => {
-      rest = try slots_into(items.shape.form, steps, at + 1)
-      packing.item_position(items.shape.size, index).slot + rest
-    }
-    else => none
-  }
-}
-
 proof fn stays_within(shape: Shape, steps: [Step], at: Int) {
   claim if slots_into(shape.form, steps, at) is some(distance) { 0 <= distance < shape.slots() }
   decreases steps.size - at
@@ -58,4 +38,212 @@ spec fn Hit.leads_to(self, target: Route, regions: [Region]) -> Bool {
 // Whether a region has been noted that puts `target` in the written slot at `index`.
 pub spec fn Found.has(self, index: Int, target: Route) -> Bool {
   @hits_by_slot.get(index) is some(hits) and any hit in hits { hit.leads_to(target, @regions) }
+}
+
+// A route, and the index of the written slot that it might end at.
+spec data Goal { route: Route, index: Int }
+
+spec fn Found.meets(self, goal: Goal) -> Bool { @has(goal.index, goal.route) }
+
+spec fn Search.scope(self) -> Scope {
+  Scope { known: @known, writes: @written.writes, reach: @reach }
+}
+
+// Only the findings have changed since `earlier`, and none has been lost.
+spec fn Search.continues(self, earlier: Search) -> Bool {
+  @route == earlier.route
+    and identical(@written, earlier.written)
+    and identical(@known, earlier.known)
+    and @reach == earlier.reach
+    and every goal: Goal {
+      if earlier.found.meets(goal) { @found.meets(goal) }
+    }
+}
+
+// Whether the goal has to be found somewhere in the value that's being searched.
+spec fn Search.owes(self, goal: Goal, slot: Word, shape: Frozen<Shape>) -> Bool {
+  starts_with(goal.route, @route)
+    and @written.slots.get(goal.index) is some(end)
+    and @scope().reaches(slot, shape, goal.route.steps, @route.steps.size, end)
+}
+
+// The same, for a goal that's in a region which is derived from that value.
+spec fn Search.owes_derived(self, goal: Goal, slot: Word, shape: Frozen<Shape>) -> Bool {
+  @owes(goal, slot, shape) and slots_into(shape.form, goal.route.steps, @route.steps.size) is none
+}
+
+// The same, for a goal that's derived from one of some items of the array that's being searched.
+spec fn Search.owes_from_items(
+  self,
+  goal: Goal,
+  first: Word,
+  items: Items,
+  from: Int,
+  to: Int,
+) -> Bool {
+  at = @route.steps.size
+  starts_with(goal.route, @route)
+    and goal.route.steps.get(at) is some(:item(index))
+    and from <= index < to
+    and @written.slots.get(goal.index) is some(end)
+    and @scope().reaches(item_slot(first, items, index), items.shape, goal.route.steps, at + 1, end)
+    and slots_into(items.shape.form, goal.route.steps, at + 1) is none
+}
+
+spec fn Search.has_searched(
+  self,
+  earlier: Search,
+  first: Word,
+  items: Items,
+  from: Int,
+  to: Int,
+) -> Bool {
+  every goal: Goal {
+    if earlier.owes_from_items(goal, first, items, from, to) { @found.meets(goal) }
+  }
+}
+
+// As `owes`, for the items of the growing array at `slot`.
+spec fn Search.owes_from_array(self, goal: Goal, slot: Word, items: Items) -> Bool {
+  at = @route.steps.size
+  starts_with(goal.route, @route)
+    and goal.route.steps.get(at) is some(:item(index))
+    and @written.slots.get(goal.index) is some(end)
+    and @scope().reaches(
+      item_slot(mix.first_item(slot), items, index),
+      items.shape,
+      goal.route.steps,
+      at + 1,
+      end,
+    )
+    and (slots_into(items.shape.form, goal.route.steps, at + 1) is not none
+      or @scope().is_likely(slot, items, index))
+}
+
+// As `owes`, for the entries of the map at `slot`.
+spec fn Search.owes_from_map(
+  self,
+  goal: Goal,
+  slot: Word,
+  key_type: Scalar,
+  value: Frozen<Shape>,
+) -> Bool {
+  at = @route.steps.size
+  starts_with(goal.route, @route)
+    and goal.route.steps.get(at) is some(:key(key))
+    and key_type.holds(key)
+    and (key_type.kind is :boolean or @known.all.has(key))
+    and @written.slots.get(goal.index) is some(end)
+    and @scope().reaches(mix.MapMixer(slot).entry(key), value, goal.route.steps, at + 1, end)
+}
+
+spec fn has_every_key(keys: [Word], key_type: Scalar, known: Keys) -> Bool {
+  every key: Word {
+    if key_type.holds(key) and (key_type.kind is :boolean or known.all.has(key)) { keys.has(key) }
+  }
+}
+
+spec fn covers(ranges: [(Int, Int)], index: Int) -> Bool {
+  any range in ranges { range.0 <= index < range.1 }
+}
+
+proof fn distances_add(first: Word, skipped: Int, end: Word) {
+  require 0 <= skipped <= written.max_span
+  claim if end.distance_from(first.plus(skipped)) <= written.max_span {
+    end.distance_from(first) == skipped + end.distance_from(first.plus(skipped))
+  }
+}
+
+// A route that needs no mixing ends within the value, and one that needs some is derived from it.
+proof fn plain_routes_end_nearby(
+  scope: Scope,
+  slot: Word,
+  shape: Frozen<Shape>,
+  steps: [Step],
+  at: Int,
+  end: Word,
+) {
+  claim if scope.reaches(slot, shape, steps, at, end) {
+    match slots_into(shape.form, steps, at) {
+      some(distance) => end.distance_from(slot) == distance
+      none => shape.has_derived_slots
+    }
+  }
+
+  decreases steps.size - at
+
+  if steps.get(at) is some(step) and (Place { slot, offset: 0, shape }).follow(step) is some(next) {
+    stays_within(next.shape, steps, at + 1)
+    match (shape.form, step) {
+      (:record(fields), :field(index)) => distances_add(slot, fields[index].position.slot, end)
+      (:fixed_array(items), :item(index)) =>
+        distances_add(slot, packing.item_position(items.shape.size, index).slot, end)
+      else => {}
+    }
+
+    plain_routes_end_nearby(scope, next.slot, next.shape, steps, at + 1, end)
+  }
+}
+
+proof fn Search.goals_are_near_or_derived(self, slot: Word, shape: Frozen<Shape>) {
+  spec at = @route.steps.size
+  claim every goal: Goal {
+    if @owes(goal, slot, shape) {
+      match slots_into(shape.form, goal.route.steps, at) {
+        some(distance) =>
+          @written.slots[goal.index].distance_from(slot) == distance and distance < shape.slots()
+        none => shape.has_derived_slots
+      }
+    }
+  } by {
+    stays_within(shape, goal.route.steps, at)
+    plain_routes_end_nearby(@scope(), slot, shape, goal.route.steps, at, @written.slots[goal.index])
+  }
+}
+
+proof fn Search.item_goals_are_near_or_derived(self, slot: Word, items: Items) {
+  require items.count == packing.max_items
+
+  spec first = mix.first_item(slot)
+  claim every goal: Goal {
+    if @owes_from_array(goal, slot, items) {
+      match slots_into(:fixed_array(items), goal.route.steps, @route.steps.size) {
+        some(distance) =>
+          @written.slots[goal.index].distance_from(first) == distance and distance < items.slots()
+        none => items.shape.has_derived_slots
+      }
+    }
+  } by {
+    if goal.route.steps.get(@route.steps.size) is some(:item(index)) {
+      stays_within(items.shape, goal.route.steps, @route.steps.size + 1)
+      plain_routes_end_nearby(
+        @scope(),
+        item_slot(first, items, index),
+        items.shape,
+        goal.route.steps,
+        @route.steps.size + 1,
+        @written.slots[goal.index],
+      )
+    }
+  }
+}
+
+proof fn Search.entry_goals_are_near_or_derived(self, entry: Word, value: Frozen<Shape>) {
+  spec at = @route.steps.size + 1
+  claim every goal: Goal {
+    if @written.slots.get(goal.index) is some(end)
+        and @scope().reaches(entry, value, goal.route.steps, at, end) {
+      value.has_derived_slots or end.distance_from(entry) < packing.max_slots
+    }
+  } by {
+    stays_within(value, goal.route.steps, at)
+    plain_routes_end_nearby(
+      @scope(),
+      entry,
+      value,
+      goal.route.steps,
+      at,
+      @written.slots[goal.index],
+    )
+  }
 }

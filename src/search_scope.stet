@@ -1,0 +1,80 @@
+// What the search has to find. This is only used in claims, and says nothing of how it's found.
+part of search
+
+pub spec data Scope { known: Keys, writes: List<Write>, reach: Int }
+
+// Whether `route` names a variable at `slot`, by known keys and items that are within reach.
+pub spec fn Scope.has(self, route: Route, slot: Word, declared: Layout) -> Bool {
+  declared.modules.get(route.module) is some(module)
+    and @reaches(module.base, module.shape, route.steps, 0, slot)
+}
+
+// The same, for the steps from `at` on, which start from the value at `slot` and arrive at `end`.
+spec fn Scope.reaches(
+  self,
+  slot: Word,
+  shape: Frozen<Shape>,
+  steps: [Step],
+  at: Int,
+  end: Word,
+) -> Bool {
+  decreases steps.size - at
+
+  step = steps.get(at) else return slot == end and shape.form is not :record(_) | :fixed_array(_)
+  next = Place { slot, offset: 0, shape }.follow(step) else return false
+  is_tried = match (shape.form, step) {
+    (:mapping(key_type, _), :key(key)) => key_type.kind is :boolean or @known.all.has(key)
+    (:growing_array(items), :item(index)) =>
+      slots_into(items.shape.form, steps, at + 1) is not none or @is_likely(slot, items, index)
+    else => true
+  }
+
+  is_tried and @reaches(next.slot, next.shape, steps, at + 1, end)
+}
+
+// Whether an item of the growing array at `slot` is searched for the maps and arrays inside it.
+spec fn Scope.is_likely(self, slot: Word, items: Items, index: ItemIndex) -> Bool {
+  index < @reach
+    or @known.all.has(Word.of(u64(index)))
+    or @is_near_an_end(slot, index)
+    or @is_written(mix.first_item(slot), items, index)
+}
+
+// Whether the index is just below a length that the array at `slot` had before or after a write.
+spec fn Scope.is_near_an_end(self, slot: Word, index: Int) -> Bool {
+  any write in @writes {
+    write.slot == slot
+      and (0 < shapes.length_in(write.before) - index <= @reach
+        or 0 < shapes.length_in(write.after) - index <= @reach)
+  }
+}
+
+spec fn Scope.is_written(self, first: Word, items: Items, index: ItemIndex) -> Bool {
+  any write in @writes {
+    write.slot.distance_from(item_slot(first, items, index)) < items.shape.slots()
+  }
+}
+
+spec fn item_slot(first: Word, items: Items, index: ItemIndex) -> Word {
+  first.plus(packing.item_position(items.shape.size, index).slot)
+}
+
+// How many slots into a value the steps from `at` on end. It's none if they go through a map or a
+// growing array, or stop short at a struct or a fixed array.
+spec fn slots_into(form: Form, steps: [Step], at: Int) -> Int? {
+  decreases steps.size - at
+
+  step = steps.get(at) else return if form is :record(_) | :fixed_array(_) { none } else { 0 }
+  match (form, step) {
+    (:record(fields), :field(index)) => {
+      field = try fields.get(index)
+      rest = try slots_into(field.shape.form, steps, at + 1)
+      field.position.slot + rest
+    }
+    (:fixed_array(items), :item(index)) if index < items.count => {
+      rest = try slots_into(items.shape.form, steps, at + 1)
+      packing.item_position(items.shape.size, index).slot + rest
+    }
+    else => none
+  }
+}
