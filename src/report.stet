@@ -49,6 +49,21 @@ pub fn explain<E>(
   reach: search.Reach,
   print: fn([u8]) fails E,
 ) -> Totals {
+  // Each write is explained with every variable that's in scope at its slot, and no other slot's.
+  spec scope = search.Scope { known, writes: all, reach }
+  claim before Reporter.add_write(_, write, claims, explanation) {
+    write == all.get(Reporter.add_write.calls.size)
+      and explanation == attribution.explain(write, claims)
+      and (every owner in claims { owner.route.locate(declared)?.slot == write.slot })
+      and every route: Route {
+        if scope.has(route, write.slot, declared) {
+          any owner in claims { owner.route == route }
+        }
+      }
+  }
+
+  claim if succeeds { Reporter.add_write.calls.size == all.size }
+
   written = WrittenSlots(all)
   found = search.run(declared, known, written, reach)
   var reporter = Reporter { declared, known, written }

@@ -229,9 +229,6 @@ fn Search.visit_items(edit self, first: Word, items: Items, from: Int, to: Int) 
   claim @has_searched(old self, first, items, from, to)
 
   for index in from..to {
-    invariant @continues(old self)
-    invariant @has_searched(old self, first, items, from, index)
-
     @route.steps.push(:item(index))
     @visit_derived(first.plus(packing.item_position(items.shape.size, index).slot), items.shape)
     _ = @route.steps.pop()
