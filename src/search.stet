@@ -273,7 +273,7 @@ fn Search.keys_of_type(edit self, key_type: Scalar) -> Frozen<List<Word>> {
   })
 }
 
-// Lists the claims on one of the written slots, in the order of the declarations.
+// Lists the claims on one of the written slots, a region at a time, in the order of the search.
 pub fn Found.claims_on(self, index: Int, slot: Word, declared: Layout) -> List<Claim> {
   claim every made in result {
     made.route.locate(declared) is some(place) and place.slot == slot

@@ -7,8 +7,10 @@ A type is ("scalar", name, width), ("struct", name, fields), ("fixed", item, cou
 """
 import collections
 import difflib
+import itertools
 import os
 import random
+import re
 import subprocess
 import sys
 
@@ -16,19 +18,32 @@ WORD = 2**256
 GROWING_SLOTS = 8  # Only this many of a growing array's slots are listed, and written.
 SCALARS = [("scalar", name, width) for name, width in [
     ("bool", 1), ("address", 20), ("u8", 1), ("u24", 3), ("u96", 12), ("u128", 16), ("u256", 32),
-    ("i8", 1), ("i88", 11), ("i256", 32), ("bytes2", 2), ("bytes31", 31)]]
+    ("i8", 1), ("i88", 11), ("i256", 32), ("bytes2", 2), ("bytes31", 31), ("bytes32", 32)]]
 KEYS = [0, 1, 200, 0xA11CE << 130, WORD - 1, WORD - 300]
+MULTIPLIER = 0x9E3779B97F4A7C15
 
-# `scalar` is none for a map's own slot. `indexes` pairs each growing array's slot with an index.
-Leaf = collections.namedtuple("Leaf", "module name offset scalar indexes")
+# `scalar` is none for a map's own slot, which has a `key_type`. `indexes` pairs each growing
+# array's slot with an index. `region` numbers the module, map entry or array's items that it's in.
+Leaf = collections.namedtuple("Leaf", "module name offset scalar key_type indexes region")
+regions = itertools.count()
 
 
 def stir(word, seed):
     limbs, last = [(word >> 64 * i) % 2**64 for i in range(4)], 0
     for i in [0, 1, 2, 3, 0, 1, 2, 3]:
-        product = (limbs[i] + last + seed) * 0x9E3779B97F4A7C15 % 2**64
+        product = (limbs[i] + last + seed) * MULTIPLIER % 2**64
         last = limbs[i] = product ^ (product >> 32)
     return sum(limb << 64 * i for i, limb in enumerate(limbs))
+
+
+def forge(map_slot, target):
+    """Returns the key whose entry is at `target`."""
+    limbs = [(target >> 64 * i) % 2**64 for i in range(4)]
+    for step in reversed(range(8)):
+        product = limbs[step % 4] ^ (limbs[step % 4] >> 32)
+        last = limbs[(step - 1) % 4] if step else 0
+        limbs[step % 4] = (product * pow(MULTIPLIER, -1, 2**64) - last - 3) % 2**64
+    return sum(limb << 64 * i for i, limb in enumerate(limbs)) ^ stir(map_slot, 2)
 
 
 def pack(types):
@@ -51,14 +66,15 @@ def parts(of):
     return [(f"[{i}]", of[1]) for i in range(of[2])] if of[0] == "fixed" else []
 
 
-def show(scalar, value):
+def show(scalar, value, keys):
+    """`keys` maps each known key to its name, or to none."""
     _, name, width = scalar
     value %= 256**width
     if name == "bool":
         return {0: "false", 1: "true"}.get(value, f"invalid(0x{value:02x})")
     if name[0] == "i":
         return str(value - 256**width if value >= 256**width // 2 else value)
-    return str(value) if name[0] == "u" else f"0x{value:0{2 * width}x}"
+    return str(value) if name[0] == "u" else keys.get(value) or f"0x{value:0{2 * width}x}"
 
 
 def keys_for(scalar, keys):
@@ -76,16 +92,18 @@ def leaves(of, slot, leaf, keys, array_start=None):
     if of[0] == "scalar":
         yield slot, leaf._replace(scalar=of)
     elif of[0] == "map":
-        yield slot, leaf
+        yield slot, leaf._replace(key_type=of[1])
         for key in keys_for(of[1], keys):
-            entry = leaf._replace(name=f"{leaf.name}[{show(of[1], key)}]")
+            entry = leaf._replace(name=f"{leaf.name}[{show(of[1], key, keys)}]",
+                                  region=next(regions))
             yield from leaves(of[2], stir(stir(slot, 2) ^ key, 3), entry, keys)
     elif of[0] == "growing":
         yield slot, leaf._replace(name=leaf.name + ".length", scalar=("scalar", "u32", 4))
-        first = stir(slot, 1)
+        first, region = stir(slot, 1), next(regions)
         count = GROWING_SLOTS * (32 if of[1][0] == "scalar" else 1)
         for i, (distance, offset) in enumerate(pack([of[1]] * count)[0]):
-            item = Leaf(leaf.module, f"{leaf.name}[{i}]", offset, None, leaf.indexes + [(slot, i)])
+            item = leaf._replace(name=f"{leaf.name}[{i}]", offset=offset, region=region,
+                                 indexes=leaf.indexes + [(slot, i)])
             yield from leaves(of[1], first + distance, item, keys, first)
     else:
         for (name, each), (distance, offset) in zip(parts(of), pack([p for _, p in parts(of)])[0]):
@@ -96,7 +114,8 @@ def leaves(of, slot, leaf, keys, array_start=None):
 def storage(modules, keys):
     slots = collections.defaultdict(list)
     for base, module in modules:
-        for slot, leaf in leaves(module, base, Leaf(module[1], module[1], 0, None, []), keys):
+        root = Leaf(module[1], module[1], 0, None, None, [], next(regions))
+        for slot, leaf in sorted(leaves(module, base, root, keys), key=lambda x: x[1].region):
             slots[slot].append(leaf)
     return slots
 
@@ -105,7 +124,7 @@ def byte_range(offset, width):
     return f"byte {offset}" if width == 1 else f"bytes {offset}-{offset + width - 1}"
 
 
-def report(slots, writes):
+def report(slots, writes, keys):
     out, contested, last, changes, stray_bytes, warnings = [], set(), {}, 0, 0, 0
     for line, (slot, old, new) in enumerate(writes, 1):
         name = slot if slot < 2**32 else f"0x{slot:064x}"
@@ -114,6 +133,9 @@ def report(slots, writes):
         if len(modules) > 1:
             contested.add(slot)
             out.append("  !! contested: claimed by " + " and ".join(modules))
+        elif len({leaf.region for leaf in slots[slot]}) > 1:
+            contested.add(slot)
+            out.append(f"  !! contested: variables of {modules[0]} collide here")
 
         stray = {at for at in range(32) if ((old ^ new) >> 8 * at) % 256}
         for leaf in slots[slot]:
@@ -122,7 +144,7 @@ def report(slots, writes):
                     out.append(f"  {leaf.name}: a map, which reserves this slot")
                 continue
             stray -= set(range(leaf.offset, leaf.offset + leaf.scalar[2]))
-            was, now = (show(leaf.scalar, value >> 8 * leaf.offset) for value in (old, new))
+            was, now = (show(leaf.scalar, value >> 8 * leaf.offset, keys) for value in (old, new))
             where = f"({leaf.scalar[1]}, {byte_range(leaf.offset, leaf.scalar[2])})"
             if was != now:
                 changes += 1
@@ -139,7 +161,7 @@ def report(slots, writes):
         stray_bytes += len(stray)
         for start in sorted(at for at in stray if at - 1 not in stray):
             width = next(n for n in range(1, 33) if start + n not in stray)
-            was, now = (show(("scalar", "bytes", width), n >> 8 * start) for n in (old, new))
+            was, now = (show(("scalar", "bytes", width), n >> 8 * start, {}) for n in (old, new))
             out.append(f"  ?? unexplained {byte_range(start, width)}: {was} -> {now}")
         if slot in last and last[slot][1] != old:
             warnings += 1
@@ -179,7 +201,17 @@ def random_fields(depth, declarations):
     return [(name, each) for name, (each, _) in fields], "{ " + body + " }"
 
 
+def forge_collisions(slots):
+    """Returns a few keys that put an entry on, or just below, a slot in use, and those slots."""
+    maps = [slot for slot, here in slots.items()
+            if any(leaf.key_type and leaf.key_type[2] == 32 for leaf in here)]
+    targets = random.choices(list(slots), k=2) if maps else []
+    return [forge(random.choice(maps), (slot - random.choice([0, 0, 1])) % WORD)
+            for slot in targets], targets
+
+
 def check(seed):
+    """Returns the report."""
     random.seed(seed)
     declarations, modules = [], []
     for name in "ABC"[:random.randint(1, 3)]:
@@ -189,27 +221,44 @@ def check(seed):
         modules.append((base, ("struct", name, fields)))
 
     # The contract uses every key, and the auditor knows only some.
-    known = random.sample(KEYS, 4)
-    targets, values, writes = list(storage(modules, KEYS)) + [7, 2**100], {}, []
-    for slot in random.choices(targets, k=40):
-        old = random.choice([0, 2, random.getrandbits(256)] + [values.get(slot, 1)] * 6)
+    used = storage(modules, dict.fromkeys(KEYS))
+    forged, collisions = forge_collisions(used)
+    known = {key: random.choice([None, f"key{n}"])
+             for n, key in enumerate(random.sample(KEYS, 4) + forged)}
+    values, writes = {}, []
+    for slot in random.choices(list(used) + [7, 2**100], k=40) + collisions:
+        old = random.choice([0, 2, random.getrandbits(256), random.choice(KEYS)]
+                            + [values.get(slot, 1)] * 6)
         flips = [random.randrange(256) << 8 * random.randrange(32) for _ in range(2)]
         values[slot] = old ^ random.choice([0, 1, random.getrandbits(256), flips[0] | flips[1]])
         writes.append((slot, old, values[slot]))
 
-    for name, lines in [("layout", declarations), ("keys", map(hex, known + known)),
+    key_lines = [*map(hex, known), *(f"{name} = {key}" if name else str(key)
+                                     for key, name in known.items())]
+    for name, lines in [("layout", declarations), ("keys", key_lines),
                         ("writes", (f"{s:#x} {old} {new:#x}" for s, old, new in writes))]:
         with open(name, "w") as file:
             file.write("\n".join(lines))
     command = [os.environ["PROGRAM"], "explain", "layout", "writes", "-k", "keys",
                "--reach", str(GROWING_SLOTS)]
     actual = subprocess.run(command, capture_output=True, text=True)
-    expected, exit_code = report(storage(modules, known), writes)
+    expected, exit_code = report(storage(modules, known), writes, known)
     if (actual.stdout.splitlines(), actual.returncode) != (expected, exit_code):
         difference = difflib.unified_diff(expected, actual.stdout.splitlines(), lineterm="")
         sys.exit("\n".join([f"seed {seed} exited with {actual.returncode}: {actual.stderr}",
                             *declarations, *difference]))
+    return actual.stdout
 
 
-for seed in range(600):
-    check(seed)
+# Each of these is rare, so make sure that the contracts still draw it.
+RARE = {
+    "a collision within a module": r"collide here",
+    "a collision with a map's own slot": r"collide here\n.*: a map, which",
+    "a named key": r"\[key\d\]",
+    "a named value": r" key\d ",
+}
+
+reports = [check(seed) for seed in range(600)]
+for case, pattern in RARE.items():
+    count = sum(bool(re.search(pattern, text)) for text in reports)
+    assert count >= 10, f"only {count} reports have {case}"
