@@ -1,8 +1,8 @@
 #!/usr/bin/env python3
 """Compares whole reports with a slow, plain model of the machine, on random contracts.
 
-The model lists every variable that the keys lead to, and then looks each write up in that list.
-A type is ("scalar", name, width), ("struct", name, fields), ("fixed", item, count),
+The model lists every variable that README.md says is searched for, and then looks each write up in
+that list. A type is ("scalar", name, width), ("struct", name, fields), ("fixed", item, count),
 ("growing", item) or ("map", key, value).
 """
 import collections
@@ -15,7 +15,9 @@ import subprocess
 import sys
 
 WORD = 2**256
-GROWING_SLOTS = 8  # Only this many of a growing array's slots are listed, and written.
+MAX_ITEMS = 2**32
+INDEXES = [*range(10), 31, 32, 199, 200, 255, 256, 491, 492, 497, 499, 500, 999, MAX_ITEMS - 1]
+LENGTHS = [0, 2, 500, 1000, MAX_ITEMS - 1]
 SCALARS = [("scalar", name, width) for name, width in [
     ("bool", 1), ("address", 20), ("u8", 1), ("u24", 3), ("u96", 12), ("u128", 16), ("u256", 32),
     ("i8", 1), ("i88", 11), ("i256", 32), ("bytes2", 2), ("bytes31", 31), ("bytes32", 32)]]
@@ -85,10 +87,33 @@ def keys_for(scalar, keys):
     return [key for key in keys if (key + bias) % WORD < 256**width]
 
 
-def leaves(of, slot, leaf, keys, array_start=None):
+def item_pattern(item):
+    """Items repeat a pattern. Returns the offsets of the items in it, and its number of slots."""
+    if item[0] != "scalar":
+        return [0], pack([item])[1]
+    return [offset for slot, offset in pack([item] * 32)[0] if slot == 0], 1
+
+
+def lengths_at(slot, writes):
+    return [n % 2**32 for write in writes if write[0] == slot for n in write[1:]]
+
+
+def searched_items(slot, item, keys, writes, reach):
+    indexes = {*range(reach), *keys}
+    for length in lengths_at(slot, writes):
+        indexes.update(range(length - reach, length))
+    offsets, slots = item_pattern(item)
+    first = stir(slot, 1)
+    for written, _, _ in writes:
+        start = (written - first) % WORD // slots * len(offsets)
+        if start < MAX_ITEMS:
+            indexes.update(range(start, start + len(offsets)))
+    return sorted(index for index in indexes if 0 <= index < MAX_ITEMS)
+
+
+def leaves(of, slot, leaf, keys, pick_items):
+    """`pick_items` gives the indexes to list, from a growing array's slot and its item's type."""
     slot %= WORD
-    if array_start is not None and (slot - array_start) % WORD >= GROWING_SLOTS:
-        return
     if of[0] == "scalar":
         yield slot, leaf._replace(scalar=of)
     elif of[0] == "map":
@@ -96,26 +121,28 @@ def leaves(of, slot, leaf, keys, array_start=None):
         for key in keys_for(of[1], keys):
             entry = leaf._replace(name=f"{leaf.name}[{show(of[1], key, keys)}]",
                                   region=next(regions))
-            yield from leaves(of[2], stir(stir(slot, 2) ^ key, 3), entry, keys)
+            yield from leaves(of[2], stir(stir(slot, 2) ^ key, 3), entry, keys, pick_items)
     elif of[0] == "growing":
         yield slot, leaf._replace(name=leaf.name + ".length", scalar=("scalar", "u32", 4))
         first, region = stir(slot, 1), next(regions)
-        count = GROWING_SLOTS * (32 if of[1][0] == "scalar" else 1)
-        for i, (distance, offset) in enumerate(pack([of[1]] * count)[0]):
+        offsets, slots = item_pattern(of[1])
+        for i in pick_items(slot, of[1]):
+            distance, offset = i // len(offsets) * slots, offsets[i % len(offsets)]
             item = leaf._replace(name=f"{leaf.name}[{i}]", offset=offset, region=region,
                                  indexes=leaf.indexes + [(slot, i)])
-            yield from leaves(of[1], first + distance, item, keys, first)
+            yield from leaves(of[1], first + distance, item, keys, pick_items)
     else:
         for (name, each), (distance, offset) in zip(parts(of), pack([p for _, p in parts(of)])[0]):
             part = leaf._replace(name=leaf.name + name, offset=offset)
-            yield from leaves(each, slot + distance, part, keys, array_start)
+            yield from leaves(each, slot + distance, part, keys, pick_items)
 
 
-def storage(modules, keys):
+def storage(modules, keys, pick_items):
     slots = collections.defaultdict(list)
     for base, module in modules:
         root = Leaf(module[1], module[1], 0, None, None, [], next(regions))
-        for slot, leaf in sorted(leaves(module, base, root, keys), key=lambda x: x[1].region):
+        found = leaves(module, base, root, keys, pick_items)
+        for slot, leaf in sorted(found, key=lambda pair: pair[1].region):
             slots[slot].append(leaf)
     return slots
 
@@ -150,7 +177,7 @@ def report(slots, writes, keys):
                 changes += 1
                 out.append(f"  {leaf.name}: {was} -> {now}  {where}")
                 for array, index in leaf.indexes:
-                    lengths = [n % 2**32 for write in writes if write[0] == array for n in write[1:]]
+                    lengths = lengths_at(array, writes)
                     if lengths and index >= max(lengths):
                         warnings += 1
                         out.append(f"    !! item {index} is past the end: "
@@ -220,8 +247,8 @@ def check(seed):
         declarations.append(f"module {name} at {base} {body}")
         modules.append((base, ("struct", name, fields)))
 
-    # The contract uses every key, and the auditor knows only some.
-    used = storage(modules, dict.fromkeys(KEYS))
+    # The contract uses every key and items far and near, and the auditor searches only some.
+    used = storage(modules, dict.fromkeys(KEYS), lambda *_: random.sample(INDEXES, 8))
     forged, collisions = forge_collisions(used)
     known = {key: random.choice([None, f"key{n}"])
              for n, key in enumerate(random.sample(KEYS, 4) + forged)}
@@ -232,6 +259,9 @@ def check(seed):
         flips = [random.randrange(256) << 8 * random.randrange(32) for _ in range(2)]
         values[slot] = old ^ random.choice([0, 1, random.getrandbits(256), flips[0] | flips[1]])
         writes.append((slot, old, values[slot]))
+        arrays = [array for leaf in used.get(slot, []) for array, _ in leaf.indexes]
+        if arrays and random.random() < 0.2:
+            writes.append((random.choice(arrays), *random.sample(LENGTHS, 2)))
 
     key_lines = [*map(hex, known), *(f"{name} = {key}" if name else str(key)
                                      for key, name in known.items())]
@@ -239,10 +269,13 @@ def check(seed):
                         ("writes", (f"{s:#x} {old} {new:#x}" for s, old, new in writes))]:
         with open(name, "w") as file:
             file.write("\n".join(lines))
+    reach = random.choice([0, 3, 8, 8])
     command = [os.environ["PROGRAM"], "explain", "layout", "writes", "-k", "keys",
-               "--reach", str(GROWING_SLOTS)]
+               "--reach", str(reach)]
     actual = subprocess.run(command, capture_output=True, text=True)
-    expected, exit_code = report(storage(modules, known), writes, known)
+    searched = storage(modules, known,
+                       lambda slot, item: searched_items(slot, item, known, writes, reach))
+    expected, exit_code = report(searched, writes, known)
     if (actual.stdout.splitlines(), actual.returncode) != (expected, exit_code):
         difference = difflib.unified_diff(expected, actual.stdout.splitlines(), lineterm="")
         sys.exit("\n".join([f"seed {seed} exited with {actual.returncode}: {actual.stderr}",
@@ -254,6 +287,8 @@ def check(seed):
 RARE = {
     "a collision within a module": r"collide here",
     "a collision with a map's own slot": r"collide here\n.*: a map, which",
+    "the last item of an array": r"\[4294967295\]",
+    "an entry or an item inside an item near an array's end": r"\[49\d\].*\[",
     "a named key": r"\[key\d\]",
     "a named value": r" key\d ",
 }
