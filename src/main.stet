@@ -53,8 +53,10 @@ fn lost_output(cause: io.Error) -> Failure {
 }
 
 fn read_layout(file: cli.File) -> Layout {
-  text = io.read_text(file.path()) catch e { fail bad_input("{e.unquoted()}") }
-  layout.parse(text) catch e {
+  contents = io.read(file.path()) catch e { fail bad_input("{e.unquoted()}") }
+
+  // Outside a comment, the parser refuses a byte that isn't UTF-8, and can say where it is.
+  layout.parse(contents.utf8_lossy()) catch e {
     fail bad_input("{file.path()}:{e.line}:{e.column}: {e.message}")
   }
 }

@@ -111,6 +111,15 @@ test "a missing or malformed layout is refused" with scenarios {
   })
 }
 
+test "a byte that isn't UTF-8 is refused with its place, unless it's in a comment" with scenarios {
+  with_tool(() => {
+    write_file("bad", concat(["module A \{\n  caf", [0xe9], ": u8\n}"]))
+    expect run_command("layout bad") == refusal("bad:2:6: expected `:`")
+    write_file("good", concat(["module A \{ x: u8 }  # caf", [0xe9]]))
+    expect run_command("layout good").exit_code == 0
+  })
+}
+
 test "locate prints each name's place, or nothing if one is wrong" with scenarios {
   with_tool(() => {
     write_file("keys", "ann = 0xa1\n")
