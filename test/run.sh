@@ -25,5 +25,17 @@ expect_text out 'x: u8 at slot 0, byte 0'
 expect_exit 2 "$PROGRAM" layout missing
 expect_text err 'no such file or folder'
 
+# A report that was cut short mustn't pass for a whole one.
+to_full_disk() { "$@" > /dev/full; }
+echo '0 0 1' > writes
+if [ -w /dev/full ]; then
+  for command in 'explain one writes' 'layout one' 'locate one A.x'; do
+    expect_exit 3 to_full_disk "$PROGRAM" $command
+    expect_text err 'the output is incomplete'
+  done
+fi
+
+expect_exit 2 "$PROGRAM" explain one writes --reach -1
+
 expect_exit 0 "$PROGRAM" --help
 expect_text out usage
