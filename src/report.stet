@@ -91,6 +91,21 @@ pub fn explain<E>(
 }
 
 fn Reporter.add_write(edit self, write: Write, claims: [Claim], explanation: Explanation) {
+  // Every finding and every unexplained run gets its line, once and in order.
+  claim (Reporter.add_contest called) == explanation.is_contested
+  claim Reporter.add_claim.calls.size == explanation.findings.size
+  claim before Reporter.add_claim(_, shown, owner, is_changed) {
+    explanation.findings.get(Reporter.add_claim.calls.size) is some(found)
+      and shown == write
+      and owner == claims.get(found.index)
+      and is_changed == found.is_changed
+  }
+
+  claim Reporter.add_unexplained.calls.size == explanation.unexplained.size
+  claim before Reporter.add_unexplained(_, shown, run) {
+    shown == write and run == explanation.unexplained.get(Reporter.add_unexplained.calls.size)
+  }
+
   @totals.writes += 1
   @out.add("line {write.line_number}: slot ")
   write.slot.add_as_slot(edit @out)
@@ -112,6 +127,15 @@ fn Reporter.add_contest(edit self, claims: [Claim]) {
 }
 
 fn Reporter.add_claim(edit self, write: Write, owner: Claim, is_changed: Bool) {
+  claim Route.add_name called and (Reporter.add_values called) == (owner.role is not :map_root)
+  claim before Route.add_name(route, _, _, _) { route == owner.route }
+  claim before Reporter.add_values(_, shown, offset, scalar, shows_change) {
+    shown == write
+      and offset == owner.offset
+      and scalar == owner.scalar()
+      and shows_change == is_changed
+  }
+
   @out.add("  ")
   owner.route.add_name(@declared, @known, edit @out)
   scalar = owner.scalar() else return @out.add(": a map, which reserves this slot\n")

@@ -31,6 +31,17 @@ test "a packed slot shows just the fields that changed" {
     ]
 }
 
+test "every run of unexplained bytes is listed, however many there are" {
+  alternate = Word { limbs: [0x0001_0001_0001_0001; 4] }
+  write = Write { line_number: 1, slot: Word.of(9), before: Word.of(0), after: alternate }
+  var out = List<u8>()
+  declared = layout.parse(`module A { x: u8 }`)
+  totals = explain(declared, Keys.new(), [write], 0, piece => out.extend(piece))
+  expect totals.unexplained_bytes == 16
+  expect out.lines().map(line => line.utf8_lossy())[1..17]
+    == List.filled_by(16, n => "  ?? unexplained byte {2 * n}: 0x00 -> 0x01")
+}
+
 test "a contested slot shows every claim, and counts once" {
   declared = `module A { x: u8, y: u8 } module B { list: [u8] } module C { votes: map<u8, u8> }`
   lines = report_for(declared, "", [("0", 0x105, 0x205), ("0", 0x205, 0x305)])
