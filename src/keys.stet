@@ -20,6 +20,13 @@ pub table KeyError | message: Str {
 pub fn Keys.new() -> Keys { Keys { all: Set(), names: Map(), by_name: Map() } }
 
 pub fn Keys.add_line(edit self, line: [u8]) {
+  // A line that's accepted adds its key, unless it's blank, and no key is ever dropped.
+  spec listed = line.cut('#').0.trim()
+  claim every key in old @all { @all.has(key) }
+  claim if succeeds and listed.size > 0 {
+    parse_value((listed.cut('=').1 else listed).trim()) is some(key) and @all.has(key)
+  }
+
   content = line.cut('#').0.trim()
   if content.is_empty() { return }
 

@@ -109,6 +109,16 @@ pub fn scalar_named(name: Str) -> Scalar? { scalars_by_name.get(name) }
 
 // Whether `key` is a value of this type. A negative one fills the whole word with its sign.
 pub fn Scalar.holds(self, key: Word) -> Bool {
+  claim result == match @kind {
+    :boolean => key.number() < 2
+    :signed => every at in @width..32 {
+      key.byte(at) == if key.byte(@width - 1) >= 128 { 255 } else { 0 }
+    }
+    :address | :unsigned | :raw_bytes => every at in @width..32 { key.byte(at) == 0 }
+  }
+
+  proof word.bytes_decide_word(key.sign_extended(@width), key)
+  proof word.bytes_decide_word(key.field(0, @width), key)
   match @kind {
     :boolean => key.is_below(Word.of(2))
     :signed => key.sign_extended(@width) == key

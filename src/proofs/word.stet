@@ -15,6 +15,10 @@ pub proof fn number_from_bytes(word: Word) {
   limb_from_bytes(word.limbs[0], word.bytes(), 0)
 }
 
+pub proof fn bytes_decide_word(a: Word, b: Word) {
+  claim (a == b) == every at in 0..32 { a.byte(at) == b.byte(at) }
+}
+
 proof fn zeros_add_nothing(bytes: [u8], width: Int) {
   require 0 <= width <= bytes.size, every at in width..bytes.size { bytes[at] == 0 }
   claim little_endian(bytes) == little_endian(bytes[..width])
