@@ -57,6 +57,10 @@ test "a slot is shared even if the bytes aren't" {
   ]
 }
 
+test "modules with the same variables still share their slots" {
+  expect list(layout.parse(`module A { x: u8 } module B { x: u8 }`)).text.count("!!") == 2
+}
+
 // The bases lie on both sides of the point where slot numbers wrap around.
 test "two modules share slots just when their ranges meet" {
   a = each(0..7)

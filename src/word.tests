@@ -52,6 +52,14 @@ test "a sign fills the rest of the word" {
   expect Word.of(0x8000).sign_extended(2) == Word.of(32768).negated()
 }
 
+test "a slot is shown in decimal below 2^32, and in hex from there on" {
+  var below = "", above = ""
+  Word.of((1 << 32) - 1).add_as_slot(edit below)
+  Word.of(1 << 32).add_as_slot(edit above)
+  expect below == "4294967295"
+  expect above == "0x" + "0".repeat(55) + "100000000"
+}
+
 test "slot numbers wrap around" {
   expect Word.of(1).negated().plus(3) == Word.of(2)
   expect Word.of(2).minus(Word.of(1).negated()).to_int() == 3
