@@ -86,6 +86,20 @@ test "one bad write stops the whole report" with scenarios {
   })
 }
 
+test "a comment ends at a CR, and doesn't hide the writes below it" with scenarios {
+  with_tool(() => {
+    expect run_command("explain token -", input: "# SLOT OLD NEW\r9 0 1\r") == CommandResult {
+      exit_code: 1,
+      stdout: """
+        line 2: slot 9
+          ?? unexplained byte 0: 0x00 -> 0x01
+        1 write, 0 named changes, 1 unexplained byte, 0 contested slots, 0 warnings
+
+        """,
+    }
+  })
+}
+
 test "layout lists the variables, and exits with 1 if modules share a slot" with scenarios {
   with_tool(() => {
     expect run_command("layout token") == CommandResult {
