@@ -1,5 +1,5 @@
 // These tests run the real main on a simulated machine.
-import server/scenarios { CommandResult, run_command, start_command, write_file }
+import server/scenarios { CommandResult, read_file, run_command, start_command, write_file }
 
 const token = `module Token { owner: address, paused: bool, balances: map<address, u256> }`
 
@@ -96,6 +96,55 @@ test "a comment ends at a CR, and doesn't hide the writes below it" with scenari
         1 write, 0 named changes, 1 unexplained byte, 0 contested slots, 0 warnings
 
         """,
+    }
+  })
+}
+
+table LineBreak | written: Str {
+  lf            | "\n"
+  cr_lf         | "\r\n"
+  cr            | "\r"
+  cr_cr_lf      | "\r\r\n"
+}
+
+data LineEnd { has_comment: Bool, line_break: LineBreak, has_blank_after: Bool }
+
+fn LineEnd.breaks(self) -> Int {
+  if @has_blank_after { 2 } else { 1 }
+}
+
+fn file_of(lines: [Str; 2], ends: [LineEnd; 2]) -> Text {
+  var text = ""
+  for at, end in ends {
+    text.add(lines[at])
+    if end.has_comment { text.add(" # a note") }
+    text.add(end.line_break.written.repeat(end.breaks()))
+  }
+
+  text
+}
+
+test "every line of each file is read and counted, however it ends" (ends: [LineEnd; 2])
+    with scenarios {
+  with_tool(() => {
+    write_file("layout", file_of([`module A { x: address }`, `module B { y: address }`], ends))
+    write_file("keys", file_of(["ann = 1", "bob = 2"], ends))
+    write_file("writes", file_of(["0 1 2", "9 0 0"], ends))
+    expect run_command("explain layout writes -k keys").stdout.lines() == [
+      "line 1: slot 0",
+      "  !! contested: claimed by A and B",
+      "  A.x: ann -> bob  (address, bytes 0-19)",
+      "  B.y: ann -> bob  (address, bytes 0-19)",
+      "line {1 + ends[0].breaks()}: slot 9, no change",
+      "2 writes, 2 named changes, 0 unexplained bytes, 1 contested slot, 0 warnings",
+    ]
+
+    // They're read in the opposite order, so each new mistake is the first to be found.
+    for name in ["writes", "keys", "layout"] {
+      write_file(name, ((read_file(name) else panic("it was just written")).bytes) + "?")
+      result = run_command("explain layout writes -k keys")
+      expect result.exit_code == 2
+      expect result.stderr.starts_with("slotlens: {name}:{1 + ends.sum(end => end.breaks())}:")
     }
   })
 }
