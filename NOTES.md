@@ -28,5 +28,6 @@
 - A bool that's neither 0 nor 1 is shown as `invalid(0x02)`.
 - Slots below 2^32 are shown in decimal, and the rest as 64 hex digits.
 - One bad line of input means that no report is printed.
-- A comment may hold any bytes, in any of the files. It needn't be UTF-8.
+- In any of the files, a line ends at LF or at a lone CR. CRs just before an LF are part of it.
+- A comment may hold any other bytes. It needn't be UTF-8.
 - A struct or a module needs at least one field, and a fixed array at least one item.

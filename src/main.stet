@@ -52,11 +52,19 @@ fn lost_output(cause: io.Error) -> Failure {
   Failure { outcome: :lost_output, message: "the output is incomplete: {cause.text()}" }
 }
 
-fn read_layout(file: cli.File) -> Layout {
-  contents = io.read(file.path()) catch e { fail bad_input("{e.unquoted()}") }
+// A Reader only ends a line at LF. A lone CR ends one too, or a comment would hide those below it.
+fn each_line<E>(take input: io.Reader, handle: fn([u8]) fails E) {
+  input.each_line(lines => for line in lines.trim_end_chars("\r").split('\r') { handle(line) })
+}
 
+fn read_layout(file: cli.File) -> Layout {
   // Outside a comment, the parser refuses a byte that isn't UTF-8, and can say where it is.
-  layout.parse(contents.utf8_lossy()) catch e {
+  var lines = List<Text>()
+  each_line(io.reader(file.path()), line => lines.push(line.utf8_lossy())) catch e {
+    fail bad_input("{e.unquoted()}")
+  }
+
+  layout.parse(lines.join("\n")) catch e {
     fail bad_input("{file.path()}:{e.line}:{e.column}: {e.message}")
   }
 }
@@ -64,7 +72,7 @@ fn read_layout(file: cli.File) -> Layout {
 fn read_keys(file: cli.File?) -> Keys {
   var known = Keys.new(), line_number = 0
   named = file else return known
-  io.reader(named.path()).each_line(line => {
+  each_line(io.reader(named.path()), line => {
     line_number += 1
     known.add_line(line)
   }) catch e {
@@ -79,7 +87,7 @@ fn read_keys(file: cli.File?) -> Keys {
 
 fn read_writes(file: cli.FileOrDash) -> List<Write> {
   var all = List<Write>(), line_number = 0
-  io.reader_or_stdin(file.path()).each_line(line => {
+  each_line(io.reader_or_stdin(file.path()), line => {
     line_number += 1
     if writes.parse_line(line, line_number) is some(write) { all.push(write) }
   }) catch e {

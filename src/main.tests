@@ -141,7 +141,8 @@ test "every line of each file is read and counted, however it ends" (ends: [Line
 
     // They're read in the opposite order, so each new mistake is the first to be found.
     for name in ["writes", "keys", "layout"] {
-      write_file(name, ((read_file(name) else panic("it was just written")).bytes) + "?")
+      good_lines = read_file(name) else panic("it was just written")
+      write_file(name, "{good_lines}?")
       result = run_command("explain layout writes -k keys")
       expect result.exit_code == 2
       expect result.stderr.starts_with("slotlens: {name}:{1 + ends.sum(end => end.breaks())}:")
