@@ -36,6 +36,17 @@ test "explain exits with 1 for an unexplained byte, a contested slot or a warnin
   })
 }
 
+test "a second file of keys doesn't hide a contest that the first one shows" with scenarios {
+  with_tool(() => {
+    write_file("layout", `module A { owner: u8, notes: map<bytes32, u8> }`)
+    write_file("forged", "0x5df69b20b88d17959b112601a4d8945892956d8c18157eb2034fb6711440da7d")
+    write_file("users", "ann = 0xa1")
+    result = run_command("explain layout - -k forged -k users", input: "0 1 2")
+    expect result.stdout.lines()[1] == "  !! contested: variables of A collide here"
+    expect result.exit_code == 1
+  })
+}
+
 test "--reach finds an array inside an item that's further in" with scenarios {
   with_tool(() => {
     write_file("grid", `module A { grid: [[u256]] }`)
