@@ -47,6 +47,38 @@ test "a second file of keys doesn't hide a contest that the first one shows" wit
   })
 }
 
+type KeyFile = first | second | third
+
+test "keys count the same, however they're spread over files" (homes: [KeyFile; 3]) with scenarios {
+  with_tool(() => {
+    var options = "", names = "", changes = ""
+    for file in KeyFile.all {
+      var listed = "# {file.name}\n"
+      for n, home in homes {
+        if home == file { listed.add("key{n} = {n}\n") }
+      }
+
+      write_file(file.name, listed)
+      options.add(" -k {file.name}")
+    }
+
+    for n in 0..homes.size {
+      names.add(" Token.balances[{n}]")
+      changes.add("{slot_of("token", "Token.balances[{n}]")} 0 1\n")
+    }
+
+    for command in ["explain token -{options}", "locate token{names}{options}"] {
+      printed = run_command(command, input: changes).stdout
+      for n in 0..homes.size { expect printed.count("Token.balances[key{n}]: ") == 1 }
+    }
+
+    // A mistake is placed within its own file.
+    write_file(homes[0].name, "ann = 7\nann = 8\n")
+    expect run_command("locate token Token{options}")
+      == refusal("{homes[0].name}:2: another key has this name")
+  })
+}
+
 test "--reach finds an array inside an item that's further in" with scenarios {
   with_tool(() => {
     write_file("grid", `module A { grid: [[u256]] }`)
