@@ -22,7 +22,7 @@ type Command =
   | locate(layout: cli.File, names: Names, Locate)
 
 data Explain {
-  keys: cli.File?,  // a file of known keys, each on a line as KEY or NAME = KEY
+  keys: List<cli.File>,  // a file of known keys, each on a line as KEY or NAME = KEY
   // search this many items at each end of a growing array for maps and arrays inside them
   reach: search.Reach = search.default_reach,
 }
@@ -30,7 +30,7 @@ data Explain {
 type Names = List<Text> where it.size > 0
 
 data Locate {
-  keys: cli.File?,  // a file of known keys, each on a line as KEY or NAME = KEY
+  keys: List<cli.File>,  // a file of known keys, each on a line as KEY or NAME = KEY
 }
 
 Options is cli.Cli { command as "COMMAND" }
@@ -69,20 +69,23 @@ fn read_layout(file: cli.File) -> Layout {
   }
 }
 
-fn read_keys(file: cli.File?) -> Keys {
-  var known = Keys.new(), line_number = 0
-  named = file else return known
-  each_line(io.reader(named.path()), line => {
+fn read_keys(files: [cli.File]) -> Keys {
+  var known = Keys.new()
+  for file in files { add_keys(file, edit known) }
+  known
+}
+
+fn add_keys(file: cli.File, edit known: Keys) {
+  var line_number = 0
+  each_line(io.reader(file.path()), line => {
     line_number += 1
     known.add_line(line)
   }) catch e {
     match e {
-      keys.KeyError(problem) => fail bad_input("{named.path()}:{line_number}: {problem.message}")
+      keys.KeyError(problem) => fail bad_input("{file.path()}:{line_number}: {problem.message}")
       io.Error(cause) => fail bad_input("{cause.unquoted()}")
     }
   }
-
-  known
 }
 
 fn read_writes(file: cli.FileOrDash) -> List<Write> {
