@@ -242,6 +242,16 @@ test "locate prints each name's place, or nothing if one is wrong" with scenario
   })
 }
 
+test "locate takes an array's length by the name that a report gives it" with scenarios {
+  with_tool(() => {
+    write_file("list", `module A { x: u8, list: [u8] }`)
+    expect run_command("explain list -", input: "1 0 1").stdout.lines()[1]
+      == "  A.list.length: 0 -> 1  (u32, bytes 0-3)"
+    expect run_command("locate list A.list.length")
+      == CommandResult { stdout: "A.list.length: u32 at slot 1, bytes 0-3\n" }
+  })
+}
+
 test "a reader that goes away ends the tool with 141" with scenarios {
   with_tool(() => {
     process = start_command("layout token")
