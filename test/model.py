@@ -237,6 +237,27 @@ def forge_collisions(slots):
             for slot in targets], targets
 
 
+def check_names(lines):
+    """Each name in a report has to lead `locate` to the slot, type and bytes that it's shown at."""
+    places = {}
+    for line in lines:
+        if heading := re.match(r"line \d+: slot (\w+)", line):
+            slot = heading[1]
+        elif value := re.fullmatch(r"  (\S+): .*  \((\w+), (.*)\)", line):
+            places[value[1]] = f"{value[2]} at slot {slot}, {value[3]}"
+        elif root := re.match(r"  (\S+): a map", line):
+            places[root[1]] = f"map<.*> at slot {slot}"
+    if not places:
+        return
+
+    command = [os.environ["PROGRAM"], "locate", "layout", "-k", "keys", *places]
+    located = subprocess.run(command, capture_output=True, text=True)
+    answers = located.stdout.splitlines()
+    assert (located.returncode, len(answers)) == (0, len(places)), located.stderr
+    for (name, place), answer in zip(places.items(), answers):
+        assert re.fullmatch(f"{re.escape(name)}: {place}", answer), (name, place, answer)
+
+
 def check(seed):
     """Returns the report."""
     random.seed(seed)
@@ -280,6 +301,7 @@ def check(seed):
         difference = difflib.unified_diff(expected, actual.stdout.splitlines(), lineterm="")
         sys.exit("\n".join([f"seed {seed} exited with {actual.returncode}: {actual.stderr}",
                             *declarations, *difference]))
+    check_names(expected)
     return actual.stdout
 
 
