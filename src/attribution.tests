@@ -7,7 +7,7 @@ const sample = `
 
 fn claim_on(slot: u64, name: Str) -> Claim? {
   declared = layout.parse(sample)
-  Claim.derive(routes.parse(name, declared, Keys.new()).0, declared, Word.of(slot))
+  Claim.derive(routes.parse(name, declared, Keys.new()).route, declared, Word.of(slot))
 }
 
 fn explained(slot: u64, names: [Str], before: u64, after: u64) -> Explanation {

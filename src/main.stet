@@ -130,12 +130,11 @@ fn locate(layout_file: cli.File, names: Names, options: Locate) -> Outcome {
   known = read_keys(options.keys)
   var text = ""
   for name in names {
-    (route, place) = routes.parse(name, declared, known) catch e {
-      fail bad_input("{name}: {e.message}")
-    }
+    found = routes.parse(name, declared, known) catch e { fail bad_input("{name}: {e.message}") }
 
-    route.add_name(declared, known, edit text)
-    text.add(": {place.description()}\n")
+    found.route.add_name(declared, known, edit text)
+    if found.is_length { text.add(routes.length_suffix) }
+    text.add(": {found.place.description()}\n")
   }
 
   print(text)

@@ -140,7 +140,8 @@ fn Reporter.add_claim(edit self, write: Write, owner: Claim, is_changed: Bool) {
   owner.route.add_name(@declared, @known, edit @out)
   scalar = owner.scalar() else return @out.add(": a map, which reserves this slot\n")
 
-  @out.add(if owner.role is :array_length { ".length: " } else { ": " })
+  if owner.role is :array_length { @out.add(routes.length_suffix) }
+  @out.add(": ")
   @add_values(write, owner.offset, scalar, is_changed)
   @out.add("  ({scalar.name()}, {word.byte_range(owner.offset, scalar.width)})\n")
   if is_changed {

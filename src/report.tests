@@ -8,7 +8,7 @@ fn report_for(layout_text: Str, key_lines: Str, changes: [(Str, u64, u64)]) -> L
   var known = Keys.new(), all = List<Write>(), out = List<u8>()
   for line in key_lines.lines() { known.add_line(line) }
   for at, (name, before, after) in changes {
-    slot = word.parse(name) else routes.parse(name, declared, known).1.slot
+    slot = word.parse(name) else routes.parse(name, declared, known).place.slot
     all.push(Write { line_number: at + 1, slot, before: Word.of(before), after: Word.of(after) })
   }
 

@@ -126,14 +126,25 @@ pub fn Route.add_name(self, declared: Layout, known: Keys, edit out: Text) {
   }
 }
 
-pub fn parse(text: Str, declared: Layout, known: Keys) -> (Route, Place) {
-  var input = scan.new(text), steps = List<Step>()
+// A growing array's length has the array's route, and this after its name.
+pub const length_suffix = ".length"
+
+pub data Located { route: Route, is_length: Bool, place: Place }
+
+pub fn parse(text: Str, declared: Layout, known: Keys) -> Located {
+  var input = scan.new(text), steps = List<Step>(), is_length = false
   module_name = input.eat_word(name_bytes)
   module = declared.modules.find_where(each => each.name() == module_name)
     else fail input.error("expected a module's name")
 
   var place = module_place(declared.modules[module])
   while input.skip_to_token() is not none {
+    if place.shape.form is :growing_array(_) and input.eat_keyword(length_suffix, name_bytes) {
+      is_length = true
+      place.shape = shapes.scalar(shapes.array_length)
+      continue
+    }
+
     start = input.offset()
     step = read_step(edit input, place.shape, known)
     next = if step is some(found) { place.follow(found) } else { none }
@@ -143,7 +154,7 @@ pub fn parse(text: Str, declared: Layout, known: Keys) -> (Route, Place) {
     place = reached
   }
 
-  (Route { module, steps }, place)
+  Located { route: Route { module, steps }, is_length, place }
 }
 
 // Returns none for a field or an index that the shape doesn't have.

@@ -15,7 +15,7 @@ fn ann() -> Keys {
 
 fn spot(path: Str) -> (Word, Int) {
   declared = layout.parse(sample)
-  (route, place) = parse(path, declared, ann())
+  Located { route, place, .. } = parse(path, declared, ann())
   var name = ""
   route.add_name(declared, ann(), edit name)
   expect name == path
@@ -38,6 +38,14 @@ test "a route leads through arrays, maps and structs" {
   inner = mix.MapMixer(Word.of(13)).entry(Word.of(0xa1))
   expect spot("Market.votes[ann][-2].amount")
     == (mix.MapMixer(inner).entry(Word.of(2).negated()).plus(1), 0)
+}
+
+test "only a growing array has a length, and it has no parts" {
+  expect problem("Market.orders.length") == "accepted"
+  expect problem("Market.orders.lengths") == "[Order] has no .lengths"
+  expect problem("Market.orders.length[0]") == "u32 has no [0]"
+  expect problem("Market.orders.length.length") == "u32 has no .length"
+  expect problem("Market.fees.length") == "[u80; 4] has no .length"
 }
 
 const every_kind = `
@@ -73,7 +81,7 @@ test "a printed name reads back as its route" (is_first: Bool, choices: [Choice;
     route.steps.push(choice.step_from(place.shape.form) else break)
     var name = ""
     route.add_name(declared, ann(), edit name)
-    expect parse(name, declared, ann()).0 == route
+    expect parse(name, declared, ann()).route == route
   }
 }
 

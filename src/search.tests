@@ -14,7 +14,9 @@ const sample = `
   module Proxy { admin: address }
   `
 
-fn slot_of(name: Str) -> Word { routes.parse(name, layout.parse(sample), Keys.new()).1.slot }
+fn slot_of(name: Str) -> Word {
+  routes.parse(name, layout.parse(sample), Keys.new()).place.slot
+}
 
 fn write_to(slot: Word, after: u64) -> Write {
   Write { line_number: 1, slot, before: Word.of(0), after: Word.of(after) }
