@@ -108,6 +108,12 @@ fn print(text: Str) {
 }
 
 fn explain(layout_file: cli.File, writes_file: cli.FileOrDash, options: Explain) -> Outcome {
+  claim if succeeds {
+    any report.explain returned totals {
+      result.exit_code == if totals.needs_attention() { 1 } else { 0 }
+    }
+  }
+
   declared = read_layout(layout_file)
   known = read_keys(options.keys)
   all = read_writes(writes_file)

@@ -36,6 +36,18 @@ test "explain exits with 1 for an unexplained byte, a contested slot or a warnin
   })
 }
 
+test "one marked write among a thousand clean ones decides the exit code" with scenarios {
+  with_tool(() => {
+    write_file("layout", `module A { x: u256, y: u8, z: u256 } module B at 2 { z: u8 }`)
+    clean = "0 0 1\n0 1 0\n".repeat(500)
+    expect run_command("explain layout -", input: clean).exit_code == 0
+    for marked in ["9 0 1\n", "2 0 1\n", "1 0 1\n1 2 3\n"] {
+      expect run_command("explain layout -", input: marked + clean).exit_code == 1
+      expect run_command("explain layout -", input: clean + marked).exit_code == 1
+    }
+  })
+}
+
 test "a second file of keys doesn't hide a contest that the first one shows" with scenarios {
   with_tool(() => {
     write_file("layout", `module A { owner: u8, notes: map<bytes32, u8> }`)

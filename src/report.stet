@@ -41,6 +41,10 @@ type Reporter {
   out: Text = "",
 }
 
+spec fn has_marked_line() -> Bool {
+  Reporter.add_contest called or Reporter.add_unexplained called or Reporter.add_warning called
+}
+
 // Passes the report to `print`, a piece at a time.
 pub fn explain<E>(
   declared: Layout,
@@ -64,28 +68,33 @@ pub fn explain<E>(
 
   claim if succeeds { Reporter.add_write.calls.size == all.size }
 
+  // The totals call for attention just when a line is marked, however long the report is.
+  claim if succeeds { result.needs_attention() == has_marked_line() }
+
   written = WrittenSlots(all)
   found = search.run(declared, known, written, reach)
   var reporter = Reporter { declared, known, written }
-  var last_write = List<Int?>()
+  var contested = Set<Int>(), last_write = List<Int?>()
   last_write.grow_to(written.slots.size, none)
   for at, write in all {
+    invariant (contested.size > 0) == (Reporter.add_contest called)
+    invariant (reporter.totals.unexplained_bytes > 0) == (Reporter.add_unexplained called)
+    invariant reporter.totals.unexplained_bytes >= 0
+    invariant reporter.totals.warnings == Reporter.add_warning.calls.size
+
     index = written.slot_of_write[at]
     claims = found.claims_on(index, write.slot, declared)
     explanation = attribution.explain(write, claims)
     reporter.add_write(write, claims, explanation)
-    if last_write[index] is some(earlier) {
-      reporter.check_continuity(all[earlier], write)
-    } else if explanation.is_contested {
-      reporter.totals.contested_slots += 1
-    }
-
+    if explanation.is_contested { contested.add(index) }
+    if last_write[index] is some(earlier) { reporter.check_continuity(all[earlier], write) }
     last_write[index] = at
 
     print(reporter.out)
     reporter.out.clear()
   }
 
+  reporter.totals.contested_slots = contested.size
   print(reporter.totals.summary())
   reporter.totals
 }
@@ -105,6 +114,12 @@ fn Reporter.add_write(edit self, write: Write, claims: [Claim], explanation: Exp
   claim before Reporter.add_unexplained(_, shown, run) {
     shown == write and run == explanation.unexplained.get(Reporter.add_unexplained.calls.size)
   }
+
+  // Every warning is counted, and just the unexplained runs add to the unexplained bytes.
+  claim @totals.warnings == old @totals.warnings + Reporter.add_warning.calls.size
+  claim explanation.unexplained.size
+    <= @totals.unexplained_bytes - old @totals.unexplained_bytes
+    <= explanation.unexplained.size * word.word_bytes
 
   @totals.writes += 1
   @out.add("line {write.line_number}: slot ")
@@ -135,6 +150,9 @@ fn Reporter.add_claim(edit self, write: Write, owner: Claim, is_changed: Bool) {
       and scalar == owner.scalar()
       and shows_change == is_changed
   }
+
+  claim @totals.warnings == old @totals.warnings + Reporter.add_warning.calls.size
+  claim @totals.unexplained_bytes == old @totals.unexplained_bytes
 
   @out.add("  ")
   owner.route.add_name(@declared, @known, edit @out)
@@ -177,6 +195,9 @@ fn Reporter.add_values(
 // A push may write its item before the new length, and a pop after it. So an item is only past the
 // end if it's beyond every length that the writes show.
 fn Reporter.check_lengths(edit self, route: Route) {
+  claim @totals
+    == Totals { ..old @totals, warnings: old @totals.warnings + Reporter.add_warning.calls.size }
+
   if not route.steps.any(step => step is :item(_)) { return }
 
   var place = routes.module_place(@declared.modules[route.module])
@@ -185,8 +206,7 @@ fn Reporter.check_lengths(edit self, route: Route) {
         and step is :item(index)
         and @written.lengths_at(place.slot).last() is some(longest)
         and index >= longest {
-      @totals.warnings += 1
-      @out.add("    !! item {index} is past the end: the array's length is at most {longest}\n")
+      @add_warning("    !! item {index} is past the end: the array's length is at most {longest}\n")
     }
 
     place = place.follow(step) else panic("a claim's route can be followed")
@@ -196,8 +216,12 @@ fn Reporter.check_lengths(edit self, route: Route) {
 // If a slot changed between two of its writes, then the list is missing one, or is out of order.
 fn Reporter.check_continuity(edit self, earlier: Write, write: Write) {
   if earlier.after == write.before { return }
+  @add_warning("  !! the old value isn't what line {earlier.line_number} left in this slot\n")
+}
+
+fn Reporter.add_warning(edit self, line: Str) {
   @totals.warnings += 1
-  @out.add("  !! the old value isn't what line {earlier.line_number} left in this slot\n")
+  @out.add(line)
 }
 
 fn Reporter.add_unexplained(edit self, write: Write, run: ByteRun) {
