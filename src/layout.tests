@@ -44,6 +44,8 @@ test "a mistake is refused, with its place" {
   expect problem(`module A { x: u7 }`) == "1:15: expected a type, or a struct declared above"
   expect problem(`struct S { x: [S] }`) == "1:16: expected a type, or a struct declared above"
   expect problem(`struct u8 { x: bool }`) == "1:8: there's already a type named u8"
+  expect problem(`struct map { x: bool }`) == "1:8: there's already a type named map"
+  expect problem(`struct S { x: u8 } struct S { y: u8 }`) == "1:27: there's already a type named S"
   expect problem(`module A { x: u8, x: u8 }`) == "1:19: A already has x"
   expect problem(`module A { x: u8 } module A`) == "1:27: there's already a module named A"
   expect problem(`module A at x`) == "1:13: expected a slot number of up to 256 bits"
