@@ -7,6 +7,11 @@
   unexplained? Here it's named as an item, with a warning if the writes show that it's past the end.
 - Are "two modules that share the same storage" all of those declared, or chosen pairs? Here every
   module in one layout file shares one storage.
+- Should a search that would take hours be refused, or cut short with a warning? Here it runs to the
+  end in silence, so that no claim is missed. Six nested growing arrays, or a fixed array of a
+  billion maps inside a growing one, are enough for minutes, even with one write and no keys.
+- Should `layout` flag a module that's declared on top of another's array items or map entries? Here
+  it only compares declared slots, and exits with 0. `explain` shows the contest once it's written.
 
 ## Rules that must always hold
 1. No change is hidden: every changed byte is assigned to a variable or listed as unexplained.
