@@ -222,6 +222,34 @@ test "layout lists the variables, and exits with 1 if modules share a slot" with
   })
 }
 
+test "layout flags a module that lies on another's items" with scenarios {
+  with_tool(() => {
+    slot = "0xb862f3277f7d1cc3309868eedb59f135fe0f69bff26bd4af5cb003b563b90b78"
+    write_file(
+      "layout",
+      """
+        module Token \{ owner: address, holders: [address], balances: map<address, u256> }
+        module Rewards at {slot} \{ admin: address, paused: bool }
+        """,
+    )
+    expect run_command("layout layout") == CommandResult {
+      exit_code: 1,
+      stdout: """
+        module Token
+          owner: address at slot 0, bytes 0-19
+          holders: [address] at slot 1
+          balances: map<address, u256> at slot 2
+        module Rewards
+          admin: address at slot {slot}, bytes 0-19
+            !! shares a slot with Token.holders[2]
+          paused: bool at slot {slot}, byte 20
+            !! shares a slot with Token.holders[2]
+
+        """,
+    }
+  })
+}
+
 test "a missing or malformed layout is refused" with scenarios {
   with_tool(() => {
     write_file("bad", "module A \{\n  x u8\n}")
