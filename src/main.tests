@@ -1,5 +1,6 @@
 // These tests run the real main on a simulated machine.
 import server/scenarios { CommandResult, read_file, run_command, start_command, write_file }
+import ./word { Word }
 
 const token = `module Token { owner: address, paused: bool, balances: map<address, u256> }`
 
@@ -13,6 +14,12 @@ fn refusal(message: Str) -> CommandResult {
 
 fn slot_of(layout_file: Str, name: Str) -> Text {
   run_command("locate {layout_file} {name}").stdout.words().list()[4].trim_suffix(",")
+}
+
+fn decimal_of(slot: Word) -> Text {
+  var text = ""
+  slot.add_decimal(edit text)
+  text
 }
 
 test "explain exits with 1 for an unexplained byte, a contested slot or a warning" with scenarios {
@@ -247,6 +254,52 @@ test "layout flags a module that lies on another's items" with scenarios {
 
         """,
     }
+  })
+}
+
+const busy = `
+  struct Pair { low: u8, high: u256, inner: map<bool, u8> }
+  module A { bytes: [u8], pairs: [Pair], sides: map<bool, Pair>, lists: map<bool, [u128]> }
+  `
+
+// Some slots that A derives. The last one is out of reach.
+table Landmark | path: Str {
+  first_item   | "A.bytes[0]"
+  last_item    | "A.bytes[4294967295]"
+  entry        | "A.sides[true]"
+  entry_items  | "A.lists[false][0]"
+  near_entry   | "A.pairs[99].inner[true]"
+  far_entry    | "A.pairs[100].inner[true]"
+}
+
+type Offset = Int where 0 <= it < 12
+type Span = Int where 1 <= it <= 3
+
+test "layout marks a variable just when explain would contest one of its slots" (
+  offset: Offset,
+  spans: [Span; 3],
+) with scenarios {
+  with_tool(() => {
+    write_file("layout", busy)
+    landmark = word.parse(slot_of("layout", each(Landmark.all).path)) else panic("it's a slot")
+    base = landmark.minus(Word.of(8)).plus(offset)
+    var declared = "{busy} module B at {decimal_of(base)} \{"
+    for variable, span in spans { declared.add(" v{variable}: [u256; {span}]") }
+    write_file("layout", declared + " }")
+
+    is_contested = List.filled_by(spans.sum(), n => {
+      write = "{decimal_of(base.plus(n))} 0 0"
+      run_command("explain layout -", input: write).stdout.contains("!! contested")
+    })
+
+    listed = run_command("layout layout")
+    paragraphs = listed.stdout.split_text("\n  v").list()[1..].list()
+    for variable, span in spans {
+      start = spans[..variable].sum()
+      expect paragraphs[variable].contains("!!") == is_contested[start..start + span].has(true)
+    }
+
+    expect listed.exit_code == if is_contested.has(true) { 1 } else { 0 }
   })
 }
 
