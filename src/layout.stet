@@ -10,6 +10,8 @@ pub data Layout { modules: List<Module> }
 
 pub fn Module.name(self) -> Str { @shape.name }
 
+pub fn Module.last_slot(self) -> Word { @base.plus(@shape.slots() - 1) }
+
 pub fn Module.variables(self) -> [Field] {
   :record(fields) = @shape.form else panic("a module is a record")
   fields

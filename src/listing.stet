@@ -1,29 +1,42 @@
-// Lists where each declared variable is, and which other modules' variables share its slots.
+// Lists where each declared variable is, and which variables, entries and items share its slots.
+import ./keys { Keys }
 import ./layout { Layout, Module }
 import ./routes
+import ./search
 import ./shapes { Field }
 import ./word { Word }
 
 pub data Listing { text: Text, has_shared_slots: Bool }
 
-pub fn list(declared: Layout) -> Listing {
+pub fn list(declared: Layout, known: Keys, reach: search.Reach) -> Listing {
+  overlaps = search.find_overlaps(declared, known, reach)
   var listing = Listing { text: "", has_shared_slots: false }
-  for module in declared.modules {
+  for index, module in declared.modules {
     listing.text.add("module {module.name()}\n")
-    for variable in module.variables() {
+    for at, variable in module.variables() {
       place = routes.inside(module.base, variable.position, variable.shape)
       listing.text.add("  {variable.name}: {place.description()}\n")
       for other in declared.modules {
         if other.name() == module.name() { continue }
         for rival in variables_in_slots(other, place.slot, variable.shape.slots()) {
-          listing.text.add("    !! shares a slot with {other.name()}.{rival.name}\n")
-          listing.has_shared_slots = true
+          listing.add_rival("{other.name()}.{rival.name}")
         }
+      }
+
+      for route in overlaps[index].by_variable[at] {
+        var name = ""
+        route.add_name(declared, known, edit name)
+        listing.add_rival(name)
       }
     }
   }
 
   listing
+}
+
+fn Listing.add_rival(edit self, name: Str) {
+  @text.add("    !! shares a slot with {name}\n")
+  @has_shared_slots = true
 }
 
 // The module's variables that have bytes in the `count` slots from `first` on.
@@ -41,7 +54,8 @@ fn variables_in_slots(module: Module, first: Word, count: Int) -> [Field] {
 }
 
 test "a slot is shared even if the bytes aren't" {
-  listing = list(layout.parse(`module A { x: u8, y: bool } module B { z: u8, gap: [u256; 9] }`))
+  declared = layout.parse(`module A { x: u8, y: bool } module B { z: u8, gap: [u256; 9] }`)
+  listing = list(declared, Keys.new(), 0)
   expect listing.has_shared_slots
   expect listing.text.lines() == [
     "module A",
@@ -58,7 +72,8 @@ test "a slot is shared even if the bytes aren't" {
 }
 
 test "modules with the same variables still share their slots" {
-  expect list(layout.parse(`module A { x: u8 } module B { x: u8 }`)).text.count("!!") == 2
+  declared = layout.parse(`module A { x: u8 } module B { x: u8 }`)
+  expect list(declared, Keys.new(), 0).text.count("!!") == 2
 }
 
 // The bases lie on both sides of the point where slot numbers wrap around.
@@ -72,5 +87,6 @@ test "two modules share slots just when their ranges meet" {
     text.add(" \{ x: [u256; {count}] }\n")
   }
 
-  expect list(layout.parse(text)).text.count("!!") == if a < b + 2 and b < a + 3 { 2 } else { 0 }
+  listing = list(layout.parse(text), Keys.new(), 0)
+  expect listing.text.count("!!") == if a < b + 2 and b < a + 3 { 2 } else { 0 }
 }

@@ -1,3 +1,6 @@
+import ./mix
+import ./packing
+
 type Start = Int where 0 <= it < 12
 type Span = Int where 1 <= it <= 3
 
@@ -43,7 +46,60 @@ test "each variable is listed with just those that share a slot with it" (sketch
     }
   }
 
-  listing = list(layout.parse(declared))
+  listing = list(layout.parse(declared), Keys.new(), 0)
   expect listing.text.lines().map(line => copy line.cut(':').0) == expected
   expect listing.has_shared_slots == expected.any(line => line.contains("!!"))
+}
+
+fn decimal_of(slot: Word) -> Text {
+  var text = ""
+  slot.add_decimal(edit text)
+  text
+}
+
+// What's named under the variable of a module B, which has `slots` slots from `base` on.
+fn names_under(base: Word, slots: Int, others: Str, key_lines: [Text] = []) -> List<Text> {
+  declared = layout.parse("{others} module B at {decimal_of(base)} \{ x: [u256; {slots}] }")
+  var known = Keys.new()
+  for line in key_lines { known.add_line(line) }
+  lines = list(declared, known, 3).text.cut_text("module B\n").1 else panic("B is listed")
+  lines.lines()[1..].map(line => copy line.trim_prefix("    !! shares a slot with "))
+}
+
+test "the largest variable is checked to both ends, even where slot numbers wrap around" {
+  others = `struct Pair { a: u256, b: u256 } module A at 0x10000000000 { m: map<bytes32, Pair> }`
+  size = packing.max_slots
+  base = each(Word.of(9), Word.of(9).negated(), Word { limbs: [0, 0, 0, 1 << 48] })
+  entries = [
+    ("above", base.plus(size)),
+    ("last", base.plus(size - 1)),
+    ("middle", base.plus(size / 2)),
+    ("first", base.minus(Word.of(1))),
+    ("below", base.minus(Word.of(2))),
+  ]
+
+  key_lines =
+    entries.map(((name, slot)) => { "{name} = {decimal_of(mix.key_for(Word.of(1 << 40), slot))}" })
+
+  expect names_under(base, size, others, key_lines) == ["A.m[last]", "A.m[middle]", "A.m[first]"]
+}
+
+test "the longest array is checked to both ends, against the largest variable" {
+  others = `module A { list: [[u256; 1073741824]] }`
+  size = packing.max_slots
+  first = mix.first_item(Word.of(0))
+  end = first.plus(size * packing.max_items)
+  expect names_under(first.minus(Word.of(u64(size))), size, others).is_empty()
+  expect names_under(first.minus(Word.of(u64(size - 1))), size, others) == ["A.list[0]"]
+  expect names_under(first.plus(2 * size - 1), size, others) == ["A.list[1]"]
+  expect names_under(end.minus(Word.of(1)), size, others) == ["A.list[4294967295]"]
+  expect names_under(end, size, others).is_empty()
+}
+
+test "an item isn't searched inside just because a variable lies on it" {
+  others = `module A { list: [map<bytes32, u8>] }`
+  item = mix.first_item(Word.of(0)).plus(500)
+  forged = "forged = {decimal_of(mix.key_for(item, item))}"
+  expect names_under(item, 1, others, [forged]) == ["A.list[500]"]
+  expect names_under(item, 1, others, [forged, "500"]) == ["A.list[500]", "A.list[500][forged]"]
 }

@@ -126,7 +126,7 @@ fn explain(layout_file: cli.File, writes_file: cli.FileOrDash, options: Explain)
 }
 
 fn list_layout(layout_file: cli.File) -> Outcome {
-  listed = listing.list(read_layout(layout_file))
+  listed = listing.list(read_layout(layout_file), Keys.new(), search.default_reach)
   print(listed.text)
   if listed.has_shared_slots { :flagged } else { :clean }
 }

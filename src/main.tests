@@ -266,7 +266,7 @@ const busy = `
 table Landmark | path: Str {
   first_item   | "A.bytes[0]"
   last_item    | "A.bytes[4294967295]"
-  entry        | "A.sides[true]"
+  entry        | "A.sides[true].low"
   entry_items  | "A.lists[false][0]"
   near_entry   | "A.pairs[99].inner[true]"
   far_entry    | "A.pairs[100].inner[true]"

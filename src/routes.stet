@@ -27,6 +27,14 @@ pub fn module_place(module: layout.Module) -> Place {
   Place { slot: module.base, offset: 0, shape: module.shape }
 }
 
+pub fn Place.shares_a_slot(self, other: Place) -> Bool {
+  @has_slot(other.slot) or other.has_slot(@slot)
+}
+
+fn Place.has_slot(self, slot: Word) -> Bool {
+  slot.minus(@slot).to_int() is some(distance) and distance < @shape.slots()
+}
+
 // Returns none if the value here has no such part.
 pub fn Place.follow(self, step: Step) -> Place? {
   claim if result is some(place) { place.is_aligned() }

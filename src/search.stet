@@ -5,7 +5,7 @@
 // into fields, so a large array costs no more than a small one.
 import ./attribution { Claim }
 import ./keys { Keys }
-import ./layout { Layout }
+import ./layout { Layout, Module }
 import ./mix
 import ./packing { ItemIndex }
 import ./routes { Place, Route, Step }
@@ -14,7 +14,7 @@ import ./word { Word }
 import ./writes { Write }
 import ./written { WrittenSlots }
 
-part search_scope, proofs/search
+part search_overlaps, search_scope, proofs/search
 
 // How many items to try at each end of a growing array whose items hold maps or growing arrays.
 pub type Reach = Int where 0 <= it <= packing.max_items
@@ -23,13 +23,25 @@ pub const default_reach = 100
 type Region { route: Route, content: Content }
 type Content = value(Frozen<Shape>) | items(Items)
 
-// A written slot is `distance` slots into a region.
+fn Content.slots(self) -> Int {
+  match self {
+    :value(shape) => shape.slots()
+    :items(items) => items.slots()
+  }
+}
+
+// A sought slot is `distance` slots after a region's first.
 type Hit { region: Int, distance: Int }
 
 pub type Found { regions: List<Region>, hits_by_slot: List<List<Hit>> }
 
+type Margin = Int where 0 <= it < packing.max_slots
+
 type Search {
-  written: read WrittenSlots,
+  // A region is noted if it has a sought slot, or one of the `margin` slots just below one.
+  sought: read WrittenSlots,
+  margin: Margin,
+  written: read WrittenSlots,  // These add to the items that are searched.
   known: read Keys,
   reach: Reach,
   index_keys: List<ItemIndex>,  // The known keys that could also be an array's indexes.
@@ -42,6 +54,26 @@ type Search {
   }
   claim every key_type, keys in @keys_by_type { has_every_key(keys.value, key_type, @known) }
 
+fn Search.new(
+  sought: WrittenSlots,
+  margin: Margin,
+  written: WrittenSlots,
+  known: Keys,
+  reach: Reach,
+) -> Search {
+  Search {
+    sought,
+    margin,
+    written,
+    known,
+    reach,
+    index_keys: known.all.keys().filter_map(key => ItemIndex.of(try key.to_int())),
+    keys_by_type: Map(),
+    route: Route { module: 0, steps: [] },
+    found: Found { regions: [], hits_by_slot: List.filled(sought.slots.size, List<Hit>()) },
+  }
+}
+
 pub fn run(declared: Layout, known: Keys, written: WrittenSlots, reach: Reach) -> Found {
   // Every variable that's in scope at a written slot is found.
   spec scope = Scope { known, writes: written.writes, reach }
@@ -51,16 +83,7 @@ pub fn run(declared: Layout, known: Keys, written: WrittenSlots, reach: Reach) -
     }
   }
 
-  var search = Search {
-    written,
-    known,
-    reach,
-    index_keys: known.all.keys().filter_map(key => ItemIndex.of(try key.to_int())),
-    keys_by_type: Map(),
-    route: Route { module: 0, steps: [] },
-    found: Found { regions: [], hits_by_slot: List.filled(written.slots.size, List<Hit>()) },
-  }
-
+  var search = Search(sought: written, margin: 0, written, known, reach)
   for index, module in declared.modules {
     invariant search.route.steps.size == 0
       and identical(search.written, written)
@@ -93,21 +116,21 @@ fn Search.visit_value(edit self, slot: Word, shape: Frozen<Shape>) {
   }
 
   proof @goals_are_near_or_derived(slot, shape)
-  @note_region(slot, shape.slots(), :value(shape))
+  @note_region(slot, :value(shape))
   @visit_derived(slot, shape)
 }
 
-fn Search.note_region(edit self, first: Word, slots: Int, content: Content) {
+fn Search.note_region(edit self, first: Word, content: Content) {
   claim @continues(old self)
   claim every goal: Goal {
     if @written.slots.get(goal.index) is some(end)
-        and end.distance_from(first) < slots
+        and end.distance_from(first) < content.slots()
         and is_tenant(goal.route, @route, content.form(), end.distance_from(first)) {
       @found.meets(goal)
     }
   }
 
-  nearby = @written.within(first, slots)
+  nearby = @sought.within(first, content.slots() + @margin)
   if nearby.is_empty() { return }
 
   region = @found.regions.size
@@ -162,7 +185,7 @@ fn Search.visit_growing_array(edit self, slot: Word, items: Items) {
 
   first = mix.first_item(slot)
   proof @item_goals_are_near_or_derived(slot, items)
-  @note_region(first, items.slots(), :items(items))
+  @note_region(first, :items(items))
   if not items.shape.has_derived_slots { return }
 
   // The ranges may overlap, and an item that was visited twice would compete with itself.
@@ -256,7 +279,7 @@ fn Search.visit_entries(edit self, slot: Word, key_type: Scalar, value: Frozen<S
 
     entry = mixer.entry(key)
     proof @entry_goals_are_near_or_derived(entry, value)
-    if value.has_derived_slots or @written.may_follow(entry) {
+    if value.has_derived_slots or @sought.may_follow(entry) {
       @route.steps.push(:key(key))
       @visit_value(entry, value)
       _ = @route.steps.pop()

@@ -6,8 +6,8 @@ import ./writes { Write }
 
 part proofs/written
 
-// The most slots that one value or array can span.
-pub const max_span = packing.max_slots * packing.max_items
+// The most slots that a search asks about at once, which is the longest array and then a module.
+pub const max_span = packing.max_slots * packing.max_items + packing.max_slots
 
 // A slot's top bits choose its bucket, and every 64 buckets are a group.
 pub type WrittenSlots {
@@ -96,6 +96,12 @@ pub fn WrittenSlots.new(all: [Write]) -> WrittenSlots {
     live_buckets,
     group_starts,
   }
+}
+
+// Indexes slots that have no values to show, as if each had the write `SLOT 0 0`.
+pub fn WrittenSlots.of_slots(slots: [Word]) -> WrittenSlots {
+  zero = Word.of(0)
+  WrittenSlots(slots.map(slot => Write { line_number: 0, slot, before: zero, after: zero }))
 }
 
 fn sort_runs(edit lengths: List<u32>, starts: [Int]) {

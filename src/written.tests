@@ -12,17 +12,13 @@ fn Spot.slot(self) -> Word {
   Word { limbs: [0, 0, 0, @edge.top] }.minus(Word.of(4)).plus(@near)
 }
 
-fn index_of(slots: [Word]) -> WrittenSlots {
-  WrittenSlots(slots.map(slot => Write { line_number: 1, slot, before: slot, after: slot }))
-}
-
 fn found_within(index: WrittenSlots, first: Word, count: Int) -> List<(Word, Int)> {
   index.within(first, count).map(near => (index.slots[near.index], near.distance))
 }
 
 test "it finds what trying every slot would" (spots: List<Spot>, first: Spot, count: Near) {
   slots = spots.map(spot => spot.slot())
-  index = index_of(slots)
+  index = WrittenSlots.of_slots(slots)
   expect index.slot_of_write.map(at => index.slots[at]) == slots
 
   span = List.filled_by(count, distance => (first.slot().plus(distance), distance))
@@ -31,7 +27,7 @@ test "it finds what trying every slot would" (spots: List<Spot>, first: Spot, co
 
 test "the longest span reaches in from another bucket" {
   slot = Word { limbs: [0, 0, 0, each(Edge.all).top] }
-  index = index_of([slot])
+  index = WrittenSlots.of_slots([slot])
   expect found_within(index, slot.minus(Word.of(max_span - 1)), max_span) == [(slot, max_span - 1)]
   expect found_within(index, slot.minus(Word.of(max_span)), max_span).is_empty()
 }
