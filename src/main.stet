@@ -15,13 +15,13 @@ data Options { command: Command }
 
 type Command =
   // show what each write changed, by name
-  | explain(layout: cli.File, writes: cli.FileOrDash, Explain)
-  // list each variable's slots, and those that modules share
-  | layout(layout: cli.File)
+  | explain(layout: cli.File, writes: cli.FileOrDash, SearchOptions)
+  // list each variable's slots, and what else shares them
+  | layout(layout: cli.File, SearchOptions)
   // print the slot of a name such as Token.balances[ann]
   | locate(layout: cli.File, names: Names, Locate)
 
-data Explain {
+data SearchOptions {
   keys: List<cli.File>,  // a file of known keys, each on a line as KEY or NAME = KEY
   // search this many items at each end of a growing array for maps and arrays inside them
   reach: search.Reach = search.default_reach,
@@ -34,7 +34,7 @@ data Locate {
 }
 
 Options is cli.Cli { command as "COMMAND" }
-Explain is cli.Cli { keys as "-k --keys" }
+SearchOptions is cli.Cli { keys as "-k --keys" }
 Locate is cli.Cli { keys as "-k --keys" }
 
 table Outcome | exit_code: u8 {
@@ -107,7 +107,7 @@ fn print(text: Str) {
   io.with_stdout(add => add(text)) catch e { fail lost_output(e) }
 }
 
-fn explain(layout_file: cli.File, writes_file: cli.FileOrDash, options: Explain) -> Outcome {
+fn explain(layout_file: cli.File, writes_file: cli.FileOrDash, options: SearchOptions) -> Outcome {
   claim if succeeds {
     any report.explain returned totals {
       result.exit_code == if totals.needs_attention() { 1 } else { 0 }
@@ -125,8 +125,10 @@ fn explain(layout_file: cli.File, writes_file: cli.FileOrDash, options: Explain)
   if totals.needs_attention() { :flagged } else { :clean }
 }
 
-fn list_layout(layout_file: cli.File) -> Outcome {
-  listed = listing.list(read_layout(layout_file), Keys.new(), search.default_reach)
+fn list_layout(layout_file: cli.File, options: SearchOptions) -> Outcome {
+  declared = read_layout(layout_file)
+  known = read_keys(options.keys)
+  listed = listing.list(declared, known, options.reach)
   print(listed.text)
   if listed.has_shared_slots { :flagged } else { :clean }
 }
@@ -150,7 +152,7 @@ fn locate(layout_file: cli.File, names: Names, options: Locate) -> Outcome {
 fn run(command: Command) -> Outcome {
   match command {
     :explain(layout_file, writes_file, options) => explain(layout_file, writes_file, options)
-    :layout(layout_file) => list_layout(layout_file)
+    :layout(layout_file, options) => list_layout(layout_file, options)
     :locate(layout_file, names, options) => locate(layout_file, names, options)
   }
 }
