@@ -1,5 +1,5 @@
 #!/usr/bin/env python3
-"""Compares whole reports with a slow, plain model of the machine, on random contracts.
+"""Compares whole reports and listings with a slow, plain model of the machine, on random contracts.
 
 The model lists every variable that README.md says is searched for, and then looks each write up in
 that list. A type is ("scalar", name, width), ("struct", name, fields), ("fixed", item, count),
@@ -22,6 +22,7 @@ SCALARS = [("scalar", name, width) for name, width in [
     ("bool", 1), ("address", 20), ("u8", 1), ("u24", 3), ("u96", 12), ("u128", 16), ("u256", 32),
     ("i8", 1), ("i88", 11), ("i256", 32), ("bytes2", 2), ("bytes31", 31), ("bytes32", 32)]]
 KEYS = [0, 1, 200, 0xA11CE << 130, WORD - 1, WORD - 300]
+BASES = [0, 0, 2, WORD - 2, 2**200]
 MULTIPLIER = 0x9E3779B97F4A7C15
 
 # `scalar` is none for a map's own slot, which has a `key_type`. `indexes` pairs each growing
@@ -201,6 +202,52 @@ def report(slots, writes, keys):
     return out, int(bool(stray_bytes or contested or warnings))
 
 
+def derived(of, slot, name, keys, reach):
+    """Yields the name, first slot and type of each entry, and each array's items, that's searched
+    with no writes. The type of an array's items is ("items", item)."""
+    slot %= WORD
+    if of[0] == "map":
+        for key in keys_for(of[1], keys):
+            entry, first = f"{name}[{show(of[1], key, keys)}]", stir(stir(slot, 2) ^ key, 3)
+            yield entry, first, of[2]
+            yield from derived(of[2], first, entry, keys, reach)
+    elif of[0] == "growing":
+        first = stir(slot, 1)
+        yield name, first, ("items", of[1])
+        offsets, slots = item_pattern(of[1])
+        for i in searched_items(slot, of[1], keys, [], reach):
+            item = first + i // len(offsets) * slots
+            yield from derived(of[1], item, f"{name}[{i}]", keys, reach)
+    else:
+        for (part, each), (distance, _) in zip(parts(of), pack([p for _, p in parts(of)])[0]):
+            yield from derived(each, slot + distance, name + part, keys, reach)
+
+
+def variables(modules):
+    """Yields each declared variable's module, name and slots."""
+    for base, (_, module, fields) in modules:
+        for (name, each), (distance, _) in zip(fields, pack([each for _, each in fields])[0]):
+            yield module, name, [(base + distance + n) % WORD for n in range(pack([each])[1])]
+
+
+def rivals(modules, keys, reach):
+    """Returns what `layout` names under each declared variable."""
+    declared, named = list(variables(modules)), {}
+    for module, name, slots in declared:
+        named[module, name] = [f"{other}.{rival}" for other, rival, theirs in declared
+                               if other != module and set(slots) & set(theirs)]
+    for base, shape in modules:
+        for rival, first, of in derived(shape, base, shape[1], keys, reach):
+            offsets, size = item_pattern(of[1]) if of[0] == "items" else (None, pack([of])[1])
+            for module, name, slots in declared:
+                distance = min((slot - first) % WORD for slot in slots)
+                if not offsets and distance < size:
+                    named[module, name].append(rival)
+                elif offsets and (index := distance // size * len(offsets)) < MAX_ITEMS:
+                    named[module, name].append(f"{rival}[{index}]")
+    return named
+
+
 def random_type(depth, declarations):
     """Returns a type and its spelling, and declares any struct in it."""
     kind = random.choice(["scalar"] * 3 + (["struct", "fixed", "growing", "map"] if depth else []))
@@ -258,21 +305,52 @@ def check_names(lines):
         assert re.fullmatch(f"{re.escape(name)}: {place}", answer), (name, place, answer)
 
 
-def check(seed):
-    """Returns the report."""
-    random.seed(seed)
-    declarations, modules = [], []
-    for name in "ABC"[:random.randint(1, 3)]:
+def random_modules(names, bases, declarations):
+    modules = []
+    for name in names:
         fields, body = random_fields(3, declarations)
-        base = random.choice([0, 0, 2, WORD - 2, 2**200])
+        base = random.choice(bases)
         declarations.append(f"module {name} at {base} {body}")
         modules.append((base, ("struct", name, fields)))
+    return modules
+
+
+def random_keys(forged):
+    return {key: random.choice([None, f"key{n}"])
+            for n, key in enumerate(random.sample(KEYS, 4) + forged)}
+
+
+def save(name, lines):
+    with open(name, "w") as file:
+        file.write("\n".join(lines))
+
+
+def save_keys(known):
+    save("keys", [*map(hex, known), *(f"{name} = {key}" if name else str(key)
+                                      for key, name in known.items())])
+
+
+def run(reach, *arguments):
+    command = [os.environ["PROGRAM"], *arguments, "-k", "keys", "--reach", str(reach)]
+    return subprocess.run(command, capture_output=True, text=True)
+
+
+def compare(seed, declarations, actual, lines, expected, exit_code):
+    if (lines, actual.returncode, actual.stderr) != (expected, exit_code, ""):
+        sys.exit("\n".join([f"seed {seed} exited with {actual.returncode}: {actual.stderr}",
+                            *declarations, *difflib.unified_diff(expected, lines, lineterm="")]))
+
+
+def check_report(seed):
+    """Returns the report."""
+    random.seed(seed)
+    declarations = []
+    modules = random_modules("ABC"[:random.randint(1, 3)], BASES, declarations)
 
     # The contract uses every key and items far and near, and the auditor searches only some.
     used = storage(modules, dict.fromkeys(KEYS), lambda *_: random.sample(INDEXES, 8))
     forged, collisions = forge_collisions(used)
-    known = {key: random.choice([None, f"key{n}"])
-             for n, key in enumerate(random.sample(KEYS, 4) + forged)}
+    known = random_keys(forged)
     values, writes = {}, []
     for slot in random.choices(list(used) + [7, 2**100], k=40) + collisions:
         old = random.choice([0, 2, random.getrandbits(256), random.choice(KEYS)]
@@ -284,29 +362,55 @@ def check(seed):
         if arrays and random.random() < 0.2:
             writes.append((random.choice(arrays), *random.sample(LENGTHS, 2)))
 
-    key_lines = [*map(hex, known), *(f"{name} = {key}" if name else str(key)
-                                     for key, name in known.items())]
-    for name, lines in [("layout", declarations), ("keys", key_lines),
-                        ("writes", (f"{s:#x} {old} {new:#x}" for s, old, new in writes))]:
-        with open(name, "w") as file:
-            file.write("\n".join(lines))
+    save("layout", declarations)
+    save_keys(known)
+    save("writes", (f"{s:#x} {old} {new:#x}" for s, old, new in writes))
     reach = random.choice([0, 3, 8, 8])
-    command = [os.environ["PROGRAM"], "explain", "layout", "writes", "-k", "keys",
-               "--reach", str(reach)]
-    actual = subprocess.run(command, capture_output=True, text=True)
+    actual = run(reach, "explain", "layout", "writes")
     searched = storage(modules, known,
                        lambda slot, item: searched_items(slot, item, known, writes, reach))
     expected, exit_code = report(searched, writes, known)
-    if (actual.stdout.splitlines(), actual.returncode) != (expected, exit_code):
-        difference = difflib.unified_diff(expected, actual.stdout.splitlines(), lineterm="")
-        sys.exit("\n".join([f"seed {seed} exited with {actual.returncode}: {actual.stderr}",
-                            *declarations, *difference]))
+    compare(seed, declarations, actual, actual.stdout.splitlines(), expected, exit_code)
     check_names(expected)
     return actual.stdout
 
 
+def check_listing(seed):
+    """Returns the listing."""
+    random.seed(seed)
+    declarations = []
+    modules = random_modules("AB"[:random.randint(1, 2)], BASES, declarations)
+
+    # Two more modules lie on, or just beside, slots that those use. Only some are searched.
+    used = storage(modules, dict.fromkeys(KEYS), lambda *_: [0, 2, 3, 7, 8, 200, MAX_ITEMS - 1])
+    bases = [(slot + random.randint(-4, 1)) % WORD for slot in random.choices(list(used), k=2)]
+    modules += random_modules("CD", bases, declarations)
+    known = random_keys(forge_collisions(storage(modules, {}, lambda *_: []))[0])
+    save("layout", declarations)
+    save_keys(known)
+    reach = random.choice([0, 3, 8, 8])
+
+    named, expected = rivals(modules, known, reach), []
+    for _, (_, module, fields) in modules:
+        expected.append(f"module {module}")
+        for name, _ in fields:
+            expected.append(f"  {name}")
+            expected += [f"    !! shares a slot with {rival}" for rival in named[module, name]]
+    actual = run(reach, "layout", "layout")
+    lines = [line.split(":")[0] for line in actual.stdout.splitlines()]
+    compare(seed, declarations, actual, lines, expected, int(any(named.values())))
+
+    def is_contested(slot):
+        save("writes", [f"{slot} 0 0"])
+        return "!! contested" in run(reach, "explain", "layout", "writes").stdout
+
+    for module, name, slots in random.sample(list(variables(modules)), 3):
+        assert bool(named[module, name]) == any(map(is_contested, slots)), (seed, module, name)
+    return actual.stdout
+
+
 # Each of these is rare, so make sure that the contracts still draw it.
-RARE = {
+RARE_IN_REPORTS = {
     "a collision within a module": r"collide here",
     "a collision with a map's own slot": r"collide here\n.*: a map, which",
     "the last item of an array": r"\[4294967295\]",
@@ -315,7 +419,18 @@ RARE = {
     "a named value": r" key\d ",
 }
 
-reports = [check(seed) for seed in range(600)]
-for case, pattern in RARE.items():
-    count = sum(bool(re.search(pattern, text)) for text in reports)
-    assert count >= 10, f"only {count} reports have {case}"
+RARE_IN_LISTINGS = {
+    "an entry on a variable of its own module": r"module (\w)\n(  .*\n)*.* with \1\.",
+    "an entry or an item inside another": r"with .*\].*\[",
+    "an item far into an array": r"with .*\[\d{10}\]\n",
+    "a named key": r"\[key\d\]",
+    "two entries or items on one variable": r"\]\n.* with .*\]\n",
+    "an entry or an item on a variable of several slots": r"at slots .*\n.* with .*\]\n",
+}
+
+for check, seeds, rare in [(check_report, 600, RARE_IN_REPORTS),
+                           (check_listing, 400, RARE_IN_LISTINGS)]:
+    outputs = [check(seed) for seed in range(seeds)]
+    for case, pattern in rare.items():
+        count = sum(bool(re.search(pattern, text)) for text in outputs)
+        assert count >= 10, f"{check.__name__} drew {case} only {count} times"
