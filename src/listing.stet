@@ -2,41 +2,71 @@
 import ./keys { Keys }
 import ./layout { Layout, Module }
 import ./routes
-import ./search
+import ./search { Overlaps }
 import ./shapes { Field }
 import ./word { Word }
 
 pub data Listing { text: Text, has_shared_slots: Bool }
 
 pub fn list(declared: Layout, known: Keys, reach: search.Reach) -> Listing {
+  // A layout never passes if an entry or an item that's in scope lies on a variable.
+  spec scope = search.Scope { known, writes: [], reach }
+  claim every module in declared.modules {
+    if scope.overlaps(module, declared) { result.has_shared_slots }
+  }
+
   overlaps = search.find_overlaps(declared, known, reach)
   var listing = Listing { text: "", has_shared_slots: false }
   for index, module in declared.modules {
-    listing.text.add("module {module.name()}\n")
-    for at, variable in module.variables() {
-      place = routes.inside(module.base, variable.position, variable.shape)
-      listing.text.add("  {variable.name}: {place.description()}\n")
-      for other in declared.modules {
-        if other.name() == module.name() { continue }
-        for rival in variables_in_slots(other, place.slot, variable.shape.slots()) {
-          listing.add_rival("{other.name()}.{rival.name}")
-        }
-      }
+    invariant listing.has_shared_slots
+      or every done in declared.modules[..index] { not scope.overlaps(done, declared) }
 
-      for route in overlaps[index].by_variable[at] {
-        var name = ""
-        route.add_name(declared, known, edit name)
-        listing.add_rival(name)
-      }
-    }
+    proof overlaps[index].list_something(scope, module, declared)
+    listing.add_module(module, overlaps[index], declared, known)
   }
 
   listing
 }
 
-fn Listing.add_rival(edit self, name: Str) {
-  @text.add("    !! shares a slot with {name}\n")
-  @has_shared_slots = true
+fn Listing.add_module(
+  edit self,
+  module: Module,
+  overlaps: Overlaps,
+  declared: Layout,
+  known: Keys,
+) {
+  proved require overlaps.by_variable.size == module.variables().size
+  claim if old @has_shared_slots or any names in overlaps.by_variable { names.size > 0 } {
+    @has_shared_slots
+  }
+
+  @text.add("module {module.name()}\n")
+  for at, variable in module.variables() {
+    place = routes.variable_place(module, variable)
+    @text.add("  {variable.name}: {place.description()}\n")
+    var rivals = declared_rivals(module, place, declared)
+    for route in overlaps.by_variable[at] {
+      var name = ""
+      route.add_name(declared, known, edit name)
+      rivals.push(name)
+    }
+
+    for rival in rivals { @text.add("    !! shares a slot with {rival}\n") }
+    if rivals.size > 0 { @has_shared_slots = true }
+  }
+}
+
+// The names of the other modules' variables that have a slot of the variable at `place`.
+fn declared_rivals(module: Module, place: routes.Place, declared: Layout) -> List<Text> {
+  var names = List<Text>()
+  for other in declared.modules {
+    if other.name() == module.name() { continue }
+    for rival in variables_in_slots(other, place.slot, place.shape.slots()) {
+      names.push("{other.name()}.{rival.name}")
+    }
+  }
+
+  names
 }
 
 // The module's variables that have bytes in the `count` slots from `first` on.

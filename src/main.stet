@@ -126,6 +126,12 @@ fn explain(layout_file: cli.File, writes_file: cli.FileOrDash, options: SearchOp
 }
 
 fn list_layout(layout_file: cli.File, options: SearchOptions) -> Outcome {
+  claim if succeeds {
+    any listing.list returned listed {
+      result.exit_code == if listed.has_shared_slots { 1 } else { 0 }
+    }
+  }
+
   declared = read_layout(layout_file)
   known = read_keys(options.keys)
   listed = listing.list(declared, known, options.reach)

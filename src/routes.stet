@@ -19,6 +19,8 @@ pub spec fn Place.is_aligned(self) -> Bool {
   if @shape.form is :scalar(scalar) { @offset + scalar.width <= 32 } else { @offset == 0 }
 }
 
+pub spec fn Place.covers(self, slot: Word) -> Bool { slot.distance_from(@slot) < @shape.slots() }
+
 pub fn inside(first_slot: Word, position: Position, shape: Frozen<Shape>) -> Place {
   Place { slot: first_slot.plus(position.slot), offset: position.offset, shape }
 }
@@ -27,7 +29,13 @@ pub fn module_place(module: layout.Module) -> Place {
   Place { slot: module.base, offset: 0, shape: module.shape }
 }
 
+pub fn variable_place(module: layout.Module, variable: shapes.Field) -> Place {
+  inside(module.base, variable.position, variable.shape)
+}
+
 pub fn Place.shares_a_slot(self, other: Place) -> Bool {
+  claim result == any slot: Word { @covers(slot) and other.covers(slot) }
+
   @has_slot(other.slot) or other.has_slot(@slot)
 }
 

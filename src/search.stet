@@ -79,19 +79,19 @@ pub fn run(declared: Layout, known: Keys, written: WrittenSlots, reach: Reach) -
   spec scope = Scope { known, writes: written.writes, reach }
   claim every index, slot in written.slots {
     every target: Route {
-      if scope.has(target, slot, declared) { result.has(index, target) }
+      if scope.has(target, slot, declared) { result.has(index, target, 0) }
     }
   }
 
   var search = Search(sought: written, margin: 0, written, known, reach)
   for index, module in declared.modules {
     invariant search.route.steps.size == 0
-      and identical(search.written, written)
+      and identical(search.sought, written)
       and identical(search.scope(), scope)
     invariant every goal: Goal {
       if goal.route.module < index
-          and written.slots.get(goal.index) is some(slot)
-          and scope.has(goal.route, slot, declared) {
+          and search.seeks(goal)
+          and scope.has(goal.route, goal.end, declared) {
         search.found.meets(goal)
       }
     }
@@ -102,7 +102,9 @@ pub fn run(declared: Layout, known: Keys, written: WrittenSlots, reach: Reach) -
 
   prove every index, slot in written.slots {
     every target: Route {
-      if scope.has(target, slot, declared) { search.found.meets(Goal { route: target, index }) }
+      if scope.has(target, slot, declared) {
+        search.found.meets(Goal { route: target, end: slot, index, gap: 0 })
+      }
     }
   }
 
@@ -123,9 +125,9 @@ fn Search.visit_value(edit self, slot: Word, shape: Frozen<Shape>) {
 fn Search.note_region(edit self, first: Word, content: Content) {
   claim @continues(old self)
   claim every goal: Goal {
-    if @written.slots.get(goal.index) is some(end)
-        and end.distance_from(first) < content.slots()
-        and is_tenant(goal.route, @route, content.form(), end.distance_from(first)) {
+    if @seeks(goal)
+        and goal.end.distance_from(first) < content.slots()
+        and is_tenant(goal.route, @route, content.form(), goal.end.distance_from(first)) {
       @found.meets(goal)
     }
   }
@@ -304,7 +306,7 @@ pub fn Found.claims_on(self, index: Int, slot: Word, declared: Layout) -> List<C
 
   // Every variable that a region has in the slot is listed.
   claim every target: Route {
-    if @has(index, target) {
+    if @has(index, target, 0) {
       any made in result { made.route == target }
     }
   }
@@ -312,7 +314,7 @@ pub fn Found.claims_on(self, index: Int, slot: Word, declared: Layout) -> List<C
   var tenants = List<Route>()
   for at, hit in @hits_by_slot[index] {
     invariant every target: Route {
-      if any done in @hits_by_slot[index][..at] { done.leads_to(target, @regions) } {
+      if any done in @hits_by_slot[index][..at] { done.leads_to(target, 0, @regions) } {
         tenants.has(target)
       }
     }

@@ -78,3 +78,56 @@ spec fn slots_into(form: Form, steps: [Step], at: Int) -> Int? {
     else => none
   }
 }
+
+// Whether an entry or an item that's in scope has a slot of one of the module's variables.
+pub spec fn Scope.overlaps(self, module: Module, declared: Layout) -> Bool {
+  any variable in module.variables() {
+    any offset in variable.position.slot..variable.end_slot() {
+      any route: Route {
+        @has(route, module.base.plus(offset), declared) and is_derived(route, declared)
+      }
+    }
+  }
+}
+
+// No entry or item that's in scope is missed, on any slot of any of the module's variables.
+spec fn Overlaps.has_all(self, scope: Scope, module: Module, declared: Layout) -> Bool {
+  every target: Route {
+    every offset in 0..module.shape.slots() {
+      if scope.has(target, module.base.plus(offset), declared) and is_derived(target, declared) {
+        @shows(target, offset, module)
+      }
+    }
+  }
+}
+
+// Each variable that's `offset` slots into the module lists the entry or array that `target` is in.
+spec fn Overlaps.shows(self, target: Route, offset: Int, module: Module) -> Bool {
+  every at, variable in module.variables() {
+    if variable.position.slot <= offset < variable.end_slot() {
+      @by_variable.get(at) is some(names) and any name in names { stands_for(name, target) }
+    }
+  }
+}
+
+// Each name derives a slot of the variable that it's listed for.
+spec fn Overlaps.are_real(self, module: Module, declared: Layout) -> Bool {
+  @by_variable.size == module.variables().size and every at, variable in module.variables() {
+    every name in @by_variable[at] {
+      name.locate(declared) is some(place)
+        and place.shares_a_slot(routes.variable_place(module, variable))
+    }
+  }
+}
+
+// Whether `route` goes through a map's entry or a growing array's item.
+spec fn is_derived(route: Route, declared: Layout) -> Bool {
+  declared.modules.get(route.module) is some(module)
+    and slots_into(module.shape.form, route.steps, 0) is none
+}
+
+// Whether `name` is the entry that `target` is in, or an item of the same growing array.
+spec fn stands_for(name: Route, target: Route) -> Bool {
+  shared = if name.steps.last() is some(:item(_)) { name.steps.size - 1 } else { name.steps.size }
+  name.module == target.module and name.steps[..shared].is_prefix_of(target.steps)
+}

@@ -30,20 +30,25 @@ spec fn Content.form(self) -> Form {
   }
 }
 
-spec fn Hit.leads_to(self, target: Route, regions: [Region]) -> Bool {
+spec fn Hit.leads_to(self, target: Route, gap: Int, regions: [Region]) -> Bool {
   regions.get(@region) is some(region)
-    and is_tenant(target, region.route, region.content.form(), @distance)
+    and is_tenant(target, region.route, region.content.form(), @distance - gap)
 }
 
-// Whether a region has been noted that puts `target` in the written slot at `index`.
-pub spec fn Found.has(self, index: Int, target: Route) -> Bool {
-  @hits_by_slot.get(index) is some(hits) and any hit in hits { hit.leads_to(target, @regions) }
+// Whether a region has been noted that puts `target` `gap` slots below the sought one at `index`.
+pub spec fn Found.has(self, index: Int, target: Route, gap: Int) -> Bool {
+  @hits_by_slot.get(index) is some(hits) and any hit in hits { hit.leads_to(target, gap, @regions) }
 }
 
-// A route, and the index of the written slot that it might end at.
-spec data Goal { route: Route, index: Int }
+// A route, and a slot that it might end at, which is `gap` slots below the sought one at `index`.
+spec data Goal { route: Route, end: Word, index: Int, gap: Int }
 
-spec fn Found.meets(self, goal: Goal) -> Bool { @has(goal.index, goal.route) }
+spec fn Search.seeks(self, goal: Goal) -> Bool {
+  @sought.slots.get(goal.index) is some(slot)
+    and slot.distance_from(goal.end) == goal.gap <= @margin
+}
+
+spec fn Found.meets(self, goal: Goal) -> Bool { @has(goal.index, goal.route, goal.gap) }
 
 spec fn Search.scope(self) -> Scope {
   Scope { known: @known, writes: @written.writes, reach: @reach }
@@ -52,6 +57,8 @@ spec fn Search.scope(self) -> Scope {
 // Only the findings have changed since `earlier`, and none has been lost.
 spec fn Search.continues(self, earlier: Search) -> Bool {
   @route == earlier.route
+    and identical(@sought, earlier.sought)
+    and @margin == earlier.margin
     and identical(@written, earlier.written)
     and identical(@known, earlier.known)
     and @reach == earlier.reach
@@ -63,8 +70,8 @@ spec fn Search.continues(self, earlier: Search) -> Bool {
 // Whether the goal has to be found somewhere in the value that's being searched.
 spec fn Search.owes(self, goal: Goal, slot: Word, shape: Frozen<Shape>) -> Bool {
   starts_with(goal.route, @route)
-    and @written.slots.get(goal.index) is some(end)
-    and @scope().reaches(slot, shape, goal.route.steps, @route.steps.size, end)
+    and @seeks(goal)
+    and @scope().reaches(slot, shape, goal.route.steps, @route.steps.size, goal.end)
 }
 
 // The same, for a goal that's in a region which is derived from that value.
@@ -85,8 +92,9 @@ spec fn Search.owes_from_items(
   starts_with(goal.route, @route)
     and goal.route.steps.get(at) is some(:item(index))
     and from <= index < to
-    and @written.slots.get(goal.index) is some(end)
-    and @scope().reaches(item_slot(first, items, index), items.shape, goal.route.steps, at + 1, end)
+    and @seeks(goal)
+    and @scope()
+      .reaches(item_slot(first, items, index), items.shape, goal.route.steps, at + 1, goal.end)
     and slots_into(items.shape.form, goal.route.steps, at + 1) is none
 }
 
@@ -108,13 +116,13 @@ spec fn Search.owes_from_array(self, goal: Goal, slot: Word, items: Items) -> Bo
   at = @route.steps.size
   starts_with(goal.route, @route)
     and goal.route.steps.get(at) is some(:item(index))
-    and @written.slots.get(goal.index) is some(end)
+    and @seeks(goal)
     and @scope().reaches(
       item_slot(mix.first_item(slot), items, index),
       items.shape,
       goal.route.steps,
       at + 1,
-      end,
+      goal.end,
     )
     and (slots_into(items.shape.form, goal.route.steps, at + 1) is not none
       or @scope().is_likely(slot, items, index))
@@ -133,8 +141,8 @@ spec fn Search.owes_from_map(
     and goal.route.steps.get(at) is some(:key(key))
     and key_type.holds(key)
     and (key_type.kind is :boolean or @known.all.has(key))
-    and @written.slots.get(goal.index) is some(end)
-    and @scope().reaches(mix.MapMixer(slot).entry(key), value, goal.route.steps, at + 1, end)
+    and @seeks(goal)
+    and @scope().reaches(mix.MapMixer(slot).entry(key), value, goal.route.steps, at + 1, goal.end)
 }
 
 spec fn has_every_key(keys: [Word], key_type: Scalar, known: Keys) -> Bool {
@@ -190,14 +198,13 @@ proof fn Search.goals_are_near_or_derived(self, slot: Word, shape: Frozen<Shape>
   claim every goal: Goal {
     if @owes(goal, slot, shape) {
       match slots_into(shape.form, goal.route.steps, at) {
-        some(distance) =>
-          @written.slots[goal.index].distance_from(slot) == distance and distance < shape.slots()
+        some(distance) => goal.end.distance_from(slot) == distance and distance < shape.slots()
         none => shape.has_derived_slots
       }
     }
   } by {
     stays_within(shape, goal.route.steps, at)
-    plain_routes_end_nearby(@scope(), slot, shape, goal.route.steps, at, @written.slots[goal.index])
+    plain_routes_end_nearby(@scope(), slot, shape, goal.route.steps, at, goal.end)
   }
 }
 
@@ -208,8 +215,7 @@ proof fn Search.item_goals_are_near_or_derived(self, slot: Word, items: Items) {
   claim every goal: Goal {
     if @owes_from_array(goal, slot, items) {
       match slots_into(:fixed_array(items), goal.route.steps, @route.steps.size) {
-        some(distance) =>
-          @written.slots[goal.index].distance_from(first) == distance and distance < items.slots()
+        some(distance) => goal.end.distance_from(first) == distance and distance < items.slots()
         none => items.shape.has_derived_slots
       }
     }
@@ -222,7 +228,7 @@ proof fn Search.item_goals_are_near_or_derived(self, slot: Word, items: Items) {
         items.shape,
         goal.route.steps,
         @route.steps.size + 1,
-        @written.slots[goal.index],
+        goal.end,
       )
     }
   }
@@ -231,19 +237,38 @@ proof fn Search.item_goals_are_near_or_derived(self, slot: Word, items: Items) {
 proof fn Search.entry_goals_are_near_or_derived(self, entry: Word, value: Frozen<Shape>) {
   spec at = @route.steps.size + 1
   claim every goal: Goal {
-    if @written.slots.get(goal.index) is some(end)
-        and @scope().reaches(entry, value, goal.route.steps, at, end) {
-      value.has_derived_slots or end.distance_from(entry) < packing.max_slots
+    if @seeks(goal) and @scope().reaches(entry, value, goal.route.steps, at, goal.end) {
+      value.has_derived_slots or goal.end.distance_from(entry) < packing.max_slots
     }
   } by {
     stays_within(value, goal.route.steps, at)
-    plain_routes_end_nearby(
-      @scope(),
-      entry,
-      value,
-      goal.route.steps,
-      at,
-      @written.slots[goal.index],
-    )
+    plain_routes_end_nearby(@scope(), entry, value, goal.route.steps, at, goal.end)
   }
+}
+
+spec fn Region.is_named(self, name: Route) -> Bool {
+  every target: Route {
+    if starts_with(target, @route) { stands_for(name, target) }
+  }
+}
+
+proof fn Region.tenants_stay_within(self) {
+  claim every target: Route {
+    if slots_into(@content.form(), target.steps, @route.steps.size) is some(distance) {
+      0 <= distance < @content.slots()
+    }
+  } by {
+    match @content {
+      :value(shape) => stays_within(shape, target.steps, @route.steps.size)
+      :items(items) => stays_within(items.shape, target.steps, @route.steps.size + 1)
+    }
+  }
+}
+
+pub proof fn Overlaps.list_something(self, scope: Scope, module: Module, declared: Layout) {
+  claim if @has_all(scope, module, declared) and scope.overlaps(module, declared) {
+    any names in @by_variable { names.size > 0 }
+  }
+
+  prove every variable in module.variables() { variable.end_slot() <= module.shape.slots() }
 }
