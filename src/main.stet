@@ -8,6 +8,7 @@ import ./listing
 import ./report
 import ./routes
 import ./search
+import ./search_cost
 import ./writes { Write }
 
 // Explains a contract machine's raw storage writes as changes to named variables.
@@ -107,6 +108,13 @@ fn print(text: Str) {
   io.with_stdout(add => add(text)) catch e { fail lost_output(e) }
 }
 
+// This isn't part of the report, so it goes to standard error and has no say in the exit code.
+fn announce_long_searches(declared: Layout, known: Keys, reach: search.Reach) {
+  for name in search_cost.slow_variables(declared, known, reach) {
+    io.print_error("slotlens: searching {name} may take long: list fewer keys or lower --reach")
+  }
+}
+
 fn explain(layout_file: cli.File, writes_file: cli.FileOrDash, options: SearchOptions) -> Outcome {
   claim if succeeds {
     any report.explain returned totals {
@@ -117,6 +125,7 @@ fn explain(layout_file: cli.File, writes_file: cli.FileOrDash, options: SearchOp
   declared = read_layout(layout_file)
   known = read_keys(options.keys)
   all = read_writes(writes_file)
+  announce_long_searches(declared, known, options.reach)
   var totals = report.Totals {}
   io.with_stdout(add => totals = report.explain(declared, known, all, options.reach, add)) catch e {
     fail lost_output(e)
@@ -134,6 +143,7 @@ fn list_layout(layout_file: cli.File, options: SearchOptions) -> Outcome {
 
   declared = read_layout(layout_file)
   known = read_keys(options.keys)
+  announce_long_searches(declared, known, options.reach)
   listed = listing.list(declared, known, options.reach)
   print(listed.text)
   if listed.has_shared_slots { :flagged } else { :clean }

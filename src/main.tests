@@ -140,6 +140,21 @@ test "the README's example" with scenarios {
   })
 }
 
+test "a long search isn't announced if any input is refused" with scenarios {
+  with_tool(() => {
+    write_file("deep", `module A { x: [[[[[[u8]]]]]] }`)
+    write_file("keys", "ann = 1\nann = 2\n")
+    expect run_command("explain deep -", input: "0 1\n")
+      == refusal("-:1: expected three numbers: SLOT OLD NEW")
+    expect run_command("layout deep -k keys") == refusal("keys:2: another key has this name")
+
+    // Neither of these has a long search to make.
+    for command in ["locate deep A.x", "layout deep --reach 2", "explain deep - --reach 2"] {
+      expect run_command(command, input: "") is CommandResult { exit_code: 0, stderr: "", .. }
+    }
+  })
+}
+
 test "one bad write stops the whole report" with scenarios {
   with_tool(() => {
     expect run_command("explain token -", input: "0 0 1\n0 1\n")

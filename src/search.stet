@@ -44,7 +44,7 @@ type Search {
   written: read WrittenSlots,  // These add to the items that are searched.
   known: read Keys,
   reach: Reach,
-  index_keys: List<ItemIndex>,  // The known keys that could also be an array's indexes.
+  index_keys: List<ItemIndex>,
   keys_by_type: Map<Scalar, Frozen<List<Word>>>,
   route: Route,  // The route to the value that's being searched.
   found: Found,
@@ -53,6 +53,11 @@ type Search {
     if @known.all.has(Word.of(u64(index))) { @index_keys.has(index) }
   }
   claim every key_type, keys in @keys_by_type { has_every_key(keys.value, key_type, @known) }
+
+// The known keys that could also be an array's indexes.
+pub fn index_keys(known: Keys) -> List<ItemIndex> {
+  known.all.keys().filter_map(key => ItemIndex.of(try key.to_int()))
+}
 
 fn Search.new(
   sought: WrittenSlots,
@@ -67,7 +72,7 @@ fn Search.new(
     written,
     known,
     reach,
-    index_keys: known.all.keys().filter_map(key => ItemIndex.of(try key.to_int())),
+    index_keys: index_keys(known),
     keys_by_type: Map(),
     route: Route { module: 0, steps: [] },
     found: Found { regions: [], hits_by_slot: List.filled(sought.slots.size, List<Hit>()) },

@@ -117,6 +117,13 @@ pub fn Word.sign_extended(self, width: Width) -> Word {
 
 pub fn Word.is_negative(self) -> Bool { @byte(word_bytes - 1) >= 0x80 }
 
+// How many bits are left without the leading zeros, or a negative number's leading ones.
+pub fn Word.significant_bits(self) -> Int {
+  sign = if @is_negative() { u64.max_value() } else { 0 }
+  at = @limbs.find_last_where(limb => limb != sign) else return 0
+  64 * at + (@limbs[at] ^ sign).bit_width()
+}
+
 // The number that some digits spell, if there are any and they're all digits.
 spec fn in_radix(digits: [u8], radix: Int) -> Int? {
   if digits.size == 0 or any digit in digits { digit_of(digit) >= radix } { return none }

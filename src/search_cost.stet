@@ -1,0 +1,87 @@
+// Counts what a search would visit, without searching, so that a long one can be announced.
+import ./keys { Keys }
+import ./layout { Layout }
+import ./search { Reach }
+import ./shapes { Scalar, Shape }
+import ./word { Word }
+
+const long_search = 1_000_000_000
+
+// Counting stops just past the limit, since the true count can have hundreds of digits.
+type Visits = Int where 0 <= it <= long_search + 1
+
+fn capped(count: Int) -> Visits { min(count, long_search + 1) }
+
+// Keys with the same sign and as many bits fit the same types, so one can stand for them all.
+type KeyGroup { sample: Word, size: Int }
+
+fn group_keys(known: Keys) -> List<KeyGroup> {
+  var groups = Map<(Bool, Int), KeyGroup>()
+  for key in known.all {
+    kind = (key.is_negative(), key.significant_bits())
+    groups.get_or_insert(kind, KeyGroup { sample: key, size: 0 }).size += 1
+  }
+
+  groups.values()
+}
+
+type Counter {
+  key_groups: List<KeyGroup>,
+  searched_items: Int,  // How many of a growing array's items are searched inside.
+  keys_by_type: Map<Scalar, Int>,
+
+  // A struct may use another twice, and so on down, so each is only counted once.
+  visits_by_struct: Map<Text, Visits>,
+}
+
+fn Counter.new(known: Keys, reach: Reach) -> Counter {
+  searched_items = reach + search.index_keys(known).count(index => index >= reach)
+  Counter {
+    key_groups: group_keys(known),
+    searched_items,
+    keys_by_type: Map(),
+    visits_by_struct: Map(),
+  }
+}
+
+// The names of the declared variables that may take long to search, in their order.
+pub fn slow_variables(declared: Layout, known: Keys, reach: Reach) -> List<Text> {
+  var counter = Counter(known, reach), names = List<Text>()
+  for module in declared.modules {
+    for variable in module.variables() {
+      if counter.visits_in(variable.shape) > long_search {
+        names.push("{module.name()}.{variable.name}")
+      }
+    }
+  }
+
+  names
+}
+
+// How many entries, and items that hold maps or growing arrays, are searched with no writes.
+fn Counter.visits_in(edit self, shape: Shape) -> Visits {
+  match shape.form {
+    :scalar(_) => 0
+    :record(fields) => {
+      if @visits_by_struct.get(shape.name) is some(visits) { return visits }
+      var total: Visits = 0
+      for field in fields { total = capped(total + @visits_in(field.shape)) }
+      @visits_by_struct[shape.name] = total
+      total
+    }
+    :fixed_array(items) => @visits_in_items(items.count, items.shape)
+    :growing_array(items) => @visits_in_items(@searched_items, items.shape)
+    :mapping(key_type, value) => capped(@count_keys(key_type) * (1 + @visits_in(value)))
+  }
+}
+
+fn Counter.visits_in_items(edit self, count: Int, item: Shape) -> Visits {
+  if item.has_derived_slots { capped(count * (1 + @visits_in(item))) } else { 0 }
+}
+
+fn Counter.count_keys(edit self, key_type: Scalar) -> Int {
+  if key_type.kind is :boolean { return 2 }
+  @keys_by_type.get_or_insert_by(key_type, () => {
+    @key_groups.sum(group => if key_type.holds(group.sample) { group.size } else { 0 })
+  })
+}
