@@ -115,11 +115,22 @@ fn announce_long_searches(declared: Layout, known: Keys, reach: search.Reach) {
   }
 }
 
+// Whatever was announced, the search that follows gets every key and the whole reach.
+spec fn searches_in_full(known: Keys, reach: Int, options: SearchOptions) -> Bool {
+  announce_long_searches called
+    and reach == options.reach
+    and any read_keys returned listed { identical(known, listed) }
+}
+
 fn explain(layout_file: cli.File, writes_file: cli.FileOrDash, options: SearchOptions) -> Outcome {
   claim if succeeds {
     any report.explain returned totals {
       result.exit_code == if totals.needs_attention() { 1 } else { 0 }
     }
+  }
+
+  claim before report.explain(_, searched_keys, _, reach, _) {
+    searches_in_full(searched_keys, reach, options)
   }
 
   declared = read_layout(layout_file)
@@ -139,6 +150,10 @@ fn list_layout(layout_file: cli.File, options: SearchOptions) -> Outcome {
     any listing.list returned listed {
       result.exit_code == if listed.has_shared_slots { 1 } else { 0 }
     }
+  }
+
+  claim before listing.list(_, searched_keys, reach) {
+    searches_in_full(searched_keys, reach, options)
   }
 
   declared = read_layout(layout_file)
