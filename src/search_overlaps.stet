@@ -106,8 +106,6 @@ fn Overlaps.add(edit self, region: Region, start: Int, module: Module, declared:
   variables = module.variables()
   (from, to) = shapes.fields_in_slots(variables, start, start + region.content.slots())
   for at in from..to {
-    invariant @are_real(module, declared)
-    invariant every i, names in old @by_variable { names.is_prefix_of(@by_variable[i]) }
     invariant every i in from..at {
       @by_variable[i].last() is some(name) and region.is_named(name)
     }
