@@ -1,7 +1,9 @@
 # Notes
 
 ## Open questions about the spec
-None.
+- Should the count that announces a long search include a struct's maps, as well as their entries?
+  Here it counts just entries and items. So if 30 structs each hold the one before twice, they make
+  a billion maps that are searched with no announcement, so long as no key fits them.
 
 ## Rules that must always hold
 1. No change is hidden: every changed byte is assigned to a variable or listed as unexplained.

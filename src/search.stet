@@ -3,6 +3,9 @@
 // A region is a run of slots with no mixing inside it: a module, a map's entry or a growing array's
 // items. The search notes which regions hold a written slot, and only later splits those slots
 // into fields, so a large array costs no more than a small one.
+//
+// search_overlaps.stet runs the same search for `layout`. search_cost.stet counts what it would
+// visit, so a change to what's searched belongs there too.
 import ./attribution { Claim }
 import ./keys { Keys }
 import ./layout { Layout, Module }
