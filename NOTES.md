@@ -1,9 +1,8 @@
 # Notes
 
 ## Open questions about the spec
-- Should the count that announces a long search include a struct's maps, as well as their entries?
-  Here it counts just entries and items. So if 30 structs each hold the one before twice, they make
-  a billion maps that are searched with no announcement, so long as no key fits them.
+- Does a word with all its high bits set "fit `i64`" as a key of a `u256` or a `bytes32`? Here it
+  does, since a keys file can list it as a negative number. So 2^256 - 1 is found as a `u256` key.
 
 ## Rules that must always hold
 1. No change is hidden: every changed byte is assigned to a variable or listed as unexplained.
@@ -17,6 +16,11 @@
 8. `layout` names an item or an entry only when its indexes and keys derive a slot that the variable
    has.
 9. A search is never refused or cut short, and announcing a long one never loses a claim.
+10. A key is found only when it derives a written slot that had no claim, and no other key fitted
+    that slot in that round.
+11. `explain --find-keys` has the same standard output and exit code as `explain` given the output
+    of `keys` as its last keys file.
+12. Finding keys never removes a claim or a contest.
 
 ## Other rules that a user would notice
 - A slot that two modules claim is contested even if their bytes don't overlap, or the write
@@ -27,7 +31,13 @@
 - A write past an array's end is named as an item. It only gets a warning if it's beyond every
   length that any write shows for that array.
 - A long search is announced once for each variable, in declared order. That's after all input has
-  been accepted and before any searching, and takes under a second however large the count is.
+  been accepted and before any searching, and takes under a second however large the count is. When
+  keys are being found, the count is made again before each round, with the keys so far.
+- `keys` prints each found key once, by round and then by line, with the earliest line that gave it
+  in that round. A slot's line is that of its first write. The `??` lines follow, by line.
+- If a found key fits through several maps, `keys` names the entry that `explain` would list first,
+  and writes the key as that name shows it.
+- The slots within 256 of a written one wrap around, as slot numbers do, and claimed ones count.
 - A write whose old value isn't what the slot's previous write left gets a warning.
 - A map with bool keys is always searched, with no keys listed.
 - A key that's listed twice counts once. A key with two names, or a name with two keys, is refused.
