@@ -3,6 +3,7 @@
 import ./word { Word }
 
 const multiplier: u64 = 0x9e37_79b9_7f4a_7c15
+const inverse_multiplier: u64 = 0xf1de_83e1_9937_733d
 
 // Each use has its own seed, so that an array and a map at one slot lead to different places. The
 // seed goes into every step. If it only went into the first, adding 1 to a slot would cancel it.
@@ -12,6 +13,17 @@ inline fn stir(word: Word, seed: u64) -> Word {
     product = (limbs[step % 4] +% last +% seed) *% multiplier
     last = product ^ (product >> 32)
     limbs[step % 4] = last
+  }
+
+  Word { limbs }
+}
+
+inline fn unstir(stirred: Word, seed: u64) -> Word {
+  var limbs = stirred.limbs
+  for step in reverse 0..8 {
+    last = if step == 0 { u64(0) } else { limbs[(step - 1) % 4] }
+    product = limbs[step % 4] ^ (limbs[step % 4] >> 32)
+    limbs[step % 4] = product *% inverse_multiplier -% last -% seed
   }
 
   Word { limbs }
@@ -31,3 +43,22 @@ pub inline fn MapMixer.entry(self, key: Word) -> Word {
   for at in 0..4 { limbs[at] ^= key.limbs[at] }
   stir(Word { limbs }, 3)
 }
+
+// The one key whose value starts at `first`.
+pub fn MapMixer.key_at(self, first: Word) -> Word {
+  var limbs = unstir(first, 3).limbs
+  for at in 0..4 { limbs[at] ^= @stirred.limbs[at] }
+  Word { limbs }
+}
+
+// A key of up to 24 bytes has only its sign in its top limb. So the entries of all such keys in one
+// map have a limb in common when they're unstirred, give or take that sign. It's the map's
+// fingerprint, which tells whose entry a slot could start without trying each map.
+pub type Fingerprint = u64
+
+fn fingerprint(word: Word) -> Fingerprint { min(word.limbs[3], ~word.limbs[3]) }
+
+pub fn MapMixer.fingerprint(self) -> Fingerprint { fingerprint(@stirred) }
+
+// A slot's lowest limb has no part in this, so neighbors nearly always have the same one.
+pub fn fingerprint_at(first: Word) -> Fingerprint { fingerprint(unstir(first, 3)) }

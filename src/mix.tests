@@ -1,27 +1,25 @@
 import ./word
 
-const inverse_multiplier: u64 = 0xf1de83e19937733d
-
-fn unstir(stirred: Word, seed: u64) -> Word {
-  var limbs = stirred.limbs
-  for step in reverse 0..8 {
-    last = if step == 0 { u64(0) } else { limbs[(step - 1) % 4] }
-    product = limbs[step % 4] ^ (limbs[step % 4] >> 32)
-    limbs[step % 4] = product *% inverse_multiplier -% last -% seed
-  }
-
-  Word { limbs }
-}
-
 // The key whose entry is at `target`, in the map at `slot`. Tests forge collisions with it.
-pub fn key_for(slot: Word, target: Word) -> Word {
-  var limbs = unstir(target, 3).limbs
-  for at in 0..4 { limbs[at] ^= stir(slot, 2).limbs[at] }
-  Word { limbs }
-}
+pub fn key_for(slot: Word, target: Word) -> Word { MapMixer(slot).key_at(target) }
 
 test "a slot gives its key back, so two keys of one map never share one" (slot: Word, key: Word) {
   expect key_for(slot, MapMixer(slot).entry(key)) == key
+}
+
+test "every slot starts some key's entry" (slot: Word, first: Word) {
+  expect MapMixer(slot).entry(key_for(slot, first)) == first
+}
+
+test "a narrow key's entry has its map's fingerprint" (slot: Word, bits: Word) {
+  key = each(bits.field(0, 24), bits.sign_extended(24))
+  expect fingerprint_at(MapMixer(slot).entry(key)) == MapMixer(slot).fingerprint()
+}
+
+test "a fingerprint doesn't depend on a slot's lowest limb" (slot: Word, low: u64) {
+  var neighbor = slot
+  neighbor.limbs[0] = low
+  expect fingerprint_at(neighbor) == fingerprint_at(slot)
 }
 
 // These were worked out separately, with unbounded integers.
