@@ -9,7 +9,7 @@
 import ./attribution { Claim }
 import ./keys { Keys }
 import ./layout { Layout, Module }
-import ./mix
+import ./mix { Fingerprint, MapMixer }
 import ./packing { ItemIndex }
 import ./routes { Place, Route, Step }
 import ./shapes { Form, Items, Scalar, Shape }
@@ -36,7 +36,16 @@ fn Content.slots(self) -> Int {
 // A sought slot is `distance` slots after a region's first.
 type Hit { region: Int, distance: Int }
 
-pub type Found { regions: List<Region>, hits_by_slot: List<List<Hit>> }
+pub data ReachedMap { route: Route, mixer: MapMixer, key_type: Scalar, entry_slots: Int }
+
+pub type Found {
+  regions: List<Region>,
+  hits_by_slot: List<List<Hit>>,
+  pub readonly maps: List<ReachedMap>,  // In the order in which a new key's entries would be found.
+}
+
+// What a round of finding keys asks of its search. There can be too many maps to list them all.
+pub data Round { wanted_maps: read Set<Fingerprint> }
 
 type Margin = Int where 0 <= it < packing.max_slots
 
@@ -47,6 +56,7 @@ type Search {
   written: read WrittenSlots,  // These add to the items that are searched.
   known: read Keys,
   reach: Reach,
+  round: Round?,
   index_keys: List<ItemIndex>,
   keys_by_type: Map<Scalar, Frozen<List<Word>>>,
   route: Route,  // The route to the value that's being searched.
@@ -68,6 +78,7 @@ fn Search.new(
   written: WrittenSlots,
   known: Keys,
   reach: Reach,
+  round: Round? = none,
 ) -> Search {
   Search {
     sought,
@@ -75,14 +86,25 @@ fn Search.new(
     written,
     known,
     reach,
+    round,
     index_keys: index_keys(known),
     keys_by_type: Map(),
     route: Route { module: 0, steps: [] },
-    found: Found { regions: [], hits_by_slot: List.filled(sought.slots.size, List<Hit>()) },
+    found: Found {
+      regions: [],
+      hits_by_slot: List.filled(sought.slots.size, List<Hit>()),
+      maps: [],
+    },
   }
 }
 
-pub fn run(declared: Layout, known: Keys, written: WrittenSlots, reach: Reach) -> Found {
+pub fn run(
+  declared: Layout,
+  known: Keys,
+  written: WrittenSlots,
+  reach: Reach,
+  round: Round? = none,
+) -> Found {
   // Every variable that's in scope at a written slot is found.
   spec scope = Scope { known, writes: written.writes, reach }
   claim every index, slot in written.slots {
@@ -91,7 +113,7 @@ pub fn run(declared: Layout, known: Keys, written: WrittenSlots, reach: Reach) -
     }
   }
 
-  var search = Search(sought: written, margin: 0, written, known, reach)
+  var search = Search(sought: written, margin: 0, written, known, reach, round)
   for index, module in declared.modules {
     invariant search.route.steps.size == 0
       and identical(search.sought, written)
@@ -275,7 +297,7 @@ fn Search.visit_entries(edit self, slot: Word, key_type: Scalar, value: Frozen<S
     if (old self).owes_from_map(goal, slot, key_type, value) { @found.meets(goal) }
   }
 
-  mixer = mix.MapMixer(slot)
+  mixer = MapMixer(slot)
   candidates = @keys_of_type(key_type)
   for at, key in candidates.value {
     invariant @continues(old self)
@@ -295,6 +317,11 @@ fn Search.visit_entries(edit self, slot: Word, key_type: Scalar, value: Frozen<S
       _ = @route.steps.pop()
     }
   }
+
+  // A new key would be tried last, so this map comes after those inside its entries.
+  if @round is some(round) and round.wanted_maps.has(mixer.fingerprint()) {
+    @found.maps.push(ReachedMap { route: @route, mixer, key_type, entry_slots: value.slots() })
+  }
 }
 
 fn Search.keys_of_type(edit self, key_type: Scalar) -> Frozen<List<Word>> {
@@ -305,6 +332,8 @@ fn Search.keys_of_type(edit self, key_type: Scalar) -> Frozen<List<Word>> {
     Frozen.of(@known.all.filter(key => key_type.holds(key)).keys())
   })
 }
+
+pub fn Found.is_claimed(self, index: Int) -> Bool { not @hits_by_slot[index].is_empty() }
 
 // Lists the claims on one of the written slots, a region at a time, in the order of the search.
 pub fn Found.claims_on(self, index: Int, slot: Word, declared: Layout) -> List<Claim> {

@@ -104,3 +104,26 @@ test "a length that has wrapped around doesn't make the search endless" {
   name = "Market.grid[4294967294][0]"
   expect names_at(slot_of(name), "", [write_to(slot_of("Market.grid"), u64.max_value())]) == [name]
 }
+
+test "a round lists the maps that it wants and reaches, inner ones first" {
+  declared = layout.parse(sample)
+  var known = Keys.new()
+  known.add_line("ann = 0xa11ce")
+  reached = ["Market.orders[ann]", "Market.orders", "Market.sides[1]", "Market.rounds[2].votes"]
+  unreached = ["Market.orders[0xb0b]", "Market.rounds[3].votes"]
+  wanted_maps = Set.of((reached.list() + unreached.list()).map(name => {
+    MapMixer(routes.parse(name, declared, known).place.slot).fingerprint()
+  }))
+
+  found = run(declared, known, WrittenSlots([]), 3, Round { wanted_maps })
+  expect found.maps.map(map => map.route)
+    == reached.map(name => routes.parse(name, declared, known).route)
+  expect found.maps.map(map => map.entry_slots) == [3, 1, 1, 1]
+}
+
+test "a slot is claimed just when it has claims" {
+  written = WrittenSlots.of_slots([Word.of(each(u64(0), 1, 7, 8))])
+  declared = layout.parse(sample)
+  found = run(declared, Keys.new(), written, 3)
+  expect found.is_claimed(0) == (found.claims_on(0, written.slots[0], declared).size > 0)
+}
