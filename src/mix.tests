@@ -3,6 +3,8 @@ import ./word
 // The key whose entry is at `target`, in the map at `slot`. Tests forge collisions with it.
 pub fn key_for(slot: Word, target: Word) -> Word { MapMixer(slot).key_at(target) }
 
+pub fn mixer_with_key_0_at(first: Word) -> MapMixer { MapMixer { stirred: unstir(first, 3) } }
+
 test "a slot gives its key back, so two keys of one map never share one" (slot: Word, key: Word) {
   expect key_for(slot, MapMixer(slot).entry(key)) == key
 }
