@@ -36,6 +36,9 @@ pub fn Keys.add_line(edit self, line: [u8]) {
   @all.add(key)
 }
 
+// Returns false if the key was already known.
+pub fn Keys.add(edit self, key: Word) -> Bool { @all.add(key) }
+
 fn Keys.name(edit self, key: Word, name: Str) {
   if not layout.is_name(name) or parse_value(name) is not none { fail KeyError.bad_name }
   if @by_name.get(name) is some(other) and other != key { fail KeyError.name_is_taken }

@@ -2,6 +2,7 @@
 import cli
 import io
 import system
+import ./key_finder
 import ./keys { Keys }
 import ./layout { Layout }
 import ./listing
@@ -17,6 +18,8 @@ data Options { command: Command }
 type Command =
   // show what each write changed, by name
   | explain(layout: cli.File, writes: cli.FileOrDash, SearchOptions)
+  // find the map keys that the writes use, and print them as a keys file
+  | keys(layout: cli.File, writes: cli.FileOrDash, SearchOptions)
   // list each variable's slots, and what else shares them
   | layout(layout: cli.File, SearchOptions)
   // print the slot of a name such as Token.balances[ann]
@@ -145,6 +148,19 @@ fn explain(layout_file: cli.File, writes_file: cli.FileOrDash, options: SearchOp
   if totals.needs_attention() { :flagged } else { :clean }
 }
 
+fn list_keys(
+  layout_file: cli.File,
+  writes_file: cli.FileOrDash,
+  options: SearchOptions,
+) -> Outcome {
+  declared = read_layout(layout_file)
+  listed = read_keys(options.keys)
+  all = read_writes(writes_file)
+  findings = key_finder.find(declared, listed, all, options.reach)
+  print(findings.keys_file(declared))
+  if findings.has_unclaimed_slots() { :flagged } else { :clean }
+}
+
 fn list_layout(layout_file: cli.File, options: SearchOptions) -> Outcome {
   claim if succeeds {
     any listing.list returned listed {
@@ -183,6 +199,7 @@ fn locate(layout_file: cli.File, names: Names, options: Locate) -> Outcome {
 fn run(command: Command) -> Outcome {
   match command {
     :explain(layout_file, writes_file, options) => explain(layout_file, writes_file, options)
+    :keys(layout_file, writes_file, options) => list_keys(layout_file, writes_file, options)
     :layout(layout_file, options) => list_layout(layout_file, options)
     :locate(layout_file, names, options) => locate(layout_file, names, options)
   }

@@ -39,7 +39,7 @@ pub fn Place.shares_a_slot(self, other: Place) -> Bool {
   @has_slot(other.slot) or other.has_slot(@slot)
 }
 
-fn Place.has_slot(self, slot: Word) -> Bool {
+pub fn Place.has_slot(self, slot: Word) -> Bool {
   slot.minus(@slot).to_int() is some(distance) and distance < @shape.slots()
 }
 

@@ -28,8 +28,9 @@ expect_text err 'no such file or folder'
 # A report that was cut short mustn't pass for a whole one.
 to_full_disk() { "$@" > /dev/full; }
 echo '0 0 1' > writes
+echo '9 0 1' > stray
 if [ -w /dev/full ]; then
-  for command in 'explain one writes' 'layout one' 'locate one A.x'; do
+  for command in 'explain one writes' 'keys one stray' 'layout one' 'locate one A.x'; do
     expect_exit 3 to_full_disk "$PROGRAM" $command
     expect_text err 'the output is incomplete'
   done
