@@ -17,7 +17,7 @@ data Options { command: Command }
 
 type Command =
   // show what each write changed, by name
-  | explain(layout: cli.File, writes: cli.FileOrDash, SearchOptions)
+  | explain(layout: cli.File, writes: cli.FileOrDash, SearchOptions, Explain)
   // find the map keys that the writes use, and print them as a keys file
   | keys(layout: cli.File, writes: cli.FileOrDash, SearchOptions)
   // list each variable's slots, and what else shares them
@@ -29,6 +29,10 @@ data SearchOptions {
   keys: List<cli.File>,  // a file of known keys, each on a line as KEY or NAME = KEY
   // search this many items at each end of a growing array for maps and arrays inside them
   reach: search.Reach = search.default_reach,
+}
+
+data Explain {
+  find_keys: Bool,  // first find the map keys that the writes use, as the keys command does
 }
 
 type Names = List<Text> where it.size > 0
@@ -125,7 +129,12 @@ spec fn searches_in_full(known: Keys, reach: Int, options: SearchOptions) -> Boo
     and any read_keys returned listed { identical(known, listed) }
 }
 
-fn explain(layout_file: cli.File, writes_file: cli.FileOrDash, options: SearchOptions) -> Outcome {
+fn explain(
+  layout_file: cli.File,
+  writes_file: cli.FileOrDash,
+  options: SearchOptions,
+  finds_keys: Bool,
+) -> Outcome {
   claim if succeeds {
     any report.explain returned totals {
       result.exit_code == if totals.needs_attention() { 1 } else { 0 }
@@ -137,9 +146,13 @@ fn explain(layout_file: cli.File, writes_file: cli.FileOrDash, options: SearchOp
   }
 
   declared = read_layout(layout_file)
-  known = read_keys(options.keys)
+  var known = read_keys(options.keys)
   all = read_writes(writes_file)
   announce_long_searches(declared, known, options.reach)
+  if finds_keys {
+    known = key_finder.find(declared, known, all, options.reach).known
+  }
+
   var totals = report.Totals {}
   io.with_stdout(add => totals = report.explain(declared, known, all, options.reach, add)) catch e {
     fail lost_output(e)
@@ -198,7 +211,8 @@ fn locate(layout_file: cli.File, names: Names, options: Locate) -> Outcome {
 
 fn run(command: Command) -> Outcome {
   match command {
-    :explain(layout_file, writes_file, options) => explain(layout_file, writes_file, options)
+    :explain(layout_file, writes_file, options, own) =>
+      explain(layout_file, writes_file, options, own.find_keys)
     :keys(layout_file, writes_file, options) => list_keys(layout_file, writes_file, options)
     :layout(layout_file, options) => list_layout(layout_file, options)
     :locate(layout_file, names, options) => locate(layout_file, names, options)

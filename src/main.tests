@@ -679,6 +679,59 @@ test "keys refuses what explain does, and prints nothing" with scenarios {
   })
 }
 
+test "explain --find-keys reports with listed and found keys, from standard input" with scenarios {
+  with_tool(() => {
+    write_file("layout", pool)
+    write_file("keys", "cy = 0xc0ffee00000000000000000000000000000000c1\n")
+    expect run_command("explain layout - -k keys --find-keys", input: pool_writes)
+      == CommandResult {
+        stdout: """
+          line 2: slot 0x03a3cc6e09ad49b4116a2897e986b7d447109d714ecdd489e1ae141d9eb4b5b1
+            Pool.allowed[0x00000000000000000000000000000000000000b0][0xd1ce0000000000000000000000000000000000d1]: 0 -> 5  (u256, bytes 0-31)
+          line 3: slot 0x546c0815e385277d06d5a33258872dc95100074f930a847f8edebe88520bb922
+            Pool.allowed[cy][0x00000000000000000000000000000000000000b0]: 0 -> 40  (u256, bytes 0-31)
+          line 4: slot 0x526948be5b0f8c38c19603d6154ce3290a98fae2dbc67e40a08192e31fbdf48c
+            Pool.loans[7].amount: 0 -> 900  (u256, bytes 0-31)
+          line 5: slot 0x7cb9d56ca0fbdbb741c389748dedda63302b275df597cea61d2ccd1b9e3b6c57
+            Pool.balances[cy]: 100 -> 60  (u256, bytes 0-31)
+          line 6: slot 0x428bc41b7044dc6faf54a71c7bb3075b1543b53379bd48105c400261c610646f
+            Pool.stakes[cy].debt: 0 -> 3  (u256, bytes 0-31)
+          line 7: slot 0x7cb9d56ca0fbdbb741c389748dedda63302b275df597cea61d2ccd1b9e3b6c57
+            Pool.balances[cy]: 60 -> 20  (u256, bytes 0-31)
+          6 writes, 6 named changes, 0 unexplained bytes, 0 contested slots, 0 warnings
+
+          """,
+      }
+  })
+}
+
+test "a found key can show a contest" with scenarios {
+  with_tool(() => {
+    write_file("layout", twins)
+    write_file("writes", twins_write)
+    expect run_command("explain layout writes --find-keys") == CommandResult {
+      exit_code: 1,
+      stdout: """
+        line 1: slot 0x808d132850b0194bc81f35c217693819cf100287abae6caaa4aa1cf92bf5be0f
+          !! contested: claimed by Old and New
+          Old.balances[0xa11ce000000000000000000000000000000000a1]: 10 -> 25  (u256, bytes 0-31)
+          New.credit[0xa11ce000000000000000000000000000000000a1]: 10 -> 25  (u128, bytes 0-15)
+        1 write, 2 named changes, 0 unexplained bytes, 1 contested slot, 0 warnings
+
+        """,
+    }
+  })
+}
+
+test "only explain takes --find-keys" with scenarios {
+  with_tool(() => {
+    for command in ["keys token -", "layout token", "locate token Token"] {
+      expect run_command("{command} --find-keys", input: "")
+        is CommandResult { exit_code: 2, stdout: "", .. }
+    }
+  })
+}
+
 test "a reader that goes away ends the tool with 141" with scenarios {
   with_tool(() => {
     process = start_command("layout token")
