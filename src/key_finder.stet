@@ -29,12 +29,20 @@ pub type Findings {
   unclaimed: List<UnclaimedSlot>,
 }
 
-pub fn find(declared: Layout, listed: Keys, all: [Write], reach: Reach) -> Findings {
+// `before_round` is given the keys that each round is about to search with.
+pub fn find(
+  declared: Layout,
+  listed: Keys,
+  all: [Write],
+  reach: Reach,
+  before_round: fn(Keys),
+) -> Findings {
   written = WrittenSlots(all)
   slots_by_fingerprint = group_by_fingerprint(written.slots)
   wanted_maps = Set.of(slots_by_fingerprint.keys())
   var known = copy listed, found = List<FoundKey>()
   loop {
+    before_round(known)
     searched = search.run(declared, known, written, reach, search.Round { wanted_maps })
     var maps_by_slot = List.filled(written.slots.size, List<Frozen<ReachedMap>>())
     for map in searched.maps {

@@ -2,7 +2,7 @@
 import cli
 import io
 import system
-import ./key_finder
+import ./key_finder { Findings }
 import ./keys { Keys }
 import ./layout { Layout }
 import ./listing
@@ -116,10 +116,22 @@ fn print(text: Str) {
 }
 
 // This isn't part of the report, so it goes to standard error and has no say in the exit code.
+fn announce(variable: Str) {
+  io.print_error("slotlens: searching {variable} may take long: list fewer keys or lower --reach")
+}
+
 fn announce_long_searches(declared: Layout, known: Keys, reach: search.Reach) {
-  for name in search_cost.slow_variables(declared, known, reach) {
-    io.print_error("slotlens: searching {name} may take long: list fewer keys or lower --reach")
-  }
+  for name in search_cost.slow_variables(declared, known, reach) { announce(name) }
+}
+
+// The last round finds nothing, so its count also covers a report that uses the keys.
+fn find_keys(declared: Layout, listed: Keys, all: [Write], reach: search.Reach) -> Findings {
+  var announced = Set<Text>()
+  key_finder.find(declared, listed, all, reach, known => {
+    for name in search_cost.slow_variables(declared, known, reach) {
+      if announced.add(name) { announce(name) }
+    }
+  })
 }
 
 // Whatever was announced, the search that follows gets every key and the whole reach.
@@ -148,9 +160,10 @@ fn explain(
   declared = read_layout(layout_file)
   var known = read_keys(options.keys)
   all = read_writes(writes_file)
-  announce_long_searches(declared, known, options.reach)
   if finds_keys {
-    known = key_finder.find(declared, known, all, options.reach).known
+    known = find_keys(declared, known, all, options.reach).known
+  } else {
+    announce_long_searches(declared, known, options.reach)
   }
 
   var totals = report.Totals {}
@@ -169,7 +182,7 @@ fn list_keys(
   declared = read_layout(layout_file)
   listed = read_keys(options.keys)
   all = read_writes(writes_file)
-  findings = key_finder.find(declared, listed, all, options.reach)
+  findings = find_keys(declared, listed, all, options.reach)
   print(findings.keys_file(declared))
   if findings.has_unclaimed_slots() { :flagged } else { :clean }
 }

@@ -144,8 +144,11 @@ test "a long search isn't announced if any input is refused" with scenarios {
   with_tool(() => {
     write_file("deep", `module A { x: [[[[[[u8]]]]]] }`)
     write_file("keys", "ann = 1\nann = 2\n")
-    expect run_command("explain deep -", input: "0 1\n")
-      == refusal("-:1: expected three numbers: SLOT OLD NEW")
+    for command in ["explain deep -", "explain deep - --find-keys", "keys deep -"] {
+      expect run_command(command, input: "0 1\n")
+        == refusal("-:1: expected three numbers: SLOT OLD NEW")
+    }
+
     expect run_command("layout deep -k keys") == refusal("keys:2: another key has this name")
 
     // Neither of these has a long search to make.

@@ -16,6 +16,11 @@ def save(name, text):
         file.write(text)
 
 
+def slot_of(layout, name):
+    located = subprocess.check_output([PROGRAM, "locate", layout, name], text=True)
+    return re.search(r"slot (\w+)", located)[1]
+
+
 @contextlib.contextmanager
 def started(*arguments, seconds, stderr=subprocess.PIPE):
     """Kills the program after `seconds`, or once the caller is done with it."""
@@ -40,7 +45,8 @@ save("farm", """
     module Grid at 9 { size: u8, cells: [[[[[[u8]]]]]] }
 """)
 save("writes", "0 0 1")
-for command in [["explain", "farm", "writes"], ["layout", "farm"]]:
+for command in [["explain", "farm", "writes"], ["layout", "farm"], ["keys", "farm", "writes"],
+                ["explain", "farm", "writes", "--find-keys"]]:
     with started(*command, "-k", "keys", seconds=10) as process:
         for name in ["Farm.rounds", "Grid.cells"]:
             assert process.stderr.readline() == LINE.format(name), (command, name)
@@ -48,8 +54,7 @@ for command in [["explain", "farm", "writes"], ["layout", "farm"]]:
 # This is just over a billion visits, and B lies on the very last of them.
 LAST = "A.x[333333333][true]"
 save("long", "module A { x: [map<bool, u8>; 333333334] }")
-located = subprocess.check_output([PROGRAM, "locate", "long", LAST], text=True)
-slot = re.search(r"slot (\w+)", located)[1]
+slot = slot_of("long", LAST)
 save("both", f"module A {{ x: [map<bool, u8>; 333333334] }} module B at {slot} {{ y: u8 }}")
 save("writes", f"{slot} 0 1")
 report = (f"line 1: slot {slot}\n  {LAST}: 0 -> 1  (u8, byte 0)\n"
@@ -66,3 +71,12 @@ with (started("explain", "long", "writes", seconds=300) as explain,
     assert (*explain.communicate(), explain.returncode) == (report, LINE.format("A.x"), 0)
     assert (*layout.communicate(), layout.returncode) == (listing, LINE.format("A.x"), 1)
     assert (unheard.communicate()[0], unheard.returncode) == (report, 0), unheard.returncode
+
+# A.x is long in both rounds, and announced once. A.deep is only long with the key that's found.
+save("late", "module A { x: [map<bool, u8>; 333333334], deep: map<u8, [[[[[[u8]]]]]]> }")
+save("writes", f"{slot_of('late', 'A.deep[7]')} 0 1")
+with (started("keys", "late", "writes", seconds=300) as keys,
+      started("explain", "late", "writes", "--find-keys", seconds=300) as explain):
+    for process in [keys, explain]:
+        for name in ["A.x", "A.deep"]:
+            assert process.stderr.readline() == LINE.format(name), (process.args, name)
