@@ -1,5 +1,5 @@
 #!/usr/bin/env python3
-"""Compares whole reports and listings with a slow, plain model of the machine, on random contracts.
+"""Compares reports, listings and found keys with a slow, plain model, on random contracts.
 
 The model lists every variable that README.md says is searched for, and then looks each write up in
 that list. A type is ("scalar", name, width), ("struct", name, fields), ("fixed", item, count),
@@ -21,13 +21,17 @@ LENGTHS = [0, 2, 500, 1000, MAX_ITEMS - 1]
 SCALARS = [("scalar", name, width) for name, width in [
     ("bool", 1), ("address", 20), ("u8", 1), ("u24", 3), ("u96", 12), ("u128", 16), ("u256", 32),
     ("i8", 1), ("i88", 11), ("i256", 32), ("bytes2", 2), ("bytes31", 31), ("bytes32", 32)]]
+ADDRESS = SCALARS[1]
 KEYS = [0, 1, 200, 0xA11CE << 130, WORD - 1, WORD - 300]
 BASES = [0, 0, 2, WORD - 2, 2**200]
 MULTIPLIER = 0x9E3779B97F4A7C15
+INVERSE = pow(MULTIPLIER, -1, 2**64)
+KINDS = ["struct", "fixed", "growing", "map"]
 
-# `scalar` is none for a map's own slot, which has a `key_type`. `indexes` pairs each growing
-# array's slot with an index. `region` numbers the module, map entry or array's items that it's in.
-Leaf = collections.namedtuple("Leaf", "module name offset scalar key_type indexes region")
+# `scalar` is none for a map's own slot, which has a `key_type` and an `entry`. `indexes` pairs each
+# growing array's slot with an index. `region` numbers the module, entry or items that it's in.
+Leaf = collections.namedtuple("Leaf", "module name offset scalar key_type indexes region entry",
+                              defaults=[None])
 regions = itertools.count()
 
 
@@ -45,7 +49,7 @@ def forge(map_slot, target):
     for step in reversed(range(8)):
         product = limbs[step % 4] ^ (limbs[step % 4] >> 32)
         last = limbs[(step - 1) % 4] if step else 0
-        limbs[step % 4] = (product * pow(MULTIPLIER, -1, 2**64) - last - 3) % 2**64
+        limbs[step % 4] = (product * INVERSE - last - 3) % 2**64
     return sum(limb << 64 * i for i, limb in enumerate(limbs)) ^ stir(map_slot, 2)
 
 
@@ -118,7 +122,7 @@ def leaves(of, slot, leaf, keys, pick_items):
     if of[0] == "scalar":
         yield slot, leaf._replace(scalar=of)
     elif of[0] == "map":
-        yield slot, leaf._replace(key_type=of[1])
+        yield slot, leaf._replace(key_type=of[1], entry=of[2])
         for key in keys_for(of[1], keys):
             entry = leaf._replace(name=f"{leaf.name}[{show(of[1], key, keys)}]",
                                   region=next(regions))
@@ -248,29 +252,78 @@ def rivals(modules, keys, reach):
     return named
 
 
-def random_type(depth, declarations):
+def fitting_entries(slot, maps, written):
+    """Returns each key that fits `slot`, with the maps that it fits through."""
+    near = [n for n in range(-255, 256) if (slot + n) % WORD in written]
+    fits = collections.defaultdict(list)
+    for map_slot, leaf, size in maps:
+        for distance in range(size if size <= 256 else 0):
+            key = forge(map_slot, (slot - distance) % WORD)
+            if (key in keys_for(leaf.key_type, [key])
+                    and (leaf.key_type[2] <= 20 or keys_for(("scalar", "i64", 8), [key]))
+                    and all(0 <= distance + n < size for n in near)):
+                fits[key].append(leaf)
+    return fits
+
+
+def find_keys(modules, listed, writes, reach):
+    """Returns the lines that `keys` prints, and the keys that are known at the end."""
+    def search(keys):
+        return storage(modules, keys,
+                       lambda slot, item: searched_items(slot, item, keys, writes, reach))
+
+    first_lines, known, out = {}, dict(listed), []
+    for line, (slot, _, _) in enumerate(writes, 1):
+        first_lines.setdefault(slot, line)
+    slots = search(known)
+    while True:
+        maps = [(slot, leaf, pack([leaf.entry])[1])
+                for slot, here in slots.items() for leaf in here if leaf.key_type]
+        fits = {slot: fitting_entries(slot, maps, first_lines)
+                for slot in first_lines if not slots.get(slot)}
+        found = {}
+        for slot, keys in fits.items():
+            if len(keys) == 1:
+                found.setdefault(*keys, slot)
+        if not found:
+            return out + [f"# ?? line {first_lines[slot]}: "
+                          + (f"{len(keys)} keys fit" if keys else "no key fits")
+                          for slot, keys in fits.items()], known
+
+        known.update(dict.fromkeys(found))
+        slots = search(known)
+        for key, slot in found.items():
+            entries = {f"{leaf.name}[{(text := show(leaf.key_type, key, known))}]": text
+                       for leaf in fits[slot][key]}
+            entry = next(name for claim in slots[slot] for name in entries
+                         if claim.name.startswith(name))
+            out.append(f"{entries[entry]}  # line {first_lines[slot]}: {entry}")
+
+
+def random_type(depth, declarations, kinds):
     """Returns a type and its spelling, and declares any struct in it."""
-    kind = random.choice(["scalar"] * 3 + (["struct", "fixed", "growing", "map"] if depth else []))
+    kind = random.choice(["scalar"] * 3 + (kinds if depth else []))
     if kind == "scalar":
         scalar = random.choice(SCALARS)
         return scalar, scalar[1]
     if kind == "struct":
-        fields, body = random_fields(depth - 1, declarations)
+        fields, body = random_fields(depth - 1, declarations, kinds)
         name = f"S{len(declarations)}"
         declarations.append(f"struct {name} {body}")
         return ("struct", name, fields), name
-    inner, text = random_type(depth - 1, declarations)
+    inner, text = random_type(depth - 1, declarations, kinds)
     if kind == "fixed":
         count = random.randint(1, 4)
         return ("fixed", inner, count), f"[{text}; {count}]"
     if kind == "growing":
         return ("growing", inner), f"[{text}]"
-    key = random.choice(SCALARS)
+    key = ADDRESS if kind == "address map" else random.choice(SCALARS)
     return ("map", key, inner), f"map<{key[1]}, {text}>"
 
 
-def random_fields(depth, declarations):
-    fields = [(f"f{i}", random_type(depth, declarations)) for i in range(random.randint(1, 5))]
+def random_fields(depth, declarations, kinds):
+    fields = [(f"f{i}", random_type(depth, declarations, kinds))
+              for i in range(random.randint(1, 5))]
     body = ", ".join(f"{name}: {text}" for name, (_, text) in fields)
     return [(name, each) for name, (each, _) in fields], "{ " + body + " }"
 
@@ -305,10 +358,10 @@ def check_names(lines):
         assert re.fullmatch(f"{re.escape(name)}: {place}", answer), (name, place, answer)
 
 
-def random_modules(names, bases, declarations):
+def random_modules(names, bases, declarations, kinds=KINDS):
     modules = []
     for name in names:
-        fields, body = random_fields(3, declarations)
+        fields, body = random_fields(3, declarations, kinds)
         base = random.choice(bases)
         declarations.append(f"module {name} at {base} {body}")
         modules.append((base, ("struct", name, fields)))
@@ -330,8 +383,8 @@ def save_keys(known):
                                       for key, name in known.items())])
 
 
-def run(reach, *arguments):
-    command = [os.environ["PROGRAM"], *arguments, "-k", "keys", "--reach", str(reach)]
+def run(reach, *arguments, last_keys=()):
+    command = [os.environ["PROGRAM"], *arguments, "-k", "keys", *last_keys, "--reach", str(reach)]
     return subprocess.run(command, capture_output=True, text=True)
 
 
@@ -409,6 +462,65 @@ def check_listing(seed):
     return actual.stdout
 
 
+def claims_in(report_text):
+    """The claims and contests that a report shows, each with its write's line."""
+    paragraphs = re.split(r"^line ", report_text, flags=re.M)[1:]
+    return {(at, name) for at, paragraph in enumerate(paragraphs)
+            for name in re.findall(r"^  (!! contested|\S+):", paragraph, flags=re.M)}
+
+
+def check_keys(seed):
+    """Returns the keys file, and then the report."""
+    random.seed(seed)
+    declarations = []
+    kinds = KINDS + ["map", "address map"] * 2 + ["struct"]
+    modules = random_modules("AB", BASES, declarations, kinds)
+
+    # Writes come in runs, as an entry's do. Some have a neighbor just inside or outside 256.
+    keys = random.sample(KEYS + [7, 500, 2**63 - 1, 2**63, 0xB0B << 140], 5)
+    used = storage(modules, dict.fromkeys(keys), lambda *_: [0, 7, 200, 500])
+    slots = []
+    for slot in random.choices(list(used), k=16):
+        run_length = random.choice([1, 2, 9])
+        slots += [slot + n for n in range(-run_length + 1, run_length) if slot + n in used]
+        if random.random() < 0.15:
+            slots.append((slot + random.choice([-256, -255, -1, 1, 255, 256])) % WORD)
+    slots += random.choices(slots, k=3)
+    random.shuffle(slots)
+    writes = [(slot, 0, random.choice([0, 1, WORD - 1])) for slot in slots]
+
+    # A forged key can claim a written slot from a map that only a later round reaches.
+    wide_maps = [slot for slot, here in used.items()
+                 if any(leaf.key_type and leaf.key_type[2] == 32 for leaf in here)]
+    forged = [forge(slot, random.choice(slots))
+              for slot in random.sample(wide_maps, min(len(wide_maps), 2))]
+    listed = {key: random.choice([None, f"key{n}"])
+              for n, key in enumerate(random.sample(keys, random.randint(0, 2)) + forged)}
+    save("layout", declarations)
+    save_keys(listed)
+    save("writes", (f"{slot} {old} {new}" for slot, old, new in writes))
+    reach = random.choice([0, 1, 8])
+
+    expected, known = find_keys(modules, listed, writes, reach)
+    found = run(reach, "keys", "layout", "writes")
+    exit_code = int(any("??" in line for line in expected))
+    compare(seed, declarations, found, found.stdout.splitlines(), expected, exit_code)
+
+    searched = storage(modules, known,
+                       lambda slot, item: searched_items(slot, item, known, writes, reach))
+    in_one_step = run(reach, "explain", "layout", "writes", "--find-keys")
+    compare(seed, declarations, in_one_step, in_one_step.stdout.splitlines(),
+            *report(searched, writes, known))
+
+    plain = run(reach, "explain", "layout", "writes")
+    assert claims_in(plain.stdout) <= claims_in(in_one_step.stdout), seed
+    save("found", [found.stdout])
+    in_two_steps = run(reach, "explain", "layout", "writes", last_keys=["-k", "found"])
+    compare(seed, declarations, in_two_steps, in_two_steps.stdout.splitlines(),
+            in_one_step.stdout.splitlines(), in_one_step.returncode)
+    return found.stdout + in_one_step.stdout
+
+
 # Each of these is rare, so make sure that the contracts still draw it.
 RARE_IN_REPORTS = {
     "a collision within a module": r"collide here",
@@ -428,8 +540,19 @@ RARE_IN_LISTINGS = {
     "an entry or an item on a variable of several slots": r"at slots .*\n.* with .*\]\n",
 }
 
+RARE_IN_KEYS = {
+    "a key that's found under an earlier one": r"(?m)^(\S+)  #(?s:.*)^\S+  # .*\[\1\].*\[",
+    "a key that's found under a named one": r"# line .*\[key\d\]",
+    "a negative key": r"(?m)^-\d+  #",
+    "a wide type's key": r"(?m)^0x\w{62,}  #",
+    "several keys that fit": r"\d keys fit",
+    "no slot left": r"\A(\S+  # .*\n)+line",
+    "a contest on a found key's entry": r"(?m)^\S+  # line \d+: (.*)\n(?s:.*)contested.*\n  \1",
+}
+
 for check, seeds, rare in [(check_report, 600, RARE_IN_REPORTS),
-                           (check_listing, 400, RARE_IN_LISTINGS)]:
+                           (check_listing, 400, RARE_IN_LISTINGS),
+                           (check_keys, 600, RARE_IN_KEYS)]:
     outputs = [check(seed) for seed in range(seeds)]
     for case, pattern in rare.items():
         count = sum(bool(re.search(pattern, text)) for text in outputs)
