@@ -29,6 +29,29 @@ pub type Findings {
   unclaimed: List<UnclaimedSlot>,
 }
 
+// What the rounds so far have shown of a written slot.
+type Slot {
+  first_write: Int,
+  is_claimed: Bool = false,
+  maps: List<Frozen<ReachedMap>> = [],  // The reached maps that might have a key for it.
+  fitting_keys: Int = 0,
+}
+
+type Finder {
+  declared: read Layout,
+  all: [Write],
+  written: read WrittenSlots,
+  slots: List<Slot>,  // In the order of the written slots.
+  slots_by_fingerprint: Map<Fingerprint, List<Int>>,
+}
+
+fn Finder.new(declared: Layout, all: [Write], written: WrittenSlots) -> Finder {
+  var slots = List.filled(written.slots.size, Slot { first_write: 0 })
+  for at, index in reverse written.slot_of_write { slots[index].first_write = at }
+  slots_by_fingerprint = group_by_fingerprint(written.slots)
+  Finder { declared, all, written, slots, slots_by_fingerprint }
+}
+
 // `before_round` is given the keys that each round is about to search with.
 pub fn find(
   declared: Layout,
@@ -38,33 +61,74 @@ pub fn find(
   before_round: fn(Keys),
 ) -> Findings {
   written = WrittenSlots(all)
-  slots_by_fingerprint = group_by_fingerprint(written.slots)
-  wanted_maps = Set.of(slots_by_fingerprint.keys())
-  var known = copy listed, found = List<FoundKey>()
+  var finder = Finder(declared, all, written)
+  wanted_maps = Set.of(finder.slots_by_fingerprint.keys())
+  var known = copy listed, found = List<FoundKey>(), new_keys: Set<Word>? = none
   loop {
     before_round(known)
-    searched = search.run(declared, known, written, reach, search.Round { wanted_maps })
-    var maps_by_slot = List.filled(written.slots.size, List<Frozen<ReachedMap>>())
-    for map in searched.maps {
-      shared = Frozen.of(map)
-      slots = slots_by_fingerprint.get(map.mixer.fingerprint()) else panic("the map was wanted")
-      for index in slots { maps_by_slot[index].push(shared) }
-    }
+    searched = search.run(declared, known, written, reach, search.Round { wanted_maps, new_keys })
+    finder.note_claims(searched)
+    fitted = finder.lone_fits(finder.note_maps(searched.maps))
 
-    found_before = found.size
-    var unclaimed = List<UnclaimedSlot>(), seen = Set<Int>()
-    for at, write in all {
-      index = written.slot_of_write[at]
-      if searched.is_claimed(index) or not seen.add(index) { continue }
-      fits = key_fit.fitting_keys(write.slot, maps_by_slot[index], written)
-      unclaimed.push(UnclaimedSlot { line_number: write.line_number, fitting_keys: fits.size })
-      if fits.entry_list() is [only] and known.add(only.key) {
-        found.push(FoundKey(only.key, maps_by_slot[index][only.value], write, declared))
+    var added = Set<Word>()
+    for each in fitted {
+      if known.add(each.key) {
+        added.add(each.key)
+        found.push(each)
       }
     }
 
-    if found.size == found_before { return Findings { known, found, unclaimed } }
+    if added.is_empty() {
+      return Findings { known, found, unclaimed: finder.unclaimed() }
+    }
+
+    new_keys = added
   }
+}
+
+fn Finder.note_claims(edit self, searched: search.Found) {
+  for index in 0..@slots.size {
+    if searched.is_claimed(index) { @slots[index].is_claimed = true }
+  }
+}
+
+// Returns the unclaimed slots that gained a map, by line. No other slot can have gained a key.
+fn Finder.note_maps(edit self, maps: [ReachedMap]) -> List<Int> {
+  var changed = Set<Int>()
+  for map in maps {
+    shared = Frozen.of(map)
+    group = @slots_by_fingerprint.get(map.mixer.fingerprint()) else panic("the map was wanted")
+    for index in group {
+      if @slots[index].is_claimed { continue }
+      @slots[index].maps.push(shared)
+      changed.add(index)
+    }
+  }
+
+  changed.keys().sorted_by(index => @slots[index].first_write)
+}
+
+// The key of each of these slots that exactly one fits.
+fn Finder.lone_fits(edit self, indexes: [Int]) -> List<FoundKey> {
+  var fitted = List<FoundKey>()
+  for index in indexes {
+    edit slot = @slots[index]
+    write = @all[slot.first_write]
+    fits = key_fit.fitting_keys(write.slot, slot.maps, @written)
+    slot.fitting_keys = fits.size
+    if fits.entry_list() is [only] {
+      fitted.push(FoundKey(only.key, slot.maps[only.value], write, @declared))
+    }
+  }
+
+  fitted
+}
+
+fn Finder.unclaimed(self) -> List<UnclaimedSlot> {
+  @slots.filter(slot => not slot.is_claimed).sorted_by(slot => slot.first_write).map(slot => {
+    line_number = @all[slot.first_write].line_number
+    UnclaimedSlot { line_number, fitting_keys: slot.fitting_keys }
+  })
 }
 
 // The indexes of the slots that a map with each fingerprint could have a key for.

@@ -1,6 +1,10 @@
+fn slot_of(name: Str, declared: Layout) -> Word {
+  routes.parse(name, declared, Keys.new()).place.slot
+}
+
 fn writes_to(names: [Str], declared: Layout) -> List<Write> {
   List.filled_by(names.size, at => {
-    slot = routes.parse(names[at], declared, Keys.new()).place.slot
+    slot = slot_of(names[at], declared)
     Write { line_number: at + 1, slot, before: Word.of(0), after: Word.of(0) }
   })
 }
@@ -16,4 +20,51 @@ test "each round is told of the keys so far, including the last one" {
 
   expect rounds == [[1], [1, 2, 4], [1, 2, 4, 3]]
   expect findings.known.all.size == 4
+}
+
+// What `keys` prints, with one listed key. It's `forged`, and puts its entry in `map` at `target`.
+fn printed(declared: Layout, names: [Str], map: Str, target: Word) -> List<Text> {
+  var line = "forged = ", listed = Keys.new()
+  mix.key_for(slot_of(map, declared), target).add_decimal(edit line)
+  listed.add_line(line)
+  findings = find(declared, listed, writes_to(names, declared), 0, _ => {})
+  findings.keys_file(declared).lines().map(each => copy each)
+}
+
+test "no key is taken from a slot that the same round finds a claim on" {
+  declared = layout.parse(`
+    module A { ids: map<u8, u8>, next: map<u8, map<u8, u8>>, notes: map<u8, map<bytes32, u8>> }
+    `)
+  target = slot_of("A.next[1][2]", declared)
+  expect printed(declared, ["A.ids[1]", "A.next[1][2]"], "A.notes[1]", target)
+    == ["1  # line 1: A.ids[1]"]
+  expect printed(declared, ["A.ids[1]", "A.next[1][2]"], "A.notes[9]", target)
+    == ["1  # line 1: A.ids[1]", "2  # line 2: A.next[1][2]"]
+}
+
+test "an entry inside a listed key's is named before the found key's own, as explain lists them" {
+  declared = layout.parse(`module A { m: map<bytes32, map<u8, u8>> }`)
+  expect printed(declared, ["A.m[7]"], "A.m", Word.of(0)) == ["7  # line 1: A.m[forged][7]"]
+}
+
+test "a slot that several keys fit is settled by a key that's found elsewhere" {
+  declared = layout.parse(`module A { pairs: map<address, [u256; 2]>, seen: map<address, bool> }`)
+  pair = "A.pairs[0xc0ffee00000000000000000000000000000000c1][1]"
+  seen = "A.seen[0xc0ffee00000000000000000000000000000000c1]"
+  lines = [[pair].list(), [pair, seen].list()].map(names => {
+    find(declared, Keys.new(), writes_to(names, declared), 0, _ => {}).keys_file(declared)
+  })
+
+  expect lines[0] == "# ?? line 1: 2 keys fit\n"
+  expect lines[1] == "0xc0ffee00000000000000000000000000000000c1  # line 2: {seen}\n"
+}
+
+test "keys that fit in different rounds are counted together" {
+  declared = layout.parse(`
+    module A { ids: map<u8, u8>, pairs: map<address, [u256; 2]> }
+    module B at 9 { later: map<u8, map<bytes32, map<address, [u256; 3]>>> }
+    `)
+  names = ["A.ids[1]", "A.pairs[0xc0ffee00000000000000000000000000000000c1][1]"]
+  expect printed(declared, names, "B.later[1]", Word.of(1))
+    == ["1  # line 1: A.ids[1]", "# ?? line 2: 3 keys fit"]
 }

@@ -44,8 +44,14 @@ pub type Found {
   pub readonly maps: List<ReachedMap>,  // In the order in which a new key's entries would be found.
 }
 
-// What a round of finding keys asks of its search. There can be too many maps to list them all.
-pub data Round { wanted_maps: read Set<Fingerprint> }
+// What a round of finding keys asks of its search.
+pub data Round {
+  wanted_maps: read Set<Fingerprint>,  // There can be too many maps to list them all.
+
+  // After the first round, only what these lead to has to be found. Otherwise a chain of keys would
+  // cost a whole search for each link.
+  new_keys: read Set<Word>? = none,
+}
 
 type Margin = Int where 0 <= it < packing.max_slots
 
@@ -59,6 +65,7 @@ type Search {
   round: Round?,
   index_keys: List<ItemIndex>,
   keys_by_type: Map<Scalar, Frozen<List<Word>>>,
+  new_keys_by_type: Map<Scalar, Frozen<List<Word>>>,
   route: Route,  // The route to the value that's being searched.
   found: Found,
 }
@@ -89,6 +96,7 @@ fn Search.new(
     round,
     index_keys: index_keys(known),
     keys_by_type: Map(),
+    new_keys_by_type: Map(),
     route: Route { module: 0, steps: [] },
     found: Found {
       regions: [],
@@ -162,6 +170,7 @@ fn Search.note_region(edit self, first: Word, content: Content) {
     }
   }
 
+  if @is_retracing() { return }
   nearby = @sought.within(first, content.slots() + @margin)
   if nearby.is_empty() { return }
 
@@ -291,14 +300,19 @@ fn Search.visit_items(edit self, first: Word, items: Items, from: Int, to: Int) 
 }
 
 // Nearly all of a long search is spent in this loop, on entries that weren't written.
-fn Search.visit_entries(edit self, slot: Word, key_type: Scalar, value: Frozen<Shape>) {
+inline fn Search.visit_entries(edit self, slot: Word, key_type: Scalar, value: Frozen<Shape>) {
   claim @continues(old self)
   claim every goal: Goal {
     if (old self).owes_from_map(goal, slot, key_type, value) { @found.meets(goal) }
   }
 
   mixer = MapMixer(slot)
-  candidates = @keys_of_type(key_type)
+  candidates = if @is_retracing() and not value.has_derived_slots {
+    @new_keys_of_type(key_type)
+  } else {
+    @keys_of_type(key_type)
+  }
+
   for at, key in candidates.value {
     invariant @continues(old self)
     invariant every goal: Goal {
@@ -319,17 +333,42 @@ fn Search.visit_entries(edit self, slot: Word, key_type: Scalar, value: Frozen<S
   }
 
   // A new key would be tried last, so this map comes after those inside its entries.
-  if @round is some(round) and round.wanted_maps.has(mixer.fingerprint()) {
+  if @round is not none { @note_map(slot, key_type, value) }
+}
+
+fn Search.note_map(edit self, slot: Word, key_type: Scalar, value: Frozen<Shape>) {
+  mixer = MapMixer(slot)
+  if @round is some(round) and round.wanted_maps.has(mixer.fingerprint()) and not @is_retracing() {
     @found.maps.push(ReachedMap { route: @route, mixer, key_type, entry_slots: value.slots() })
   }
 }
 
-fn Search.keys_of_type(edit self, key_type: Scalar) -> Frozen<List<Word>> {
+inline fn Search.keys_of_type(edit self, key_type: Scalar) -> Frozen<List<Word>> {
   claim @continues(old self) and has_every_key(result.value, key_type, @known)
 
   @keys_by_type.get_or_insert_by(key_type, () => {
     if key_type.kind is :boolean { return Frozen.of([Word.of(0), Word.of(1)].list()) }
     Frozen.of(@known.all.filter(key => key_type.holds(key)).keys())
+  })
+}
+
+// Whether the round before reached the value that's being searched.
+inline fn Search.is_retracing(self) -> Bool {
+  @round?.new_keys is some(new_keys) and avoids(@route.steps, new_keys)
+}
+
+fn avoids(steps: [Step], new_keys: Set<Word>) -> Bool {
+  steps.all(step => match step {
+    :field(_) => true
+    :item(index) => not new_keys.has(Word.of(u64(index)))
+    :key(key) => not new_keys.has(key)
+  })
+}
+
+fn Search.new_keys_of_type(edit self, key_type: Scalar) -> Frozen<List<Word>> {
+  new_keys = @round?.new_keys else panic("only a later round retraces")
+  @new_keys_by_type.get_or_insert_by(key_type, () => {
+    Frozen.of(new_keys.filter(key => key_type.holds(key)).keys())
   })
 }
 

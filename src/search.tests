@@ -121,6 +121,21 @@ test "a round lists the maps that it wants and reaches, inner ones first" {
   expect found.maps.map(map => map.entry_slots) == [3, 1, 1, 1]
 }
 
+test "a later round leaves out the entries and maps that it has already searched" {
+  declared = layout.parse(sample)
+  var known = Keys.new()
+  for line in ["5", "6"] { known.add_line(line) }
+  written = WrittenSlots.of_slots(["Market.notes[5]", "Market.notes[6]"].map(name => slot_of(name)))
+  maps = ["Market.notes", "Market.orders[5]", "Market.orders[6]", "Market.rounds[6].votes"]
+  wanted_maps = Set.of(maps.map(name => MapMixer(slot_of(name)).fingerprint()))
+  new_keys = Set.of([Word.of(6)])
+
+  found = run(declared, known, written, 3, Round { wanted_maps, new_keys })
+  expect written.slot_of_write.map(index => found.is_claimed(index)) == [false, true]
+  expect found.maps.map(map => map.route)
+    == maps[2..].map(name => routes.parse(name, declared, known).route)
+}
+
 test "a slot is claimed just when it has claims" {
   written = WrittenSlots.of_slots([Word.of(each(u64(0), 1, 7, 8))])
   declared = layout.parse(sample)

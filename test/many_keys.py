@@ -4,18 +4,19 @@ import collections
 import os
 import random
 import re
+import resource
 import subprocess
-import time
 
 PROGRAM = os.environ["PROGRAM"]
 USERS, LOANS, WRITES, SECONDS = 3_000, 5_000, 65_000, 10
 
 
 def run(*arguments):
-    started = time.monotonic()
-    output = subprocess.check_output([PROGRAM, *arguments], text=True)
-    assert time.monotonic() - started < SECONDS, arguments[:4]
-    return output
+    """Limits the processor's time and not the clock's, since other tests share the machine."""
+    def limit_time():
+        resource.setrlimit(resource.RLIMIT_CPU, (SECONDS, SECONDS))
+
+    return subprocess.check_output([PROGRAM, *arguments], text=True, preexec_fn=limit_time)
 
 
 def check(holders, approvals):
@@ -49,3 +50,6 @@ with open("layout", "w") as file:
     """)
 
 check(users, [random.sample(users, 2) for _ in range(40_000)])
+
+# Here each user is only found under the one before, so there are 3,000 rounds.
+check(users[:1], zip(users, users[1:]))
