@@ -60,6 +60,8 @@ pub fn find(
   reach: Reach,
   before_round: fn(Keys),
 ) -> Findings {
+  claim every key in listed.all { result.known.all.has(key) }
+
   written = WrittenSlots(all)
   var finder = Finder(declared, all, written)
   wanted_maps = Set.of(finder.slots_by_fingerprint.keys())

@@ -39,6 +39,15 @@ pub fn Keys.add_line(edit self, line: [u8]) {
 // Returns false if the key was already known.
 pub fn Keys.add(edit self, key: Word) -> Bool { @all.add(key) }
 
+// Only claims use this. A spec function's Set wouldn't be known to be a valid one.
+pub fn Keys.without(self, dropped: Set<Word>) -> Keys {
+  claim every key: Word {
+    result.all.has(key) == (@all.has(key) and not dropped.has(key))
+  }
+
+  Keys { ..self, all: @all.filter(key => not dropped.has(key)) }
+}
+
 fn Keys.name(edit self, key: Word, name: Str) {
   if not layout.is_name(name) or parse_value(name) is not none { fail KeyError.bad_name }
   if @by_name.get(name) is some(other) and other != key { fail KeyError.name_is_taken }

@@ -126,6 +126,8 @@ fn announce_long_searches(declared: Layout, known: Keys, reach: search.Reach) {
 
 // The last round finds nothing, so its count also covers a report that uses the keys.
 fn find_keys(declared: Layout, listed: Keys, all: [Write], reach: search.Reach) -> Findings {
+  claim every key in listed.all { result.known.all.has(key) }
+
   var announced = Set<Text>()
   key_finder.find(declared, listed, all, reach, known => {
     for name in search_cost.slow_variables(declared, known, reach) {
@@ -141,6 +143,15 @@ spec fn searches_in_full(known: Keys, reach: Int, options: SearchOptions) -> Boo
     and any read_keys returned listed { identical(known, listed) }
 }
 
+// The same, for a search with the keys that were found too.
+spec fn searches_with_found_keys(known: Keys, reach: Int, options: SearchOptions) -> Bool {
+  reach == options.reach
+    and any find_keys returned findings { identical(known, findings.known) }
+    and any read_keys returned listed {
+      every key in listed.all { known.all.has(key) }
+    }
+}
+
 fn explain(
   layout_file: cli.File,
   writes_file: cli.FileOrDash,
@@ -154,7 +165,11 @@ fn explain(
   }
 
   claim before report.explain(_, searched_keys, _, reach, _) {
-    searches_in_full(searched_keys, reach, options)
+    if finds_keys {
+      searches_with_found_keys(searched_keys, reach, options)
+    } else {
+      searches_in_full(searched_keys, reach, options)
+    }
   }
 
   declared = read_layout(layout_file)
@@ -179,6 +194,12 @@ fn list_keys(
   writes_file: cli.FileOrDash,
   options: SearchOptions,
 ) -> Outcome {
+  claim if succeeds {
+    any find_keys returned findings {
+      result.exit_code == if findings.has_unclaimed_slots() { 1 } else { 0 }
+    }
+  }
+
   declared = read_layout(layout_file)
   listed = read_keys(options.keys)
   all = read_writes(writes_file)

@@ -73,6 +73,9 @@ type Search {
     if @known.all.has(Word.of(u64(index))) { @index_keys.has(index) }
   }
   claim every key_type, keys in @keys_by_type { has_every_key(keys.value, key_type, @known) }
+  claim every key_type, keys in @new_keys_by_type {
+    has_every_new_key(keys.value, key_type, @round)
+  }
 
 // The known keys that could also be an array's indexes.
 pub fn index_keys(known: Keys) -> List<ItemIndex> {
@@ -113,11 +116,11 @@ pub fn run(
   reach: Reach,
   round: Round? = none,
 ) -> Found {
-  // Every variable that's in scope at a written slot is found.
+  // Every variable that's in scope at a written slot is found, unless the round before had it.
   spec scope = Scope { known, writes: written.writes, reach }
   claim every index, slot in written.slots {
     every target: Route {
-      if scope.has(target, slot, declared) { result.has(index, target, 0) }
+      if scope.adds(round, target, slot, declared) { result.has(index, target, 0) }
     }
   }
 
@@ -126,10 +129,11 @@ pub fn run(
     invariant search.route.steps.size == 0
       and identical(search.sought, written)
       and identical(search.scope(), scope)
+      and identical(search.round, round)
     invariant every goal: Goal {
       if goal.route.module < index
           and search.seeks(goal)
-          and scope.has(goal.route, goal.end, declared) {
+          and scope.adds(round, goal.route, goal.end, declared) {
         search.found.meets(goal)
       }
     }
@@ -140,7 +144,7 @@ pub fn run(
 
   prove every index, slot in written.slots {
     every target: Route {
-      if scope.has(target, slot, declared) {
+      if scope.adds(round, target, slot, declared) {
         search.found.meets(Goal { route: target, end: slot, index, gap: 0 })
       }
     }
@@ -164,6 +168,7 @@ fn Search.note_region(edit self, first: Word, content: Content) {
   claim @continues(old self)
   claim every goal: Goal {
     if @seeks(goal)
+        and not @retraces(@route.steps)
         and goal.end.distance_from(first) < content.slots()
         and is_tenant(goal.route, @route, content.form(), goal.end.distance_from(first)) {
       @found.meets(goal)
@@ -194,6 +199,7 @@ fn Search.visit_derived(edit self, slot: Word, shape: Frozen<Shape>) {
   }
 
   proof @goals_are_near_or_derived(slot, shape)
+  proof @goals_are_passed_on(slot, shape)
   if not shape.has_derived_slots { return }
   match shape.form {
     :scalar(_) => {}
@@ -293,6 +299,8 @@ fn Search.visit_items(edit self, first: Word, items: Items, from: Int, to: Int) 
   claim @has_searched(old self, first, items, from, to)
 
   for index in from..to {
+    invariant @continues(old self) and @has_searched(old self, first, items, from, index)
+
     @route.steps.push(:item(index))
     @visit_derived(first.plus(packing.item_position(items.shape.size, index).slot), items.shape)
     _ = @route.steps.pop()
@@ -307,6 +315,7 @@ inline fn Search.visit_entries(edit self, slot: Word, key_type: Scalar, value: F
   }
 
   mixer = MapMixer(slot)
+  proof @old_entries_are_not_owed(slot, key_type, value)
   candidates = if @is_retracing() and not value.has_derived_slots {
     @new_keys_of_type(key_type)
   } else {
@@ -337,6 +346,8 @@ inline fn Search.visit_entries(edit self, slot: Word, key_type: Scalar, value: F
 }
 
 fn Search.note_map(edit self, slot: Word, key_type: Scalar, value: Frozen<Shape>) {
+  claim @continues(old self)
+
   mixer = MapMixer(slot)
   if @round is some(round) and round.wanted_maps.has(mixer.fingerprint()) and not @is_retracing() {
     @found.maps.push(ReachedMap { route: @route, mixer, key_type, entry_slots: value.slots() })
@@ -354,18 +365,26 @@ inline fn Search.keys_of_type(edit self, key_type: Scalar) -> Frozen<List<Word>>
 
 // Whether the round before reached the value that's being searched.
 inline fn Search.is_retracing(self) -> Bool {
+  claim result == @retraces(@route.steps)
+
   @round?.new_keys is some(new_keys) and avoids(@route.steps, new_keys)
 }
 
 fn avoids(steps: [Step], new_keys: Set<Word>) -> Bool {
-  steps.all(step => match step {
-    :field(_) => true
-    :item(index) => not new_keys.has(Word.of(u64(index)))
-    :key(key) => not new_keys.has(key)
-  })
+  steps.all(step => not is_new(step, new_keys))
+}
+
+fn is_new(step: Step, new_keys: Set<Word>) -> Bool {
+  match step {
+    :field(_) => false
+    :item(index) => new_keys.has(Word.of(u64(index)))
+    :key(key) => new_keys.has(key)
+  }
 }
 
 fn Search.new_keys_of_type(edit self, key_type: Scalar) -> Frozen<List<Word>> {
+  claim @continues(old self) and has_every_new_key(result.value, key_type, @round)
+
   new_keys = @round?.new_keys else panic("only a later round retraces")
   @new_keys_by_type.get_or_insert_by(key_type, () => {
     Frozen.of(new_keys.filter(key => key_type.holds(key)).keys())

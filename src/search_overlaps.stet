@@ -23,6 +23,7 @@ pub fn find_overlaps(declared: Layout, known: Keys, reach: Reach) -> List<Overla
     invariant search.route.steps.size == 0
       and identical(search.sought, sought)
       and search.margin == margin
+      and search.round is none
       and identical(search.scope(), scope)
     invariant every goal: Goal {
       if goal.route.module < index
@@ -51,6 +52,13 @@ pub fn find_overlaps(declared: Layout, known: Keys, reach: Reach) -> List<Overla
           search.found.meets(Goal { route: target, end, index: last, gap })
         }
       }
+    } by {
+      prove search.seeks(Goal {
+        route: target,
+        end: module.base.plus(offset),
+        index: last,
+        gap: module.shape.slots() - 1 - offset,
+      })
     }
 
     all.push(search.found.overlaps_of(last, module, declared))

@@ -32,6 +32,17 @@ spec fn Scope.reaches(
   is_tried and @reaches(next.slot, next.shape, steps, at + 1, end)
 }
 
+// The scope of the round before, if there was one.
+pub spec fn Scope.before(self, round: Round?) -> Scope? {
+  Scope { ..self, known: @known.without(try round?.new_keys) }
+}
+
+// Whether the route is in this round's scope, and wasn't in that of the round before.
+pub spec fn Scope.adds(self, round: Round?, route: Route, slot: Word, declared: Layout) -> Bool {
+  @has(route, slot, declared)
+    and not (@before(round) is some(earlier) and earlier.has(route, slot, declared))
+}
+
 // Whether an item of the growing array at `slot` is searched for the maps and arrays inside it.
 spec fn Scope.is_likely(self, slot: Word, items: Items, index: ItemIndex) -> Bool {
   index < @reach

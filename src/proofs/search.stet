@@ -62,16 +62,32 @@ spec fn Search.continues(self, earlier: Search) -> Bool {
     and identical(@written, earlier.written)
     and identical(@known, earlier.known)
     and @reach == earlier.reach
+    and identical(@round, earlier.round)
     and every goal: Goal {
       if earlier.found.meets(goal) { @found.meets(goal) }
     }
+}
+
+// Whether there was a round before, and it had each of the keys and indexes in `steps`.
+spec fn Search.retraces(self, steps: [Step]) -> Bool {
+  @round?.new_keys is some(new_keys) and every step in steps { not is_new(step, new_keys) }
+}
+
+// Whether the goal's steps from `at` on are in scope, and can't be left to the round before.
+spec fn Search.must_reach(self, goal: Goal, slot: Word, shape: Frozen<Shape>, at: Int) -> Bool {
+  steps = goal.route.steps
+  @scope().reaches(slot, shape, steps, at, goal.end)
+    and not (@scope().before(@round) is some(earlier)
+      and 0 <= at <= steps.size
+      and @retraces(steps[..at])
+      and earlier.reaches(slot, shape, steps, at, goal.end))
 }
 
 // Whether the goal has to be found somewhere in the value that's being searched.
 spec fn Search.owes(self, goal: Goal, slot: Word, shape: Frozen<Shape>) -> Bool {
   starts_with(goal.route, @route)
     and @seeks(goal)
-    and @scope().reaches(slot, shape, goal.route.steps, @route.steps.size, goal.end)
+    and @must_reach(goal, slot, shape, @route.steps.size)
 }
 
 // The same, for a goal that's in a region which is derived from that value.
@@ -93,8 +109,7 @@ spec fn Search.owes_from_items(
     and goal.route.steps.get(at) is some(:item(index))
     and from <= index < to
     and @seeks(goal)
-    and @scope()
-      .reaches(item_slot(first, items, index), items.shape, goal.route.steps, at + 1, goal.end)
+    and @must_reach(goal, item_slot(first, items, index), items.shape, at + 1)
     and slots_into(items.shape.form, goal.route.steps, at + 1) is none
 }
 
@@ -114,18 +129,16 @@ spec fn Search.has_searched(
 // As `owes`, for the items of the growing array at `slot`.
 spec fn Search.owes_from_array(self, goal: Goal, slot: Word, items: Items) -> Bool {
   at = @route.steps.size
+  some(:item(index)) = goal.route.steps.get(at) else return false
+  item = item_slot(mix.first_item(slot), items, index)
   starts_with(goal.route, @route)
-    and goal.route.steps.get(at) is some(:item(index))
     and @seeks(goal)
-    and @scope().reaches(
-      item_slot(mix.first_item(slot), items, index),
-      items.shape,
-      goal.route.steps,
-      at + 1,
-      goal.end,
-    )
-    and (slots_into(items.shape.form, goal.route.steps, at + 1) is not none
-      or @scope().is_likely(slot, items, index))
+    and if slots_into(items.shape.form, goal.route.steps, at + 1) is none {
+      @scope().is_likely(slot, items, index) and @must_reach(goal, item, items.shape, at + 1)
+    } else {
+      not @retraces(@route.steps)
+        and @scope().reaches(item, items.shape, goal.route.steps, at + 1, goal.end)
+    }
 }
 
 // As `owes`, for the entries of the map at `slot`.
@@ -142,12 +155,20 @@ spec fn Search.owes_from_map(
     and key_type.holds(key)
     and (key_type.kind is :boolean or @known.all.has(key))
     and @seeks(goal)
-    and @scope().reaches(mix.MapMixer(slot).entry(key), value, goal.route.steps, at + 1, goal.end)
+    and @must_reach(goal, mix.MapMixer(slot).entry(key), value, at + 1)
 }
 
 spec fn has_every_key(keys: [Word], key_type: Scalar, known: Keys) -> Bool {
   every key: Word {
     if key_type.holds(key) and (key_type.kind is :boolean or known.all.has(key)) { keys.has(key) }
+  }
+}
+
+spec fn has_every_new_key(keys: [Word], key_type: Scalar, round: Round?) -> Bool {
+  every key: Word {
+    if key_type.holds(key) and round?.new_keys is some(new_keys) and new_keys.has(key) {
+      keys.has(key)
+    }
   }
 }
 
@@ -193,18 +214,140 @@ proof fn plain_routes_end_nearby(
   }
 }
 
+// A route that needs no mixing is in every scope, if it's in one.
+proof fn plain_routes_need_no_keys(
+  scope: Scope,
+  other: Scope,
+  slot: Word,
+  shape: Frozen<Shape>,
+  steps: [Step],
+  at: Int,
+  end: Word,
+) {
+  claim if scope.reaches(slot, shape, steps, at, end)
+      and slots_into(shape.form, steps, at) is not none {
+    other.reaches(slot, shape, steps, at, end)
+  }
+
+  decreases steps.size - at
+
+  if steps.get(at) is some(step) and (Place { slot, offset: 0, shape }).follow(step) is some(next) {
+    plain_routes_need_no_keys(scope, other, next.slot, next.shape, steps, at + 1, end)
+  }
+}
+
+// Nothing is owed from a value that's being retraced, unless it takes some mixing.
+proof fn Search.plain_goals_are_new(self, goal: Goal, slot: Word, shape: Frozen<Shape>, at: Int) {
+  require 0 <= at <= goal.route.steps.size
+  claim if @must_reach(goal, slot, shape, at) and @retraces(goal.route.steps[..at]) {
+    slots_into(shape.form, goal.route.steps, at) is none and shape.has_derived_slots
+  }
+
+  plain_routes_end_nearby(@scope(), slot, shape, goal.route.steps, at, goal.end)
+  if @scope().before(@round) is some(earlier) {
+    plain_routes_need_no_keys(@scope(), earlier, slot, shape, goal.route.steps, at, goal.end)
+  }
+}
+
+// What's owed from a value is owed from the part of it that the goal's next step leads to.
+proof fn Search.goal_is_passed_on(self, goal: Goal, slot: Word, shape: Frozen<Shape>) {
+  spec at = @route.steps.size
+  claim if @owes(goal, slot, shape)
+      and goal.route.steps.get(at) is some(step)
+      and (Place { slot, offset: 0, shape }).follow(step) is some(next) {
+    @must_reach(goal, next.slot, next.shape, at + 1)
+  }
+
+  steps = goal.route.steps
+  if @owes(goal, slot, shape)
+      and steps.get(at) is some(step)
+      and (Place { slot, offset: 0, shape }).follow(step) is some(next)
+      and @round?.new_keys is some(new_keys)
+      and @scope().before(@round) is some(earlier)
+      and @retraces(steps[..at + 1]) {
+    prove @retraces(steps[..at]) and not is_new(step, new_keys)
+    prove every key: Word {
+      earlier.known.all.has(key) == (@known.all.has(key) and not new_keys.has(key))
+    }
+
+    prove earlier.writes == @scope().writes and earlier.reach == @reach
+    if shape.form is :growing_array(items) and step is :item(index) {
+      prove if @scope().is_likely(slot, items, index) { earlier.is_likely(slot, items, index) }
+    }
+
+    prove not earlier.reaches(next.slot, next.shape, steps, at + 1, goal.end)
+  }
+}
+
+proof fn Search.goals_are_passed_on(self, slot: Word, shape: Frozen<Shape>) {
+  spec at = @route.steps.size
+  claim every goal: Goal {
+    if @owes(goal, slot, shape)
+        and goal.route.steps.get(at) is some(step)
+        and (Place { slot, offset: 0, shape }).follow(step) is some(next) {
+      @must_reach(goal, next.slot, next.shape, at + 1)
+    }
+  } by {
+    @goal_is_passed_on(goal, slot, shape)
+  }
+
+  claim every goal: Goal {
+    if @owes(goal, slot, shape)
+        and shape.form is :growing_array(items)
+        and goal.route.steps.size > at {
+      @owes_from_array(goal, slot, items)
+    }
+  } by {
+    @goal_is_passed_on(goal, slot, shape)
+    if shape.form is :growing_array(items)
+        and goal.route.steps.get(at) is some(:item(index))
+        and @scope().before(@round) is some(earlier) {
+      spec item = item_slot(mix.first_item(slot), items, index)
+      plain_routes_need_no_keys(
+        @scope(),
+        earlier,
+        item,
+        items.shape,
+        goal.route.steps,
+        at + 1,
+        goal.end,
+      )
+    }
+  }
+}
+
+proof fn Search.old_entries_are_not_owed(self, slot: Word, key_type: Scalar, value: Frozen<Shape>) {
+  spec at = @route.steps.size
+  claim every goal: Goal {
+    if @owes_from_map(goal, slot, key_type, value)
+        and @retraces(@route.steps)
+        and not value.has_derived_slots {
+      goal.route.steps.get(at) is some(:key(key))
+        and @round?.new_keys is some(new_keys)
+        and new_keys.has(key)
+    }
+  } by {
+    if goal.route.steps.get(at) is some(:key(key)) {
+      @plain_goals_are_new(goal, MapMixer(slot).entry(key), value, at + 1)
+    }
+  }
+}
+
 proof fn Search.goals_are_near_or_derived(self, slot: Word, shape: Frozen<Shape>) {
   spec at = @route.steps.size
   claim every goal: Goal {
     if @owes(goal, slot, shape) {
       match slots_into(shape.form, goal.route.steps, at) {
-        some(distance) => goal.end.distance_from(slot) == distance and distance < shape.slots()
+        some(distance) => goal.end.distance_from(slot) == distance
+          and distance < shape.slots()
+          and not @retraces(@route.steps)
         none => shape.has_derived_slots
       }
     }
   } by {
     stays_within(shape, goal.route.steps, at)
     plain_routes_end_nearby(@scope(), slot, shape, goal.route.steps, at, goal.end)
+    if at <= goal.route.steps.size { @plain_goals_are_new(goal, slot, shape, at) }
   }
 }
 
