@@ -4,7 +4,7 @@ import ./keys { Keys }
 import ./layout { Layout }
 import ./mix { Fingerprint }
 import ./routes { Route }
-import ./search { Reach, ReachedMap }
+import ./search { Reach, ReachedMap, Round, Scope }
 import ./shapes { Scalar }
 import ./word { Word }
 import ./writes { Write }
@@ -13,25 +13,31 @@ import ./written { WrittenSlots }
 type FoundKey { key: Word, key_type: Scalar, entry: Route, line_number: Int }
 
 // Works the entry out again from its module's base, as a report does for each name.
-fn FoundKey.new(key: Word, map: ReachedMap, write: Write, declared: Layout) -> FoundKey {
+fn FoundKey.new(
+  key: Word,
+  map: ReachedMap,
+  slot: Word,
+  line_number: Int,
+  declared: Layout,
+) -> FoundKey {
+  claim result.key == key and result.derives(slot, declared)
+
   var entry = copy map.route
   entry.steps.push(:key(key))
   place = entry.locate(declared) else panic("a found key's entry can be followed")
-  if not place.has_slot(write.slot) { panic("a found key missed its slot") }
-  FoundKey { key, key_type: map.key_type, entry, line_number: write.line_number }
+  if not place.has_slot(slot) { panic("a found key missed its slot") }
+  FoundKey { key, key_type: map.key_type, entry, line_number }
 }
-
-type UnclaimedSlot { line_number: Int, fitting_keys: Int }
 
 pub type Findings {
   pub readonly known: Keys,  // The listed keys, and then the found ones in the order printed.
   found: List<FoundKey>,
-  unclaimed: List<UnclaimedSlot>,
+  unclaimed: List<Slot>,
 }
 
 // What the rounds so far have shown of a written slot.
 type Slot {
-  first_write: Int,
+  line_number: Int,  // That of its first write.
   is_claimed: Bool = false,
   maps: List<Frozen<ReachedMap>> = [],  // The reached maps that might have a key for it.
   fitting_keys: Int = 0,
@@ -39,17 +45,17 @@ type Slot {
 
 type Finder {
   declared: read Layout,
-  all: [Write],
   written: read WrittenSlots,
   slots: List<Slot>,  // In the order of the written slots.
   slots_by_fingerprint: Map<Fingerprint, List<Int>>,
 }
+  claim @slots.size == @written.slots.size
 
 fn Finder.new(declared: Layout, all: [Write], written: WrittenSlots) -> Finder {
-  var slots = List.filled(written.slots.size, Slot { first_write: 0 })
-  for at, index in reverse written.slot_of_write { slots[index].first_write = at }
+  var slots = List.filled(written.slots.size, Slot { line_number: 0 })
+  for at, index in reverse written.slot_of_write { slots[index].line_number = all[at].line_number }
   slots_by_fingerprint = group_by_fingerprint(written.slots)
-  Finder { declared, all, written, slots, slots_by_fingerprint }
+  Finder { declared, written, slots, slots_by_fingerprint }
 }
 
 // `before_round` is given the keys that each round is about to search with.
@@ -62,33 +68,114 @@ pub fn find(
 ) -> Findings {
   claim every key in listed.all { result.known.all.has(key) }
 
+  // Whatever the listed keys lead to, a report with the found ones has to show too.
+  spec first = Scope { known: listed, writes: all, reach }
+  spec last = Scope { known: result.known, writes: all, reach }
+  claim every route: Route {
+    every slot: Word {
+      if first.has(route, slot, declared) { last.has(route, slot, declared) }
+    }
+  }
+
   written = WrittenSlots(all)
   var finder = Finder(declared, all, written)
   wanted_maps = Set.of(finder.slots_by_fingerprint.keys())
   var known = copy listed, found = List<FoundKey>(), new_keys: Set<Word>? = none
   loop {
-    before_round(known)
-    searched = search.run(declared, known, written, reach, search.Round { wanted_maps, new_keys })
-    finder.note_claims(searched)
-    fitted = finder.lone_fits(finder.note_maps(searched.maps))
+    invariant identical(finder.written, written) and identical(finder.declared, declared)
+    invariant every key in listed.all { known.all.has(key) }
+    invariant finder.is_ready_for(
+      Scope { known, writes: all, reach },
+      Round { wanted_maps, new_keys },
+    )
 
+    before_round(known)
+    fitted = finder.run_round(known, reach, Round { wanted_maps, new_keys })
+
+    spec searched = Scope { known, writes: all, reach }
     var added = Set<Word>()
     for each in fitted {
+      invariant every key: Word {
+        known.all.has(key) == (searched.known.all.has(key) or added.has(key))
+      }
+
       if known.add(each.key) {
         added.add(each.key)
         found.push(each)
       }
     }
 
+    spec widened = Scope { known, writes: all, reach }
     if added.is_empty() {
+      proof search.more_keys_lose_no_variable(
+        Scope { known: listed, writes: all, reach },
+        widened,
+        declared,
+      )
       return Findings { known, found, unclaimed: finder.unclaimed() }
     }
 
     new_keys = added
+    proof if widened.before(Round { wanted_maps, new_keys }) is some(earlier) {
+      search.more_keys_lose_no_variable(earlier, searched, declared)
+    }
   }
 }
 
+// Every slot that has a variable in `scope` is marked as claimed.
+spec fn Finder.has_claims_of(self, scope: Scope) -> Bool {
+  every index, slot in @written.slots {
+    every route: Route {
+      if scope.has(route, slot, @declared) { @slots.get(index)?.is_claimed == true }
+    }
+  }
+}
+
+spec fn Finder.is_ready_for(self, scope: Scope, round: Round) -> Bool {
+  if scope.before(round) is some(earlier) { @has_claims_of(earlier) } else { true }
+}
+
+spec fn FoundKey.derives(self, slot: Word, declared: Layout) -> Bool {
+  @entry.steps.last() == :key(@key)
+    and @entry.locate(declared) is some(place)
+    and place.covers(slot)
+}
+
+fn Finder.run_round(edit self, known: Keys, reach: Reach, round: Round) -> List<FoundKey> {
+  spec scope = Scope { known, writes: (old @written).writes, reach }
+  proved require @is_ready_for(scope, round)
+  claim identical(@written, old @written) and identical(@declared, old @declared)
+  claim @has_claims_of(scope)
+
+  // A key is only found for a written slot that no variable in scope has.
+  claim every each in result {
+    any slot in @written.slots {
+      each.derives(slot, @declared) and every route: Route { not scope.has(route, slot, @declared) }
+    }
+  }
+
+  searched = search.run(@declared, known, @written, reach, round)
+  @note_claims(searched)
+  prove @has_claims_of(scope)
+  @lone_fits(@note_maps(searched.maps))
+}
+
+// Only the slots' maps and their counts of keys have changed since `earlier`.
+spec fn Finder.has_same_claims(self, earlier: Finder) -> Bool {
+  identical(@written, earlier.written)
+    and identical(@declared, earlier.declared)
+    and @slots.size == earlier.slots.size
+    and every index, slot in @slots { slot.is_claimed == earlier.slots[index].is_claimed }
+}
+
 fn Finder.note_claims(edit self, searched: search.Found) {
+  claim identical(@written, old @written) and identical(@declared, old @declared)
+  claim every index, slot in old @slots {
+    if slot.is_claimed or any route: Route { searched.has(index, route, 0) } {
+      @slots.get(index)?.is_claimed == true
+    }
+  }
+
   for index in 0..@slots.size {
     if searched.is_claimed(index) { @slots[index].is_claimed = true }
   }
@@ -96,41 +183,54 @@ fn Finder.note_claims(edit self, searched: search.Found) {
 
 // Returns the unclaimed slots that gained a map, by line. No other slot can have gained a key.
 fn Finder.note_maps(edit self, maps: [ReachedMap]) -> List<Int> {
+  claim @has_same_claims(old self)
+  claim every index in result { @slots.get(index)?.is_claimed == false }
+
   var changed = Set<Int>()
   for map in maps {
+    invariant @has_same_claims(old self)
+      and every each in changed { @slots.get(each)?.is_claimed == false }
+
     shared = Frozen.of(map)
     group = @slots_by_fingerprint.get(map.mixer.fingerprint()) else panic("the map was wanted")
     for index in group {
+      invariant @has_same_claims(old self)
+        and every each in changed { @slots.get(each)?.is_claimed == false }
+
       if @slots[index].is_claimed { continue }
       @slots[index].maps.push(shared)
       changed.add(index)
     }
   }
 
-  changed.keys().sorted_by(index => @slots[index].first_write)
+  changed.keys().sorted_by(index => @slots[index].line_number)
 }
 
 // The key of each of these slots that exactly one fits.
 fn Finder.lone_fits(edit self, indexes: [Int]) -> List<FoundKey> {
+  claim @has_same_claims(old self)
+  claim every each in result {
+    any index in indexes {
+      @written.slots.get(index) is some(slot) and each.derives(slot, @declared)
+    }
+  }
+
   var fitted = List<FoundKey>()
   for index in indexes {
+    number = @written.slots[index]
     edit slot = @slots[index]
-    write = @all[slot.first_write]
-    fits = key_fit.fitting_keys(write.slot, slot.maps, @written)
+    fits = key_fit.fitting_keys(number, slot.maps, @written)
     slot.fitting_keys = fits.size
     if fits.entry_list() is [only] {
-      fitted.push(FoundKey(only.key, slot.maps[only.value], write, @declared))
+      fitted.push(FoundKey(only.key, slot.maps[only.value], number, slot.line_number, @declared))
     }
   }
 
   fitted
 }
 
-fn Finder.unclaimed(self) -> List<UnclaimedSlot> {
-  @slots.filter(slot => not slot.is_claimed).sorted_by(slot => slot.first_write).map(slot => {
-    line_number = @all[slot.first_write].line_number
-    UnclaimedSlot { line_number, fitting_keys: slot.fitting_keys }
-  })
+fn Finder.unclaimed(self) -> List<Slot> {
+  @slots.filter(slot => not slot.is_claimed).sorted_by(slot => slot.line_number)
 }
 
 // The indexes of the slots that a map with each fingerprint could have a key for.

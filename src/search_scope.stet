@@ -32,6 +32,13 @@ spec fn Scope.reaches(
   is_tried and @reaches(next.slot, next.shape, steps, at + 1, end)
 }
 
+// Whether `wider` differs only by having more keys, if at all.
+pub spec fn Scope.is_within(self, wider: Scope) -> Bool {
+  @writes == wider.writes
+    and @reach == wider.reach
+    and every key in @known.all { wider.known.all.has(key) }
+}
+
 // The scope of the round before, if there was one.
 pub spec fn Scope.before(self, round: Round?) -> Scope? {
   Scope { ..self, known: @known.without(try round?.new_keys) }

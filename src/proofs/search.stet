@@ -415,3 +415,34 @@ pub proof fn Overlaps.list_something(self, scope: Scope, module: Module, declare
 
   prove every variable in module.variables() { variable.end_slot() <= module.shape.slots() }
 }
+
+proof fn more_keys_reach_as_far(
+  scope: Scope,
+  wider: Scope,
+  slot: Word,
+  shape: Frozen<Shape>,
+  steps: [Step],
+  at: Int,
+  end: Word,
+) {
+  require scope.is_within(wider)
+  claim if scope.reaches(slot, shape, steps, at, end) { wider.reaches(slot, shape, steps, at, end) }
+  decreases steps.size - at
+
+  if steps.get(at) is some(step) and (Place { slot, offset: 0, shape }).follow(step) is some(next) {
+    more_keys_reach_as_far(scope, wider, next.slot, next.shape, steps, at + 1, end)
+  }
+}
+
+pub proof fn more_keys_lose_no_variable(scope: Scope, wider: Scope, declared: Layout) {
+  require scope.is_within(wider)
+  claim every route: Route {
+    every slot: Word {
+      if scope.has(route, slot, declared) { wider.has(route, slot, declared) }
+    }
+  } by {
+    if declared.modules.get(route.module) is some(module) {
+      more_keys_reach_as_far(scope, wider, module.base, module.shape, route.steps, 0, slot)
+    }
+  }
+}
