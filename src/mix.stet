@@ -2,14 +2,21 @@
 // but it isn't cryptographic: it can be run backward, so anyone who picks a key can pick its slot.
 import ./word { Word }
 
+part proofs/mix
+
 const multiplier: u64 = 0x9e37_79b9_7f4a_7c15
 const inverse_multiplier: u64 = 0xf1de_83e1_9937_733d
 
 // Each use has its own seed, so that an array and a map at one slot lead to different places. The
 // seed goes into every step. If it only went into the first, adding 1 to a slot would cancel it.
 inline fn stir(word: Word, seed: u64) -> Word {
+  claim result.limbs == after_steps(word, seed, 8)
+
   var limbs = word.limbs, last: u64 = 0
   for step in 0..8 {
+    invariant limbs == after_steps(word, seed, step)
+    invariant last == if step == 0 { 0 } else { limbs[(step - 1) % 4] }
+
     product = (limbs[step % 4] +% last +% seed) *% multiplier
     last = product ^ (product >> 32)
     limbs[step % 4] = last
@@ -19,8 +26,17 @@ inline fn stir(word: Word, seed: u64) -> Word {
 }
 
 inline fn unstir(stirred: Word, seed: u64) -> Word {
+  claim every word: Word {
+    (after_steps(word, seed, 8) == stirred.limbs) == (word == result)
+  }
+
   var limbs = stirred.limbs
   for step in reverse 0..8 {
+    invariant every word: Word {
+      (after_steps(word, seed, 8) == stirred.limbs) == (after_steps(word, seed, step) == limbs)
+    }
+
+    proof scrambling_is_undone(limbs[step % 4])
     last = if step == 0 { u64(0) } else { limbs[(step - 1) % 4] }
     product = limbs[step % 4] ^ (limbs[step % 4] >> 32)
     limbs[step % 4] = product *% inverse_multiplier -% last -% seed
@@ -46,6 +62,8 @@ pub inline fn MapMixer.entry(self, key: Word) -> Word {
 
 // The one key whose value starts at `first`.
 pub fn MapMixer.key_at(self, first: Word) -> Word {
+  claim every key: Word { (@entry(key) == first) == (key == result) }
+
   var limbs = unstir(first, 3).limbs
   for at in 0..4 { limbs[at] ^= @stirred.limbs[at] }
   Word { limbs }
