@@ -10,6 +10,8 @@ import ./word { Word }
 import ./writes { Write }
 import ./written { WrittenSlots }
 
+part proofs/key_finder
+
 type FoundKey { key: Word, key_type: Scalar, entry: Route, line_number: Int }
 
 // Works the entry out again from its module's base, as a report does for each name.
@@ -66,7 +68,8 @@ pub fn find(
   reach: Reach,
   before_round: fn(Keys),
 ) -> Findings {
-  claim every key in listed.all { result.known.all.has(key) }
+  // The keys are the listed ones and those that get a line, which weren't listed.
+  claim are_joined(result.known, listed, result.found)
 
   // Whatever the listed keys lead to, a report with the found ones has to show too.
   spec first = Scope { known: listed, writes: all, reach }
@@ -83,7 +86,7 @@ pub fn find(
   var known = copy listed, found = List<FoundKey>(), new_keys: Set<Word>? = none
   loop {
     invariant identical(finder.written, written) and identical(finder.declared, declared)
-    invariant every key in listed.all { known.all.has(key) }
+    invariant are_joined(known, listed, found)
     invariant finder.is_ready_for(
       Scope { known, writes: all, reach },
       Round { wanted_maps, new_keys },
@@ -93,18 +96,7 @@ pub fn find(
     fitted = finder.run_round(known, reach, Round { wanted_maps, new_keys })
 
     spec searched = Scope { known, writes: all, reach }
-    var added = Set<Word>()
-    for each in fitted {
-      invariant every key: Word {
-        known.all.has(key) == (searched.known.all.has(key) or added.has(key))
-      }
-
-      if known.add(each.key) {
-        added.add(each.key)
-        found.push(each)
-      }
-    }
-
+    added = add_new(take fitted, edit known, edit found)
     spec widened = Scope { known, writes: all, reach }
     if added.is_empty() {
       proof search.more_keys_lose_no_variable(
@@ -122,23 +114,30 @@ pub fn find(
   }
 }
 
-// Every slot that has a variable in `scope` is marked as claimed.
-spec fn Finder.has_claims_of(self, scope: Scope) -> Bool {
-  every index, slot in @written.slots {
-    every route: Route {
-      if scope.has(route, slot, @declared) { @slots.get(index)?.is_claimed == true }
+// A key may have fitted several slots. Only the first of them gets it a line.
+fn add_new(take fitted: List<FoundKey>, edit known: Keys, edit found: List<FoundKey>) -> Set<Word> {
+  claim every key: Word {
+    known.all.has(key) == ((old known).all.has(key) or result.has(key))
+  }
+
+  claim every key in result {
+    any each in found { each.key == key }
+  }
+
+  claim (old found).is_prefix_of(found)
+  claim every each in found[(old found).size..] {
+    known.all.has(each.key) and not (old known).all.has(each.key)
+  }
+
+  var added = Set<Word>()
+  for each in take fitted {
+    if known.add(each.key) {
+      added.add(each.key)
+      found.push(each)
     }
   }
-}
 
-spec fn Finder.is_ready_for(self, scope: Scope, round: Round) -> Bool {
-  if scope.before(round) is some(earlier) { @has_claims_of(earlier) } else { true }
-}
-
-spec fn FoundKey.derives(self, slot: Word, declared: Layout) -> Bool {
-  @entry.steps.last() == :key(@key)
-    and @entry.locate(declared) is some(place)
-    and place.covers(slot)
+  added
 }
 
 fn Finder.run_round(edit self, known: Keys, reach: Reach, round: Round) -> List<FoundKey> {
@@ -158,14 +157,6 @@ fn Finder.run_round(edit self, known: Keys, reach: Reach, round: Round) -> List<
   @note_claims(searched)
   prove @has_claims_of(scope)
   @lone_fits(@note_maps(searched.maps))
-}
-
-// Only the slots' maps and their counts of keys have changed since `earlier`.
-spec fn Finder.has_same_claims(self, earlier: Finder) -> Bool {
-  identical(@written, earlier.written)
-    and identical(@declared, earlier.declared)
-    and @slots.size == earlier.slots.size
-    and every index, slot in @slots { slot.is_claimed == earlier.slots[index].is_claimed }
 }
 
 fn Finder.note_claims(edit self, searched: search.Found) {
@@ -210,9 +201,7 @@ fn Finder.note_maps(edit self, maps: [ReachedMap]) -> List<Int> {
 fn Finder.lone_fits(edit self, indexes: [Int]) -> List<FoundKey> {
   claim @has_same_claims(old self)
   claim every each in result {
-    any index in indexes {
-      @written.slots.get(index) is some(slot) and each.derives(slot, @declared)
-    }
+    any index in indexes { @only_fits(each, index) }
   }
 
   var fitted = List<FoundKey>()

@@ -132,3 +132,23 @@ pub fn fitting_keys(
 
   found
 }
+
+// So no map that a key fits through is passed over for its fingerprint.
+pub proof fn a_fit_has_a_fingerprint(
+  key: Word,
+  slot: Word,
+  map: ReachedMap,
+  written: WrittenSlots,
+) {
+  require fits(key, slot, map, written)
+  claim fingerprints_for(slot).has(map.mixer.fingerprint())
+
+  first = map.mixer.entry(key)
+  prove is_believable(key, map.key_type)
+  prove every at in 24..32 { key.byte(at) == key.byte(31) }
+    and (key.byte(31) == 0 or key.byte(31) == 255)
+  mix.entries_share_a_fingerprint(map.mixer, key)
+  word.a_span_shares_limbs_with_its_ends(slot.minus(Word.of(255)), first, slot)
+  mix.neighbors_share_a_fingerprint(first, slot)
+  mix.neighbors_share_a_fingerprint(first, slot.minus(Word.of(255)))
+}

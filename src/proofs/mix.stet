@@ -50,3 +50,39 @@ proof fn scrambling_is_undone(limb: u64) {
 }
 
 proof fn folding_is_undone(a: u64, b: u64) { claim (a ^ (a >> 32) == b) == (b ^ (b >> 32) == a) }
+
+pub proof fn entries_share_a_fingerprint(mixer: MapMixer, key: Word) {
+  require every at in 24..32 { key.byte(at) == key.byte(31) }
+  require key.byte(31) == 0 or key.byte(31) == 255
+  claim fingerprint_at(mixer.entry(key)) == mixer.fingerprint()
+
+  prove key.limbs[3] == 0 or key.limbs[3] == u64.max_value()
+  prove mixer.key_at(mixer.entry(key)) == key
+  prove unstir(mixer.entry(key), 3).limbs[3] == mixer.stirred.limbs[3] ^ key.limbs[3]
+}
+
+pub proof fn neighbors_share_a_fingerprint(a: Word, b: Word) {
+  claim if a.has_upper_limbs_of(b) { fingerprint_at(a) == fingerprint_at(b) }
+
+  if a.has_upper_limbs_of(b) {
+    x = unstir(a, 3)
+    y = unstir(b, 3)
+    prove after_steps(x, 3, 8) == a.limbs and after_steps(y, 3, 8) == b.limbs
+    step_back(x, y, 7)
+    step_back(x, y, 6)
+    prove after_steps(x, 3, 4)[2] == after_steps(y, 3, 4)[2]
+    prove after_steps(x, 3, 4)[3] == after_steps(y, 3, 4)[3]
+    step_back(x, y, 3)
+    prove x.limbs[3] == y.limbs[3]
+  }
+}
+
+// A step's limb can be told from what it became, and the limb below it.
+proof fn step_back(x: Word, y: Word, step: Int) {
+  require step == 3 or step == 6 or step == 7
+  require after_steps(x, 3, step + 1)[step % 4] == after_steps(y, 3, step + 1)[step % 4]
+  require after_steps(x, 3, step + 1)[step % 4 - 1] == after_steps(y, 3, step + 1)[step % 4 - 1]
+  claim after_steps(x, 3, step)[step % 4] == after_steps(y, 3, step)[step % 4]
+
+  scrambling_is_undone(after_steps(x, 3, step + 1)[step % 4])
+}

@@ -154,3 +154,25 @@ pub proof fn hex_reads_back(bytes: [u8]) {
   require bytes.size > 0
   claim spelled("0x" + hex_digits(bytes)) == little_endian(bytes)
 }
+
+pub spec fn Word.has_upper_limbs_of(self, other: Word) -> Bool {
+  @limbs[1] == other.limbs[1] and @limbs[2] == other.limbs[2] and @limbs[3] == other.limbs[3]
+}
+
+// The lowest limb carries at most once in a short span.
+pub proof fn a_span_shares_limbs_with_its_ends(low: Word, word: Word, high: Word) {
+  require word.distance_from(low) + high.distance_from(word) < limb_base()
+  claim word.has_upper_limbs_of(low) or word.has_upper_limbs_of(high)
+
+  spec up = word.distance_from(low)
+  spec rest = high.distance_from(word)
+  if up <= word.limbs[0] {
+    number_decides_word(low, Word {
+      limbs: [word.limbs[0] - u64(up), word.limbs[1], word.limbs[2], word.limbs[3]],
+    })
+  } else {
+    number_decides_word(high, Word {
+      limbs: [word.limbs[0] + u64(rest), word.limbs[1], word.limbs[2], word.limbs[3]],
+    })
+  }
+}
