@@ -185,9 +185,6 @@ fn Finder.note_maps(edit self, maps: [ReachedMap]) -> List<Int> {
     shared = Frozen.of(map)
     group = @slots_by_fingerprint.get(map.mixer.fingerprint()) else panic("the map was wanted")
     for index in group {
-      invariant @has_same_claims(old self)
-        and every each in changed { @slots.get(each)?.is_claimed == false }
-
       if @slots[index].is_claimed { continue }
       @slots[index].maps.push(shared)
       changed.add(index)

@@ -92,18 +92,6 @@ pub fn fitting_keys(
   cluster = cluster_around(slot, written)
   var found = Map<Word, Int>()
   for at, map in maps {
-    invariant every key, first in found {
-      first < at and maps.get(first) is some(other) and fits(key, slot, other.value, written)
-    }
-
-    invariant every done in 0..at {
-      every key: Word {
-        if fits(key, slot, maps[done].value, written) {
-          found.get(key) is some(first) and first <= done
-        }
-      }
-    }
-
     proof cluster.decides_fit(slot, map.value, written)
     spec earlier = found
     if map.entry_slots > max_entry_slots { continue }
@@ -145,10 +133,10 @@ pub proof fn a_fit_has_a_fingerprint(
 
   first = map.mixer.entry(key)
   prove is_believable(key, map.key_type)
-  prove every at in 24..32 { key.byte(at) == key.byte(31) }
-    and (key.byte(31) == 0 or key.byte(31) == 255)
   mix.entries_share_a_fingerprint(map.mixer, key)
   word.a_span_shares_limbs_with_its_ends(slot.minus(Word.of(255)), first, slot)
   mix.neighbors_share_a_fingerprint(first, slot)
+
+  // This is the case in which the lowest limb carries inside the entry.
   mix.neighbors_share_a_fingerprint(first, slot.minus(Word.of(255)))
 }

@@ -52,13 +52,6 @@ pub fn find_overlaps(declared: Layout, known: Keys, reach: Reach) -> List<Overla
           search.found.meets(Goal { route: target, end, index: last, gap })
         }
       }
-    } by {
-      prove search.seeks(Goal {
-        route: target,
-        end: module.base.plus(offset),
-        index: last,
-        gap: module.shape.slots() - 1 - offset,
-      })
     }
 
     all.push(search.found.overlaps_of(last, module, declared))

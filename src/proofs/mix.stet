@@ -23,11 +23,6 @@ proof fn factors_cancel(n: u64, a: Int, b: Int) {
   require 0 <= a, 0 <= b, a * b % base == 1
 
   claim n * a % base * b % base == n
-
-  spec wraps = n * (a * b / base) - n * a / base * b
-  multiply_both_sides(a * b, a * b / base * base + 1, n)
-  multiply_both_sides(n * a % base, n * a - n * a / base * base, b)
-  division_is_unique(n * a % base * b, base, wraps, n)
 }
 
 proof fn multiplying_is_undone(n: u64, product: u64) {
@@ -37,7 +32,6 @@ proof fn multiplying_is_undone(n: u64, product: u64) {
   factors_cancel(n, multiplier, inverse_multiplier)
   factors_cancel(product, inverse_multiplier, multiplier)
   prove n *% multiplier == n * Int(multiplier) % base
-  prove product *% inverse_multiplier == product * Int(inverse_multiplier) % base
 }
 
 proof fn scrambling_is_undone(limb: u64) {
@@ -57,8 +51,6 @@ pub proof fn entries_share_a_fingerprint(mixer: MapMixer, key: Word) {
   claim fingerprint_at(mixer.entry(key)) == mixer.fingerprint()
 
   prove key.limbs[3] == 0 or key.limbs[3] == u64.max_value()
-  prove mixer.key_at(mixer.entry(key)) == key
-  prove unstir(mixer.entry(key), 3).limbs[3] == mixer.stirred.limbs[3] ^ key.limbs[3]
 }
 
 pub proof fn neighbors_share_a_fingerprint(a: Word, b: Word) {
@@ -70,10 +62,7 @@ pub proof fn neighbors_share_a_fingerprint(a: Word, b: Word) {
     prove after_steps(x, 3, 8) == a.limbs and after_steps(y, 3, 8) == b.limbs
     step_back(x, y, 7)
     step_back(x, y, 6)
-    prove after_steps(x, 3, 4)[2] == after_steps(y, 3, 4)[2]
-    prove after_steps(x, 3, 4)[3] == after_steps(y, 3, 4)[3]
     step_back(x, y, 3)
-    prove x.limbs[3] == y.limbs[3]
   }
 }
 

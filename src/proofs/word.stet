@@ -167,6 +167,7 @@ pub proof fn a_span_shares_limbs_with_its_ends(low: Word, word: Word, high: Word
   spec up = word.distance_from(low)
   spec rest = high.distance_from(word)
   if up <= word.limbs[0] {
+    // Nothing is borrowed on the way down to `low`. Otherwise nothing is carried on the way up.
     number_decides_word(low, Word {
       limbs: [word.limbs[0] - u64(up), word.limbs[1], word.limbs[2], word.limbs[3]],
     })
