@@ -44,6 +44,7 @@ pub fn find_overlaps(declared: Layout, known: Keys, reach: Reach) -> List<Overla
     invariant every i in 0..index { all[i].has_all(scope, declared.modules[i], declared) }
 
     last = sought.slot_of_write[index]
+    proof search.seeks_every_slot(module, last)
     prove every target: Route {
       every offset in 0..module.shape.slots() {
         spec end = module.base.plus(offset)

@@ -389,6 +389,17 @@ proof fn Search.entry_goals_are_near_or_derived(self, entry: Word, value: Frozen
   }
 }
 
+// Seeking a module's last slot, with a wide enough margin, is seeking each of its slots.
+proof fn Search.seeks_every_slot(self, module: Module, index: Int) {
+  require @sought.slots.get(index) == module.last_slot(), module.shape.slots() - 1 <= @margin
+  claim every route: Route {
+    every offset in 0..module.shape.slots() {
+      spec gap = module.shape.slots() - 1 - offset
+      @seeks(Goal { route, end: module.base.plus(offset), index, gap })
+    }
+  }
+}
+
 spec fn Region.is_named(self, name: Route) -> Bool {
   every target: Route {
     if starts_with(target, @route) { stands_for(name, target) }
