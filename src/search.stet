@@ -371,15 +371,11 @@ inline fn Search.is_retracing(self) -> Bool {
 }
 
 fn avoids(steps: [Step], new_keys: Set<Word>) -> Bool {
-  steps.all(step => not is_new(step, new_keys))
-}
-
-fn is_new(step: Step, new_keys: Set<Word>) -> Bool {
-  match step {
-    :field(_) => false
-    :item(index) => new_keys.has(Word.of(u64(index)))
-    :key(key) => new_keys.has(key)
-  }
+  steps.all(step => match step {
+    :field(_) => true
+    :item(index) => not new_keys.has(Word.of(u64(index)))
+    :key(key) => not new_keys.has(key)
+  })
 }
 
 fn Search.new_keys_of_type(edit self, key_type: Scalar) -> Frozen<List<Word>> {

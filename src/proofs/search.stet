@@ -68,6 +68,11 @@ spec fn Search.continues(self, earlier: Search) -> Bool {
     }
 }
 
+spec fn is_new(step: Step, new_keys: Set<Word>) -> Bool {
+  (step is :key(key) and new_keys.has(key))
+    or (step is :item(index) and new_keys.has(Word.of(u64(index))))
+}
+
 // Whether there was a round before, and it had each of the keys and indexes in `steps`.
 spec fn Search.retraces(self, steps: [Step]) -> Bool {
   @round?.new_keys is some(new_keys) and every step in steps { not is_new(step, new_keys) }
