@@ -124,6 +124,10 @@ fn add_new(take fitted: List<FoundKey>, edit known: Keys, edit found: List<Found
     any each in found { each.key == key }
   }
 
+  claim every key in result {
+    any each in old fitted { each.key == key }
+  }
+
   claim (old found).is_prefix_of(found)
   claim every each in found[(old found).size..] {
     known.all.has(each.key) and not (old known).all.has(each.key)
