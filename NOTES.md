@@ -1,8 +1,9 @@
 # Notes
 
 ## Open questions about the spec
-- Does a word with all its high bits set "fit `i64`" as a key of a `u256` or a `bytes32`? Here it
-  does, since a keys file can list it as a negative number. So 2^256 - 1 is found as a `u256` key.
+- Should `--fold` fold a change in a contested slot? The ticket makes no exception for one, but
+  SPEC.md says that "competing claims are all shown" (rule 4). Here that rule wins: a contested slot
+  is printed in full, and its changes aren't counted as folded.
 
 ## Rules that must always hold
 1. No change is hidden: every changed byte is assigned to a variable or listed as unexplained.
@@ -21,6 +22,8 @@
 11. `explain --find-keys` has the same standard output and exit code as `explain` given the output
     of `keys` as its last keys file.
 12. Finding keys never removes a claim or a contest.
+13. Each named change is either printed or counted in one `folded` line, never both.
+14. The totals and the exit code are the same with `--fold` as without it.
 
 ## Other rules that a user would notice
 - A slot that two modules claim is contested even if their bytes don't overlap, or the write
@@ -37,8 +40,12 @@
   in that round. A slot's line is that of its first write. The `??` lines follow, by line.
 - If a found key fits through several maps, `keys` names the entry that `explain` would list first,
   and writes the key as that name shows it.
+- A wide key with all its high bits set fits `i64`, so 2^256 - 1 is found as a `u256` key.
 - The slots within 256 of a written one wrap around, as slot numbers do, and claimed ones count.
 - A write whose old value isn't what the slot's previous write left gets a warning.
+- That warning is about the write, so it keeps the heading, and the write's changes are still folded.
+- A `--fold` NAME has to be spelled exactly, with no spaces. The first bad one is refused as soon as
+  the layout is read, before the keys and the writes are.
 - A map with bool keys is always searched, with no keys listed.
 - A key that's listed twice counts once. A key with two names, or a name with two keys, is refused.
 - A key's name stands for it wherever an address or bytes value equals it. Numbers stay numbers.
