@@ -127,7 +127,7 @@ fn Reporter.add_write(edit self, write: Write, claims: [Claim], explanation: Exp
   @out.add(if write.before == write.after { ", no change\n" } else { "\n" })
 
   if explanation.is_contested { @add_contest(claims) }
-  for found in explanation.findings { @add_claim(write, claims[found.index], found.is_changed) }
+  for found in explanation.findings { @add_finding(write, claims[found.index], found.is_changed) }
   for run in explanation.unexplained { @add_unexplained(write, run) }
 }
 
@@ -141,6 +141,17 @@ fn Reporter.add_contest(edit self, claims: [Claim]) {
   }
 }
 
+fn Reporter.add_finding(edit self, write: Write, owner: Claim, is_changed: Bool) {
+  claim @totals.warnings == old @totals.warnings + Reporter.add_warning.calls.size
+  claim @totals.unexplained_bytes == old @totals.unexplained_bytes
+
+  @add_claim(write, owner, is_changed)
+  if not is_changed { return }
+
+  @totals.changes += 1
+  for warning in length_warnings(owner.route, @declared, @written) { @add_warning(warning) }
+}
+
 fn Reporter.add_claim(edit self, write: Write, owner: Claim, is_changed: Bool) {
   claim Route.add_name called and (Reporter.add_values called) == (owner.role is not :map_root)
   claim before Route.add_name(route, _, _, _) { route == owner.route }
@@ -151,8 +162,7 @@ fn Reporter.add_claim(edit self, write: Write, owner: Claim, is_changed: Bool) {
       and shows_change == is_changed
   }
 
-  claim @totals.warnings == old @totals.warnings + Reporter.add_warning.calls.size
-  claim @totals.unexplained_bytes == old @totals.unexplained_bytes
+  claim @totals == old @totals
 
   @out.add("  ")
   owner.route.add_name(@declared, @known, edit @out)
@@ -162,10 +172,6 @@ fn Reporter.add_claim(edit self, write: Write, owner: Claim, is_changed: Bool) {
   @out.add(": ")
   @add_values(write, owner.offset, scalar, is_changed)
   @out.add("  ({scalar.name()}, {word.byte_range(owner.offset, scalar.width)})\n")
-  if is_changed {
-    @totals.changes += 1
-    @check_lengths(owner.route)
-  }
 }
 
 fn Reporter.add_values(
@@ -194,23 +200,22 @@ fn Reporter.add_values(
 
 // A push may write its item before the new length, and a pop after it. So an item is only past the
 // end if it's beyond every length that the writes show.
-fn Reporter.check_lengths(edit self, route: Route) {
-  claim @totals
-    == Totals { ..old @totals, warnings: old @totals.warnings + Reporter.add_warning.calls.size }
+fn length_warnings(route: Route, declared: Layout, written: WrittenSlots) -> List<Text> {
+  if not route.steps.any(step => step is :item(_)) { return [] }
 
-  if not route.steps.any(step => step is :item(_)) { return }
-
-  var place = routes.module_place(@declared.modules[route.module])
+  var place = routes.module_place(declared.modules[route.module]), lines = List<Text>()
   for step in route.steps {
     if place.shape.form is :growing_array(_)
         and step is :item(index)
-        and @written.lengths_at(place.slot).last() is some(longest)
+        and written.lengths_at(place.slot).last() is some(longest)
         and index >= longest {
-      @add_warning("    !! item {index} is past the end: the array's length is at most {longest}\n")
+      lines.push("    !! item {index} is past the end: the array's length is at most {longest}\n")
     }
 
     place = place.follow(step) else panic("a claim's route can be followed")
   }
+
+  lines
 }
 
 // If a slot changed between two of its writes, then the list is missing one, or is out of order.
