@@ -2,6 +2,7 @@
 import cli
 import io
 import system
+import ./folding { Folds }
 import ./key_finder { Findings }
 import ./keys { Keys }
 import ./layout { Layout }
@@ -32,7 +33,8 @@ data SearchOptions {
 }
 
 data Explain {
-  find_keys: Bool,  // first find the map keys that the writes use, as the keys command does
+  find_keys: Bool,   // first find the map keys that the writes use, as the keys command does
+  fold: List<Text>,  // count the changes to a variable such as Pool.balances, and don't print them
 }
 
 type Names = List<Text> where it.size > 0
@@ -43,6 +45,7 @@ data Locate {
 
 Options is cli.Cli { command as "COMMAND" }
 SearchOptions is cli.Cli { keys as "-k --keys" }
+Explain is cli.Cli { fold as "--fold NAME" }
 Locate is cli.Cli { keys as "-k --keys" }
 
 table Outcome | exit_code: u8 {
@@ -157,6 +160,7 @@ fn explain(
   writes_file: cli.FileOrDash,
   options: SearchOptions,
   finds_keys: Bool,
+  folded_names: [Text],
 ) -> Outcome {
   claim if succeeds {
     any report.explain returned totals {
@@ -164,7 +168,7 @@ fn explain(
     }
   }
 
-  claim before report.explain(_, searched_keys, _, reach, _) {
+  claim before report.explain(_, searched_keys, _, reach, _, _) {
     if finds_keys {
       searches_with_found_keys(searched_keys, reach, options)
     } else {
@@ -173,6 +177,10 @@ fn explain(
   }
 
   declared = read_layout(layout_file)
+  folds = Folds(folded_names, declared) catch e {
+    fail bad_input("--fold {e.name}: expected a declared variable, as MODULE.VARIABLE")
+  }
+
   var known = read_keys(options.keys)
   all = read_writes(writes_file)
   if finds_keys {
@@ -182,7 +190,9 @@ fn explain(
   }
 
   var totals = report.Totals {}
-  io.with_stdout(add => totals = report.explain(declared, known, all, options.reach, add)) catch e {
+  io.with_stdout(add => {
+    totals = report.explain(declared, known, all, options.reach, folds, add)
+  }) catch e {
     fail lost_output(e)
   }
 
@@ -246,7 +256,7 @@ fn locate(layout_file: cli.File, names: Names, options: Locate) -> Outcome {
 fn run(command: Command) -> Outcome {
   match command {
     :explain(layout_file, writes_file, options, own) =>
-      explain(layout_file, writes_file, options, own.find_keys)
+      explain(layout_file, writes_file, options, own.find_keys, own.fold)
     :keys(layout_file, writes_file, options) => list_keys(layout_file, writes_file, options)
     :layout(layout_file, options) => list_layout(layout_file, options)
     :locate(layout_file, names, options) => locate(layout_file, names, options)

@@ -1,5 +1,7 @@
 // Writes the report: a paragraph for each write, in their order, and then the totals.
+// Changes to folded variables are counted above the totals, and left out of the paragraphs.
 import ./attribution { ByteRun, Claim, Explanation }
+import ./folding { Folds }
 import ./keys { Keys }
 import ./layout { Layout }
 import ./routes { Route }
@@ -37,6 +39,7 @@ type Reporter {
   declared: read Layout,
   known: read Keys,
   written: read WrittenSlots,
+  folds: Folds,
   totals: Totals = Totals {},
   out: Text = "",
 }
@@ -51,6 +54,7 @@ pub fn explain<E>(
   known: Keys,
   all: [Write],
   reach: search.Reach,
+  take folds: Folds,
   print: fn([u8]) fails E,
 ) -> Totals {
   // Each write is explained with every variable that's in scope at its slot, and no other slot's.
@@ -73,7 +77,7 @@ pub fn explain<E>(
 
   written = WrittenSlots(all)
   found = search.run(declared, known, written, reach)
-  var reporter = Reporter { declared, known, written }
+  var reporter = Reporter { declared, known, written, folds }
   var contested = Set<Int>(), last_write = List<Int?>()
   last_write.grow_to(written.slots.size, none)
   for at, write in all {
@@ -85,29 +89,40 @@ pub fn explain<E>(
     index = written.slot_of_write[at]
     claims = found.claims_on(index, write.slot, declared)
     explanation = attribution.explain(write, claims)
+    reporter.add_heading(write)
+    heading_size = reporter.out.size
     reporter.add_write(write, claims, explanation)
     if explanation.is_contested { contested.add(index) }
     if last_write[index] is some(earlier) { reporter.check_continuity(all[earlier], write) }
     last_write[index] = at
 
-    print(reporter.out)
+    is_folded_away = reporter.out.size == heading_size and write.before != write.after
+    if not is_folded_away { print(reporter.out) }
     reporter.out.clear()
   }
 
   reporter.totals.contested_slots = contested.size
+  print(reporter.folds.summary())
   print(reporter.totals.summary())
   reporter.totals
 }
 
+fn Reporter.add_heading(edit self, write: Write) {
+  @out.add("line {write.line_number}: slot ")
+  write.slot.add_as_slot(edit @out)
+  @out.add(if write.before == write.after { ", no change\n" } else { "\n" })
+}
+
 fn Reporter.add_write(edit self, write: Write, claims: [Claim], explanation: Explanation) {
-  // Every finding and every unexplained run gets its line, once and in order.
+  // Every finding and every unexplained run is reported, once and in order.
   claim (Reporter.add_contest called) == explanation.is_contested
-  claim Reporter.add_claim.calls.size == explanation.findings.size
-  claim before Reporter.add_claim(_, shown, owner, is_changed) {
-    explanation.findings.get(Reporter.add_claim.calls.size) is some(found)
+  claim Reporter.add_finding.calls.size == explanation.findings.size
+  claim before Reporter.add_finding(_, shown, owner, is_changed, is_contested) {
+    explanation.findings.get(Reporter.add_finding.calls.size) is some(found)
       and shown == write
       and owner == claims.get(found.index)
       and is_changed == found.is_changed
+      and is_contested == explanation.is_contested
   }
 
   claim Reporter.add_unexplained.calls.size == explanation.unexplained.size
@@ -122,12 +137,11 @@ fn Reporter.add_write(edit self, write: Write, claims: [Claim], explanation: Exp
     <= explanation.unexplained.size * word.word_bytes
 
   @totals.writes += 1
-  @out.add("line {write.line_number}: slot ")
-  write.slot.add_as_slot(edit @out)
-  @out.add(if write.before == write.after { ", no change\n" } else { "\n" })
-
   if explanation.is_contested { @add_contest(claims) }
-  for found in explanation.findings { @add_finding(write, claims[found.index], found.is_changed) }
+  for found in explanation.findings {
+    @add_finding(write, claims[found.index], found.is_changed, explanation.is_contested)
+  }
+
   for run in explanation.unexplained { @add_unexplained(write, run) }
 }
 
@@ -141,15 +155,33 @@ fn Reporter.add_contest(edit self, claims: [Claim]) {
   }
 }
 
-fn Reporter.add_finding(edit self, write: Write, owner: Claim, is_changed: Bool) {
+fn Reporter.add_finding(
+  edit self,
+  write: Write,
+  owner: Claim,
+  is_changed: Bool,
+  is_contested: Bool,
+) {
+  // A finding gets its line, once, just when it isn't counted as folded.
+  claim Reporter.add_claim.calls.size == if Folds.absorb returned true { 0 } else { 1 }
+  claim before Reporter.add_claim(_, shown, shown_owner, shows_change) {
+    shown == write and shown_owner == owner and shows_change == is_changed
+  }
+
   claim @totals.warnings == old @totals.warnings + Reporter.add_warning.calls.size
   claim @totals.unexplained_bytes == old @totals.unexplained_bytes
 
-  @add_claim(write, owner, is_changed)
-  if not is_changed { return }
+  if not is_changed { return @add_claim(write, owner, is_changed) }
 
   @totals.changes += 1
-  for warning in length_warnings(owner.route, @declared, @written) { @add_warning(warning) }
+  warnings = length_warnings(owner.route, @declared, @written)
+
+  // Competing claims are all shown, so a contested slot is never folded.
+  is_routine = not is_contested and warnings.is_empty()
+  if is_routine and @folds.absorb(owner.route) { return }
+
+  @add_claim(write, owner, is_changed)
+  for warning in warnings { @add_warning(warning) }
 }
 
 fn Reporter.add_claim(edit self, write: Write, owner: Claim, is_changed: Bool) {

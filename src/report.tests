@@ -3,7 +3,12 @@ import ./routes
 import ./word { Word }
 
 // Each write is a slot, or the name of something in it, with its old and new values.
-fn report_for(layout_text: Str, key_lines: Str, changes: [(Str, u64, u64)]) -> List<Text> {
+fn report_for(
+  layout_text: Str,
+  key_lines: Str,
+  changes: [(Str, u64, u64)],
+  folded: [Text] = [],
+) -> List<Text> {
   declared = layout.parse(layout_text)
   var known = Keys.new(), all = List<Write>(), out = List<u8>()
   for line in key_lines.lines() { known.add_line(line) }
@@ -12,7 +17,8 @@ fn report_for(layout_text: Str, key_lines: Str, changes: [(Str, u64, u64)]) -> L
     all.push(Write { line_number: at + 1, slot, before: Word.of(before), after: Word.of(after) })
   }
 
-  _ = explain(declared, known, all, search.default_reach, piece => out.extend(piece))
+  folds = Folds(folded, declared)
+  _ = explain(declared, known, all, search.default_reach, folds, piece => out.extend(piece))
   out.lines().map(line => line.utf8_lossy())
 }
 
@@ -36,7 +42,8 @@ test "every run of unexplained bytes is listed, however many there are" {
   write = Write { line_number: 1, slot: Word.of(9), before: Word.of(0), after: alternate }
   var out = List<u8>()
   declared = layout.parse(`module A { x: u8 }`)
-  totals = explain(declared, Keys.new(), [write], 0, piece => out.extend(piece))
+  totals =
+    explain(declared, Keys.new(), [write], 0, Folds([], declared), piece => out.extend(piece))
   expect totals.unexplained_bytes == 16
   expect out.lines().map(line => line.utf8_lossy())[1..17]
     == List.filled_by(16, n => "  ?? unexplained byte {2 * n}: 0x00 -> 0x01")
@@ -114,5 +121,33 @@ test "a write that doesn't start from the slot's last value gets a warning" {
   expect lines[6..] == [
     "  !! the old value isn't what line 2 left in this slot",
     "3 writes, 3 named changes, 0 unexplained bytes, 0 contested slots, 1 warning",
+  ]
+}
+
+test "folding a map doesn't hide its forged entry on the owner" {
+  declared = `module A { owner: u8, notes: map<bytes32, u8> }`
+  expect report_for(declared, forged_key(), [("0", 1, 2)], folded: [each("A.notes", "A.owner")])
+    == report_for(declared, forged_key(), [("0", 1, 2)])
+}
+
+test "a variable is only folded in the slots that aren't contested" {
+  declared = `module A { pair: [u256; 2] } module B { x: u8, y: u8 }`
+  expect report_for(declared, "", [("0", 1, 2), ("1", 1, 2)], folded: ["B.y", "A.pair"]) == [
+    "line 1: slot 0",
+    "  !! contested: claimed by A and B",
+    "  A.pair[0]: 1 -> 2  (u256, bytes 0-31)",
+    "  B.x: 1 -> 2  (u8, byte 0)",
+    "  B.y: unchanged at 0  (u8, byte 1)",
+    "folded A.pair: 1 change",
+    "2 writes, 3 named changes, 0 unexplained bytes, 1 contested slot, 0 warnings",
+  ]
+}
+
+test "an unexplained byte beside a folded change keeps its heading" {
+  expect report_for(`module A { x: u8 }`, "", [("0", 0, 0x07_01)], folded: ["A.x"]) == [
+    "line 1: slot 0",
+    "  ?? unexplained byte 1: 0x00 -> 0x07",
+    "folded A.x: 1 change",
+    "1 write, 1 named change, 1 unexplained byte, 0 contested slots, 0 warnings",
   ]
 }
