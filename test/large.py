@@ -32,3 +32,7 @@ for n in range(PUSHES):
 assert paragraphs[1::2] == expected
 assert summary == ("1,000,000 writes, 1,000,000 named changes, 0 unexplained bytes, "
                    "0 contested slots, 0 warnings"), summary
+
+command = [PROGRAM, "explain", "layout", "writes", "-k", "keys", "--fold", "T.holders"]
+folded = subprocess.check_output(command, text=True).splitlines()
+assert folded == [*paragraphs[:2 * KEYS], "folded T.holders: 990,000 changes", summary]

@@ -206,6 +206,25 @@ def report(slots, writes, keys):
     return out, int(bool(stray_bytes or contested or warnings))
 
 
+def fold(plain, names):
+    """Folds the lines of a plain report. `names` are in declared order."""
+    out, counts = [], dict.fromkeys(names, 0)
+    for paragraph in re.split(r"\n(?=line )", "\n".join(plain[:-1])):
+        heading, *body = paragraph.splitlines()
+        kept = []
+        for line, below in itertools.zip_longest(body, body[1:], fillvalue=""):
+            change = re.match(r"  (\w+\.\w+)\S*: .* -> ", line)
+            if (change and change[1] in counts
+                    and "past the end" not in below and "!! contested" not in paragraph):
+                counts[change[1]] += 1
+            else:
+                kept.append(line)
+        if kept or not body:
+            out += [heading, *kept]
+    return out + [f"folded {name}: {n:,} change{'' if n == 1 else 's'}"
+                  for name, n in counts.items() if n] + plain[-1:]
+
+
 def derived(of, slot, name, keys, reach):
     """Yields the name, first slot and type of each entry, and each array's items, that's searched
     with no writes. The type of an array's items is ("items", item)."""
@@ -394,8 +413,20 @@ def compare(seed, declarations, actual, lines, expected, exit_code):
                             *declarations, *difflib.unified_diff(expected, lines, lineterm="")]))
 
 
+def check_folding(seed, declarations, modules, reach, plain, *options):
+    """Folds some variables out of the run `plain`, and returns that report."""
+    names = [f"{module}.{name}" for module, name, _ in variables(modules) if random.random() < 0.6]
+    given = names + names[:1]
+    random.shuffle(given)
+    actual = run(reach, "explain", "layout", "writes", *options,
+                 *(word for name in given for word in ["--fold", name]))
+    compare(seed, declarations, actual, actual.stdout.splitlines(),
+            fold(plain.stdout.splitlines(), names), plain.returncode)
+    return actual.stdout
+
+
 def check_report(seed):
-    """Returns the report."""
+    """Returns the report, and then a folded one."""
     random.seed(seed)
     declarations = []
     modules = random_modules("ABC"[:random.randint(1, 3)], BASES, declarations)
@@ -425,7 +456,7 @@ def check_report(seed):
     expected, exit_code = report(searched, writes, known)
     compare(seed, declarations, actual, actual.stdout.splitlines(), expected, exit_code)
     check_names(expected)
-    return actual.stdout
+    return actual.stdout + check_folding(seed, declarations, modules, reach, actual)
 
 
 def check_listing(seed):
@@ -518,6 +549,7 @@ def check_keys(seed):
     in_two_steps = run(reach, "explain", "layout", "writes", last_keys=["-k", "found"])
     compare(seed, declarations, in_two_steps, in_two_steps.stdout.splitlines(),
             in_one_step.stdout.splitlines(), in_one_step.returncode)
+    check_folding(seed, declarations, modules, reach, in_one_step, "--find-keys")
     return found.stdout + in_one_step.stdout
 
 
@@ -529,6 +561,10 @@ RARE_IN_REPORTS = {
     "an entry or an item inside an item near an array's end": r"\[49\d\].*\[",
     "a named key": r"\[key\d\]",
     "a named value": r" key\d ",
+    "a contest on a folded variable":
+        r"contested: .*\n  (\w+\.\w+)\b.* -> .*\n(\D.*\n)*folded \1:",
+    "a folded variable's item that's past the end":
+        r"\n  (\w+\.\w+)\b.*\n    !! item .*\n(\D.*\n)*folded \1:",
 }
 
 RARE_IN_LISTINGS = {
