@@ -48,6 +48,11 @@ spec fn has_marked_line() -> Bool {
   Reporter.add_contest called or Reporter.add_unexplained called or Reporter.add_warning called
 }
 
+spec fn printed_changes() -> Int { Reporter.add_claim(is_changed: true).calls.size }
+
+// The named changes that no `folded` line counts.
+spec fn Reporter.unfolded_changes(self) -> Int { @totals.changes - @folds.changes() }
+
 // Passes the report to `print`, a piece at a time.
 pub fn explain<E>(
   declared: Layout,
@@ -57,6 +62,8 @@ pub fn explain<E>(
   take folds: Folds,
   print: fn([u8]) fails E,
 ) -> Totals {
+  proved require folds.changes() == 0
+
   // Each write is explained with every variable that's in scope at its slot, and no other slot's.
   spec scope = search.Scope { known, writes: all, reach }
   claim before Reporter.add_write(_, write, claims, explanation) {
@@ -75,6 +82,13 @@ pub fn explain<E>(
   // The totals call for attention just when a line is marked, however long the report is.
   claim if succeeds { result.needs_attention() == has_marked_line() }
 
+  // The printed changes and those in the `folded` lines add up to the named changes.
+  claim if succeeds {
+    any Folds.summary(counted) returned _ {
+      printed_changes() + counted.changes() == result.changes
+    }
+  }
+
   written = WrittenSlots(all)
   found = search.run(declared, known, written, reach)
   var reporter = Reporter { declared, known, written, folds }
@@ -85,6 +99,7 @@ pub fn explain<E>(
     invariant (reporter.totals.unexplained_bytes > 0) == (Reporter.add_unexplained called)
     invariant reporter.totals.unexplained_bytes >= 0
     invariant reporter.totals.warnings == Reporter.add_warning.calls.size
+    invariant reporter.unfolded_changes() == printed_changes()
 
     index = written.slot_of_write[at]
     claims = found.claims_on(index, write.slot, declared)
@@ -116,6 +131,7 @@ fn Reporter.add_heading(edit self, write: Write) {
 fn Reporter.add_write(edit self, write: Write, claims: [Claim], explanation: Explanation) {
   // Every finding and every unexplained run is reported, once and in order.
   claim (Reporter.add_contest called) == explanation.is_contested
+  claim never uses Reporter.add_claim except [Reporter.add_finding]
   claim Reporter.add_finding.calls.size == explanation.findings.size
   claim before Reporter.add_finding(_, shown, owner, is_changed, is_contested) {
     explanation.findings.get(Reporter.add_finding.calls.size) is some(found)
@@ -135,6 +151,8 @@ fn Reporter.add_write(edit self, write: Write, claims: [Claim], explanation: Exp
   claim explanation.unexplained.size
     <= @totals.unexplained_bytes - old @totals.unexplained_bytes
     <= explanation.unexplained.size * word.word_bytes
+
+  claim @unfolded_changes() == (old self).unfolded_changes() + printed_changes()
 
   @totals.writes += 1
   if explanation.is_contested { @add_contest(claims) }
@@ -168,8 +186,26 @@ fn Reporter.add_finding(
     shown == write and shown_owner == owner and shows_change == is_changed
   }
 
+  claim @unfolded_changes() == (old self).unfolded_changes() + printed_changes()
+
+  // Folding never hides a competing claim, a change with a warning, or another variable.
+  spec due = if is_changed {
+    length_warnings(owner.route, old @declared, old @written).size
+  } else {
+    0
+  }
+
+  claim (Reporter.add_claim called)
+    == (is_contested or not is_changed or due > 0 or not (old @folds).covers(owner.route))
+
+  // What it adds to the totals doesn't depend on the folds.
+  claim @totals == Totals {
+    ..old @totals,
+    changes: old @totals.changes + if is_changed { 1 } else { 0 },
+    warnings: old @totals.warnings + due,
+  }
+
   claim @totals.warnings == old @totals.warnings + Reporter.add_warning.calls.size
-  claim @totals.unexplained_bytes == old @totals.unexplained_bytes
 
   if not is_changed { return @add_claim(write, owner, is_changed) }
 
@@ -252,6 +288,9 @@ fn length_warnings(route: Route, declared: Layout, written: WrittenSlots) -> Lis
 
 // If a slot changed between two of its writes, then the list is missing one, or is out of order.
 fn Reporter.check_continuity(edit self, earlier: Write, write: Write) {
+  claim @totals
+    == Totals { ..old @totals, warnings: old @totals.warnings + Reporter.add_warning.calls.size }
+
   if earlier.after == write.before { return }
   @add_warning("  !! the old value isn't what line {earlier.line_number} left in this slot\n")
 }
