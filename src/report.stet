@@ -220,7 +220,8 @@ fn Reporter.add_finding(
   for warning in warnings { @add_warning(warning) }
 }
 
-fn Reporter.add_claim(edit self, write: Write, owner: Claim, is_changed: Bool) {
+// This runs for nearly every line, and a call would cost a long report about 1%.
+inline fn Reporter.add_claim(edit self, write: Write, owner: Claim, is_changed: Bool) {
   claim Route.add_name called and (Reporter.add_values called) == (owner.role is not :map_root)
   claim before Route.add_name(route, _, _, _) { route == owner.route }
   claim before Reporter.add_values(_, shown, offset, scalar, shows_change) {
