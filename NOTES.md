@@ -1,15 +1,14 @@
 # Notes
 
 ## Open questions about the spec
-- Should `--fold` fold a change in a contested slot? The ticket makes no exception for one, but
-  SPEC.md says that "competing claims are all shown" (rule 4). Here that rule wins: a contested slot
-  is printed in full, and its changes aren't counted as folded.
+None.
 
 ## Rules that must always hold
 1. No change is hidden: every changed byte is assigned to a variable or listed as unexplained.
 2. A map entry is named only when its keys derive exactly that slot.
 3. An unchanged neighbor in a packed slot is never reported as changed.
-4. When claims on a slot compete, the slot is highlighted and every claim is shown.
+4. When claims on a slot compete, the slot is highlighted and every claim is shown. So a contested
+   slot is never folded, and its changes aren't counted as folded.
 5. Packing never gives one byte to two fields, or splits a small field between slots.
 6. Input that can't be read is refused, with its place. No line is skipped or guessed at.
 7. `layout` marks a variable just when `explain`, with the same keys and reach, would contest one of
