@@ -7,6 +7,7 @@ import ./layout { Layout }
 import ./routes { Route }
 import ./search
 import ./shapes { Scalar }
+import ./warnings
 import ./word { ByteIndex }
 import ./writes { Write }
 import ./written { WrittenSlots }
@@ -190,7 +191,7 @@ fn Reporter.add_finding(
 
   // Folding never hides a competing claim, a change with a warning, or another variable.
   spec due = if is_changed {
-    length_warnings(owner.route, old @declared, old @written).size
+    warnings.for_change(owner, old @declared, old @written).size
   } else {
     0
   }
@@ -210,14 +211,14 @@ fn Reporter.add_finding(
   if not is_changed { return @add_claim(write, owner, is_changed) }
 
   @totals.changes += 1
-  warnings = length_warnings(owner.route, @declared, @written)
+  own_warnings = warnings.for_change(owner, @declared, @written)
 
   // Competing claims are all shown, so a contested slot is never folded.
-  is_routine = not is_contested and warnings.is_empty()
+  is_routine = not is_contested and own_warnings.is_empty()
   if is_routine and @folds.absorb(owner.route) { return }
 
   @add_claim(write, owner, is_changed)
-  for warning in warnings { @add_warning(warning) }
+  for warning in own_warnings { @add_warning(warning.line()) }
 }
 
 // This runs for nearly every line, and a call would cost a long report about 1%.
@@ -265,26 +266,6 @@ fn Reporter.add_values(
   }
 
   @known.add_value(scalar, write.after.field(offset, scalar.width), edit @out)
-}
-
-// A push may write its item before the new length, and a pop after it. So an item is only past the
-// end if it's beyond every length that the writes show.
-fn length_warnings(route: Route, declared: Layout, written: WrittenSlots) -> List<Text> {
-  if not route.steps.any(step => step is :item(_)) { return [] }
-
-  var place = routes.module_place(declared.modules[route.module]), lines = List<Text>()
-  for step in route.steps {
-    if place.shape.form is :growing_array(_)
-        and step is :item(index)
-        and written.lengths_at(place.slot).last() is some(longest)
-        and index >= longest {
-      lines.push("    !! item {index} is past the end: the array's length is at most {longest}\n")
-    }
-
-    place = place.follow(step) else panic("a claim's route can be followed")
-  }
-
-  lines
 }
 
 // If a slot changed between two of its writes, then the list is missing one, or is out of order.
