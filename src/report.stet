@@ -67,8 +67,9 @@ pub fn explain<E>(
 
   // Each write is explained with every variable that's in scope at its slot, and no other slot's.
   spec scope = search.Scope { known, writes: all, reach }
-  claim before Reporter.add_write(_, write, claims, explanation) {
-    write == all.get(Reporter.add_write.calls.size)
+  claim before Reporter.add_write(_, write, position, claims, explanation) {
+    position == Reporter.add_write.calls.size
+      and write == all.get(position)
       and explanation == attribution.explain(write, claims)
       and (every owner in claims { owner.route.locate(declared)?.slot == write.slot })
       and every route: Route {
@@ -107,7 +108,7 @@ pub fn explain<E>(
     explanation = attribution.explain(write, claims)
     reporter.add_heading(write)
     heading_size = reporter.out.size
-    reporter.add_write(write, claims, explanation)
+    reporter.add_write(write, at, claims, explanation)
     if explanation.is_contested { contested.add(index) }
     if last_write[index] is some(earlier) { reporter.check_continuity(all[earlier], write) }
     last_write[index] = at
@@ -129,14 +130,15 @@ fn Reporter.add_heading(edit self, write: Write) {
   @out.add(if write.before == write.after { ", no change\n" } else { "\n" })
 }
 
-fn Reporter.add_write(edit self, write: Write, claims: [Claim], explanation: Explanation) {
+fn Reporter.add_write(edit self, write: Write, at: Int, claims: [Claim], explanation: Explanation) {
   // Every finding and every unexplained run is reported, once and in order.
   claim (Reporter.add_contest called) == explanation.is_contested
   claim never uses Reporter.add_claim except [Reporter.add_finding]
   claim Reporter.add_finding.calls.size == explanation.findings.size
-  claim before Reporter.add_finding(_, shown, owner, is_changed, is_contested) {
+  claim before Reporter.add_finding(_, shown, position, owner, is_changed, is_contested) {
     explanation.findings.get(Reporter.add_finding.calls.size) is some(found)
       and shown == write
+      and position == at
       and owner == claims.get(found.index)
       and is_changed == found.is_changed
       and is_contested == explanation.is_contested
@@ -158,7 +160,7 @@ fn Reporter.add_write(edit self, write: Write, claims: [Claim], explanation: Exp
   @totals.writes += 1
   if explanation.is_contested { @add_contest(claims) }
   for found in explanation.findings {
-    @add_finding(write, claims[found.index], found.is_changed, explanation.is_contested)
+    @add_finding(write, at, claims[found.index], found.is_changed, explanation.is_contested)
   }
 
   for run in explanation.unexplained { @add_unexplained(write, run) }
@@ -177,6 +179,7 @@ fn Reporter.add_contest(edit self, claims: [Claim]) {
 fn Reporter.add_finding(
   edit self,
   write: Write,
+  at: Int,
   owner: Claim,
   is_changed: Bool,
   is_contested: Bool,
@@ -191,7 +194,7 @@ fn Reporter.add_finding(
 
   // Folding never hides a competing claim, a change with a warning, or another variable.
   spec due = if is_changed {
-    warnings.for_change(owner, old @declared, old @written).size
+    warnings.for_change(owner, write, at, old @declared, old @written).size
   } else {
     0
   }
@@ -211,7 +214,7 @@ fn Reporter.add_finding(
   if not is_changed { return @add_claim(write, owner, is_changed) }
 
   @totals.changes += 1
-  own_warnings = warnings.for_change(owner, @declared, @written)
+  own_warnings = warnings.for_change(owner, write, at, @declared, @written)
 
   // Competing claims are all shown, so a contested slot is never folded.
   is_routine = not is_contested and own_warnings.is_empty()

@@ -2,21 +2,61 @@
 import ./attribution { Claim }
 import ./layout { Layout }
 import ./packing { ItemIndex }
-import ./routes
+import ./routes { Route }
+import ./writes { Write }
 import ./written { WrittenSlots }
 
-pub type Warning = past_end(index: ItemIndex, longest: u32)
+pub type Warning = past_end(index: ItemIndex, longest: u32) | underflow
 
 pub fn Warning.line(self) -> Text {
   match self {
     :past_end(index, longest) =>
       "    !! item {index} is past the end: the array's length is at most {longest}\n"
+    :underflow => "    !! the length may have underflowed\n"
   }
 }
 
+// Whether the route's step at `depth` is item `index` of a growing array, and `longest` is the
+// greatest length in the writes to that array's slot around the write at `at`.
+spec fn is_judged_by(
+  longest: Int,
+  index: Int,
+  route: Route,
+  depth: Int,
+  at: Int,
+  declared: Layout,
+  all: [Write],
+) -> Bool {
+  route.steps.get(depth) is some(:item(item))
+    and item == index
+    and route.place_after(depth, declared) is some(array)
+    and array.shape.form is :growing_array(_)
+    and writes.is_longest_around(longest, array.slot, at, all)
+}
+
+// `write` is the one at position `at`, and it changed `owner`.
 // A push may write its item before the new length, and a pop after it. So an item is only past the
 // end if it's beyond every length that the writes show.
-pub fn for_change(owner: Claim, declared: Layout, written: WrittenSlots) -> List<Warning> {
+pub fn for_change(
+  owner: Claim,
+  write: Write,
+  at: Int,
+  declared: Layout,
+  written: WrittenSlots,
+) -> List<Warning> {
+  // An item is judged by the two writes to its array's length around it, and by no others.
+  claim every index: ItemIndex {
+    every longest: u32 {
+      result.has(:past_end(index, longest))
+        == (index >= longest and any depth in 0..owner.route.steps.size {
+          is_judged_by(longest, index, owner.route, depth, at, declared, written.writes)
+        })
+    }
+  }
+
+  spec growth = little_endian(write.after.bytes()[..4]) - little_endian(write.before.bytes()[..4])
+  claim result.has(:underflow) == (owner.role is :array_length and growth >= 2_147_483_648)
+
   route = owner.route
   if not route.steps.any(step => step is :item(_)) { return [] }
 

@@ -17,7 +17,7 @@ import sys
 WORD = 2**256
 MAX_ITEMS = 2**32
 INDEXES = [*range(10), 31, 32, 199, 200, 255, 256, 491, 492, 497, 499, 500, 999, MAX_ITEMS - 1]
-LENGTHS = [0, 2, 500, 1000, MAX_ITEMS - 1]
+LENGTHS = [0, 2, 500, 1000, 2**31 - 1, 2**31, MAX_ITEMS - 1]
 SCALARS = [("scalar", name, width) for name, width in [
     ("bool", 1), ("address", 20), ("u8", 1), ("u24", 3), ("u96", 12), ("u128", 16), ("u256", 32),
     ("i8", 1), ("i88", 11), ("i256", 32), ("bytes2", 2), ("bytes31", 31), ("bytes32", 32)]]
@@ -103,6 +103,11 @@ def lengths_at(slot, writes):
     return [n % 2**32 for write in writes if write[0] == slot for n in write[1:]]
 
 
+def lengths_around(slot, writes, at):
+    """The lengths in the last write to `slot` before position `at`, and the first from it on."""
+    return lengths_at(slot, writes[:at])[-2:] + lengths_at(slot, writes[at:])[:2]
+
+
 def searched_items(slot, item, keys, writes, reach):
     indexes = {*range(reach), *keys}
     for length in lengths_at(slot, writes):
@@ -181,12 +186,14 @@ def report(slots, writes, keys):
             if was != now:
                 changes += 1
                 out.append(f"  {leaf.name}: {was} -> {now}  {where}")
-                for array, index in leaf.indexes:
-                    lengths = lengths_at(array, writes)
-                    if lengths and index >= max(lengths):
-                        warnings += 1
-                        out.append(f"    !! item {index} is past the end: "
-                                   f"the array's length is at most {max(lengths)}")
+                own = [f"item {index} is past the end: the array's length is at most {max(lengths)}"
+                       for array, index in leaf.indexes
+                       if (lengths := lengths_around(array, writes, line - 1))
+                       and index >= max(lengths)]
+                if leaf.name.endswith(".length") and int(now) - int(was) >= 2**31:
+                    own.append("the length may have underflowed")
+                warnings += len(own)
+                out += [f"    !! {warning}" for warning in own]
             elif slot in contested:
                 out.append(f"  {leaf.name}: unchanged at {now}  {where}")
 
@@ -215,7 +222,7 @@ def fold(plain, names):
         for line, below in itertools.zip_longest(body, body[1:], fillvalue=""):
             change = re.match(r"  (\w+\.\w+)\S*: .* -> ", line)
             if (change and change[1] in counts
-                    and "past the end" not in below and "!! contested" not in paragraph):
+                    and not below.startswith("    !!") and "!! contested" not in paragraph):
                 counts[change[1]] += 1
             else:
                 kept.append(line)
@@ -443,8 +450,8 @@ def check_report(seed):
         values[slot] = old ^ random.choice([0, 1, random.getrandbits(256), flips[0] | flips[1]])
         writes.append((slot, old, values[slot]))
         arrays = [array for leaf in used.get(slot, []) for array, _ in leaf.indexes]
-        if arrays and random.random() < 0.2:
-            writes.append((random.choice(arrays), *random.sample(LENGTHS, 2)))
+        while arrays and random.random() < 0.3:
+            writes.append((random.choice(arrays), *random.choices(LENGTHS, k=2)))
 
     save("layout", declarations)
     save_keys(known)
@@ -565,6 +572,11 @@ RARE_IN_REPORTS = {
         r"contested: .*\n  (\w+\.\w+)\b.* -> .*\n(\D.*\n)*folded \1:",
     "a folded variable's item that's past the end":
         r"\n  (\w+\.\w+)\b.*\n    !! item .*\n(\D.*\n)*folded \1:",
+    "a folded variable's length that may have underflowed":
+        r"\n  (\w+\.\w+)\b.*\n    !! the length .*\n(\D.*\n)*folded \1:",
+    "a length with both warnings": r"!! item .*\n    !! the length",
+    "an item that's past the end of an array that's longer at another time":
+        r"\n  (\S+)\[\d{1,3}\]\S*: .*\n    !! item (?s:.*)\n  \1\.length: .*4294967295",
 }
 
 RARE_IN_LISTINGS = {
