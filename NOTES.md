@@ -23,6 +23,8 @@ None.
 12. Finding keys never removes a claim or a contest.
 13. Each named change is either printed or counted in one `folded` line, never both.
 14. The totals and the exit code are the same with `--fold` as without it.
+15. Whether an item is past the end depends on no length but those in the two writes around it.
+16. A change with its own warning is never folded, and makes the exit code 1.
 
 ## Other rules that a user would notice
 - A slot that two modules claim is contested even if their bytes don't overlap, or the write
@@ -30,8 +32,8 @@ None.
 - Two variables of one module contest a slot if the mixing function puts them both there.
 - Under a variable, `layout` lists other modules' variables first. Then come entries and items, its
   own module's too, in the order in which `explain` lists the claims on a slot.
-- A write past an array's end is named as an item. It only gets a warning if it's beyond every
-  length that any write shows for that array.
+- A write past an array's end is still named as an item. A change inside several growing arrays gets
+  a warning for each that it's past the end of, outermost first.
 - A long search is announced once for each variable, in declared order. That's after all input has
   been accepted and before any searching, and takes under a second however large the count is. When
   keys are being found, the count is made again before each round, with the keys so far.

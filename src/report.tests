@@ -97,7 +97,7 @@ test "an entry whose key isn't known is unexplained" {
     == "  ?? unexplained bytes 0-1: 0x0000 -> 0x1234"
 }
 
-test "an item beyond every length that the writes show gets a warning" {
+test "an item beyond the lengths around its write gets a warning" {
   declared = `module A { list: [u8] }`
   expect report_for(declared, "", [("A.list[0]", 0, 0x07_06_00), ("0", 1, 2), ("0", 2, 1)])[1..4]
     == [

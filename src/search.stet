@@ -268,7 +268,19 @@ fn Search.last_items(self, slot: Word) -> List<(Int, Int)> {
     if @scope().is_near_an_end(slot, index) { covers(result, index) }
   }
 
-  @written.lengths_at(slot).map(length => (max(Int(length) - @reach, 0), Int(length)))
+  var ranges = List<(Int, Int)>()
+  lengths = @written.lengths_at(slot)
+  for at, each in lengths {
+    invariant ranges.size == 2 * at and every i in 0..at {
+      ranges[2 * i] == (max(lengths[i].before - @reach, 0), Int(lengths[i].before))
+        and ranges[2 * i + 1] == (max(lengths[i].after - @reach, 0), Int(lengths[i].after))
+    }
+
+    ranges.push((max(Int(each.before) - @reach, 0), Int(each.before)))
+    ranges.push((max(Int(each.after) - @reach, 0), Int(each.after)))
+  }
+
+  ranges
 }
 
 fn Search.written_items(self, first: Word, items: Items) -> List<(Int, Int)> {

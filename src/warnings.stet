@@ -3,10 +3,14 @@ import ./attribution { Claim }
 import ./layout { Layout }
 import ./packing { ItemIndex }
 import ./routes { Route }
+import ./shapes
 import ./writes { Write }
 import ./written { WrittenSlots }
 
 pub type Warning = past_end(index: ItemIndex, longest: u32) | underflow
+
+// A length that grows by this much in one write is likelier to have wrapped around below zero.
+const underflow_growth = 1 << 31
 
 pub fn Warning.line(self) -> Text {
   match self {
@@ -35,8 +39,6 @@ spec fn is_judged_by(
 }
 
 // `write` is the one at position `at`, and it changed `owner`.
-// A push may write its item before the new length, and a pop after it. So an item is only past the
-// end if it's beyond every length that the writes show.
 pub fn for_change(
   owner: Claim,
   write: Write,
@@ -58,18 +60,36 @@ pub fn for_change(
   claim result.has(:underflow) == (owner.role is :array_length and growth >= 2_147_483_648)
 
   route = owner.route
-  if not route.steps.any(step => step is :item(_)) { return [] }
+  var found = List<Warning>()
+  if route.steps.any(step => step is :item(_)) {
+    var place = routes.module_place(declared.modules[route.module])
+    for done, step in route.steps {
+      invariant identical(route.place_after(done, declared), some(place))
+      invariant every warning in found { warning is :past_end(_, _) }
+      invariant every index: ItemIndex {
+        every longest: u32 {
+          found.has(:past_end(index, longest))
+            == (index >= longest and any depth in 0..done {
+              is_judged_by(longest, index, route, depth, at, declared, written.writes)
+            })
+        }
+      }
 
-  var place = routes.module_place(declared.modules[route.module]), found = List<Warning>()
-  for step in route.steps {
-    if place.shape.form is :growing_array(_)
-        and step is :item(index)
-        and written.lengths_at(place.slot).last() is some(longest)
-        and index >= longest {
-      found.push(:past_end(index, longest))
+      // A push may write its item before the new length, and a pop after it, so both sides count.
+      if place.shape.form is :growing_array(_)
+          and step is :item(index)
+          and written.longest_around(place.slot, at) is some(longest)
+          and index >= longest {
+        found.push(:past_end(index, longest))
+      }
+
+      place = place.follow(step) else panic("a claim's route can be followed")
     }
+  }
 
-    place = place.follow(step) else panic("a claim's route can be followed")
+  if owner.role is :array_length
+      and Int(shapes.length_in(write.after)) - shapes.length_in(write.before) >= underflow_growth {
+    found.push(:underflow)
   }
 
   found

@@ -14,18 +14,18 @@ pub type WrittenSlots {
   pub readonly slots: List<Word>,  // Sorted, with no repeats. Other modules name one by its index.
   pub readonly slot_of_write: List<Int>,
   pub readonly writes: ProofOnly<List<Write>>,
-  lengths: List<u32>,  // Each old and new value, read as an array's length, in the slots' order.
+  lengths: List<LengthWrite>,  // One for each write, by slot and then in the writes' order.
   length_starts: List<Int>,
   bucket_shift: Shift,
   live_buckets: List<u64>,  // A clear bit means that no span from that bucket has a written slot.
   group_starts: List<Int>,
 }
-  // Every write's slot is here, with both of the lengths that it shows.
+  // Every write's slot is here, with just its own writes' lengths.
   claim @slot_of_write.size == @writes.size
   claim every at, write in @writes { @slots.get(@slot_of_write[at]) == write.slot }
   claim @length_starts.size == @slots.size + 1 and are_starts(@length_starts, @lengths.size)
-  claim every at, write in @writes {
-    has_lengths(run_of(@lengths, @length_starts, @slot_of_write[at]), write)
+  claim every index, slot in @slots {
+    are_writes_to(slot, run_of(@lengths, @length_starts, index), @writes)
   }
   claim are_rising(@slots)
   claim every slot in @slots { is_marked(@live_buckets, slot, @bucket_shift) }
@@ -36,8 +36,11 @@ type Shift = Int where 1 <= it <= 48
 // The written slot at `index` is `distance` slots into a span.
 pub data Nearby { index: Int, distance: Int }
 
-pub spec fn has_lengths(lengths: [u32], write: Write) -> Bool {
-  lengths.has(shapes.length_in(write.before)) and lengths.has(shapes.length_in(write.after))
+// The write at position `at`, with its old and new values read as an array's length.
+pub data LengthWrite { at: Int, before: u32, after: u32 }
+
+fn LengthWrite.new(at: Int, write: Write) -> LengthWrite {
+  LengthWrite { at, before: shapes.length_in(write.before), after: shapes.length_in(write.after) }
 }
 
 inline fn bucket_of(slot: Word, shift: Shift) -> Int { Int(slot.limbs[3] >> shift) }
@@ -49,21 +52,27 @@ pub fn WrittenSlots.new(all: [Write]) -> WrittenSlots {
 
   var order = List.filled_by(all.size, at => at)
   order.sort_with((a, b) => all[a].slot.is_below(all[b].slot))
+  prove every j in 0..order.size {
+    every i in 0..j {
+      if all[order[i]].slot == all[order[j]].slot { order[i] < order[j] }
+    }
+  }
 
   var slots = List<Word>(), slot_of_write = List.filled(all.size, 0)
-  var lengths = List<u32>(), length_starts = List<Int>()
+  var lengths = List<LengthWrite>(), length_starts = List<Int>()
   for done, at in order {
     invariant slot_of_write.size == all.size and are_rising(slots)
     invariant if done == 0 { slots.size == 0 } else { slots.last() == all[order[done - 1]].slot }
     invariant every i in 0..done { slots.get(slot_of_write[order[i]]) == all[order[i]].slot }
 
-    invariant length_starts.size == slots.size and lengths.size == 2 * done
+    invariant length_starts.size == slots.size and lengths.size == done
+    invariant are_starts(length_starts, done)
+    invariant every i in 0..done { lengths[i] == LengthWrite(order[i], all[order[i]]) }
     invariant every i in 0..done {
-      spec index = slot_of_write[order[i]]
-      length_starts[index] <= 2 * i
-        and (index + 1 == slots.size or 2 * i + 2 <= length_starts[index + 1])
-        and lengths[2 * i] == shapes.length_in(all[order[i]].before)
-        and lengths[2 * i + 1] == shapes.length_in(all[order[i]].after)
+      every index, slot in slots {
+        (all[order[i]].slot == slot)
+          == (length_starts[index] <= i and i < (length_starts.get(index + 1) else done))
+      }
     }
 
     write = all[at]
@@ -74,12 +83,15 @@ pub fn WrittenSlots.new(all: [Write]) -> WrittenSlots {
     }
 
     slot_of_write[at] = slots.size - 1
-    lengths.extend([shapes.length_in(write.before), shapes.length_in(write.after)])
+    lengths.push(LengthWrite(at, write))
   }
 
   length_starts.push(lengths.size)
-
-  sort_runs(edit lengths, length_starts)
+  prove every index, slot in slots {
+    are_writes_to(slot, run_of(lengths, length_starts, index), all)
+  } by {
+    a_run_has_its_writes(slot, length_starts[index], length_starts[index + 1], order, lengths, all)
+  }
 
   // With a group for each slot, at most about one bucket in 64 is live.
   group_bits = max(u64(slots.size).bit_width(), 10)
@@ -102,16 +114,6 @@ pub fn WrittenSlots.new(all: [Write]) -> WrittenSlots {
 pub fn WrittenSlots.of_slots(slots: [Word]) -> WrittenSlots {
   zero = Word.of(0)
   WrittenSlots(slots.map(slot => Write { line_number: 0, slot, before: zero, after: zero }))
-}
-
-fn sort_runs(edit lengths: List<u32>, starts: [Int]) {
-  proved require starts.size > 0 and are_starts(starts, lengths.size)
-  claim lengths.size == old lengths.size
-  claim every index in 0..starts.size - 1 {
-    run_of(lengths, starts, index) == run_of(old lengths, starts, index).sorted()
-  }
-
-  for index in 0..starts.size - 1 { lengths[starts[index]..starts[index + 1]].sort() }
 }
 
 fn mark_buckets(slots: [Word], groups: Int, shift: Shift) -> List<u64> {
@@ -233,12 +235,24 @@ pub fn WrittenSlots.within(self, first: Word, count: Int) -> List<Nearby> {
   found
 }
 
-// Every length that the writes show for the growing array at `slot`, from the shortest up.
-pub fn WrittenSlots.lengths_at(self, slot: Word) -> [u32] {
-  claim every write in @writes {
-    if write.slot == slot { has_lengths(result, write) }
-  }
+// The writes to the length of the growing array at `slot`, in their order.
+pub fn WrittenSlots.lengths_at(self, slot: Word) -> [LengthWrite] {
+  claim are_writes_to(slot, result, @writes)
 
   near = @within(slot, 1).first() else return []
   @lengths[@length_starts[near.index]..@length_starts[near.index + 1]]
+}
+
+// The greatest length in the last write to `slot` before position `at`, and the first from it on.
+pub fn WrittenSlots.longest_around(self, slot: Word, at: Int) -> u32? {
+  claim every length: Int {
+    (result is some(longest) and longest == length)
+      == writes.is_longest_around(length, slot, at, @writes)
+  }
+
+  lengths = @lengths_at(slot)
+  next = lengths.partition_point(each => each.at < at)
+  earlier = lengths.get(next - 1).map(each => max(each.before, each.after))
+  later = lengths.get(next).map(each => max(each.before, each.after))
+  if earlier is some(a) and later is some(b) { max(a, b) } else { earlier else later }
 }
