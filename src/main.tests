@@ -1010,6 +1010,41 @@ test "a length may have underflowed if it grows by 2^31 or more" with scenarios 
   })
 }
 
+test "a bool that changes to anything but 0 or 1 is a warning" with scenarios {
+  with_tool(() => {
+    write_file("layout", `module P { paused: bool, fee: u8, flags: [bool; 3] }`)
+    changes = """
+      0 0 1
+      0 1 2
+      0 2 1282
+      0 1282 1535
+      0 1535 1280
+      1 0 196864
+      """
+    expect run_command("explain layout - --fold P.paused --fold P.flags", input: changes)
+      == CommandResult {
+        exit_code: 1,
+        stdout: """
+          line 2: slot 0
+            P.paused: true -> invalid(0x02)  (bool, byte 0)
+              !! a bool can only be 0 or 1
+          line 3: slot 0
+            P.fee: 0 -> 5  (u8, byte 1)
+          line 4: slot 0
+            P.paused: invalid(0x02) -> invalid(0xff)  (bool, byte 0)
+              !! a bool can only be 0 or 1
+          line 6: slot 1
+            P.flags[2]: false -> invalid(0x03)  (bool, byte 2)
+              !! a bool can only be 0 or 1
+          folded P.paused: 2 changes
+          folded P.flags: 1 change
+          6 writes, 7 named changes, 0 unexplained bytes, 0 contested slots, 3 warnings
+
+          """,
+      }
+  })
+}
+
 test "a reader that goes away ends the tool with 141" with scenarios {
   with_tool(() => {
     process = start_command("layout token")
