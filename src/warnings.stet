@@ -7,7 +7,7 @@ import ./shapes
 import ./writes { Write }
 import ./written { WrittenSlots }
 
-pub type Warning = past_end(index: ItemIndex, longest: u32) | underflow
+pub type Warning = past_end(index: ItemIndex, longest: u32) | underflow | invalid_bool
 
 // A length that grows by this much in one write is likelier to have wrapped around below zero.
 const underflow_growth = 1 << 31
@@ -17,6 +17,7 @@ pub fn Warning.line(self) -> Text {
     :past_end(index, longest) =>
       "    !! item {index} is past the end: the array's length is at most {longest}\n"
     :underflow => "    !! the length may have underflowed\n"
+    :invalid_bool => "    !! a bool can only be 0 or 1\n"
   }
 }
 
@@ -58,6 +59,10 @@ pub fn for_change(
 
   spec growth = little_endian(write.after.bytes()[..4]) - little_endian(write.before.bytes()[..4])
   claim result.has(:underflow) == (owner.role is :array_length and growth >= 2_147_483_648)
+  claim result.has(:invalid_bool)
+    == (owner.role is :value(scalar)
+      and scalar.kind is :boolean
+      and write.after.bytes()[owner.offset] is not 0 | 1)
 
   route = owner.route
   var found = List<Warning>()

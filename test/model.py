@@ -192,6 +192,8 @@ def report(slots, writes, keys):
                        and index >= max(lengths)]
                 if leaf.name.endswith(".length") and int(now) - int(was) >= 2**31:
                     own.append("the length may have underflowed")
+                if leaf.scalar[1] == "bool" and now not in ["false", "true"]:
+                    own.append("a bool can only be 0 or 1")
                 warnings += len(own)
                 out += [f"    !! {warning}" for warning in own]
             elif slot in contested:
@@ -574,6 +576,11 @@ RARE_IN_REPORTS = {
         r"\n  (\w+\.\w+)\b.*\n    !! item .*\n(\D.*\n)*folded \1:",
     "a folded variable's length that may have underflowed":
         r"\n  (\w+\.\w+)\b.*\n    !! the length .*\n(\D.*\n)*folded \1:",
+    "a folded variable's impossible bool":
+        r"\n  (\w+\.\w+)\b.*\n    !! a bool .*\n(\D.*\n)*folded \1:",
+    "an impossible bool that's past the end": r"!! item .*\n    !! a bool",
+    "an impossible bool on a contested slot": r"contested: .*\n(  .*\n)*    !! a bool",
+    "an impossible bool that's unchanged": r"unchanged at invalid",
     "a length with both warnings": r"!! item .*\n    !! the length",
     "an item that's past the end of an array that's longer at another time":
         r"\n  (\S+)\[\d{1,3}\]\S*: .*\n    !! item (?s:.*)\n  \1\.length: .*4294967295",
