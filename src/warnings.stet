@@ -97,5 +97,9 @@ pub fn for_change(
     found.push(:underflow)
   }
 
+  if owner.scalar()?.kind == :boolean and write.after.byte(owner.offset) > 1 {
+    found.push(:invalid_bool)
+  }
+
   found
 }
