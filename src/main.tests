@@ -1045,6 +1045,68 @@ test "a bool that changes to anything but 0 or 1 is a warning" with scenarios {
   })
 }
 
+test "an address of zero is shown in hex, though other zeros keep their key's name" with scenarios {
+  with_tool(() => {
+    write_file(
+      "layout",
+      `module P { owner: address, admin_of: map<bytes32, bytes32>, delegate: map<address, address> }`,
+    )
+    write_file("keys", "ann = 0xa1\nADMIN_ROLE = 0\nMINTER = 0x77\n")
+    changes = """
+      0 161 0
+      0xf1a46688a0832689651775656917657508c7417648c49fb78d5c5560fbcc16c 119 0
+      0x5ef78aecfa30460e0deae6cfbf1dd2a4a41edb676a9bcd6634f27eabba7669ff 0 119
+      0xe7e1463009544260be4ab74cb561e4cdb5747aa1094212e6141be0ff89380eeb 0 161
+      """
+    expect run_command("explain layout - -k keys", input: changes) == CommandResult {
+      stdout: """
+        line 1: slot 0
+          P.owner: ann -> 0x0000000000000000000000000000000000000000  (address, bytes 0-19)
+        line 2: slot 0x0f1a46688a0832689651775656917657508c7417648c49fb78d5c5560fbcc16c
+          P.admin_of[MINTER]: MINTER -> ADMIN_ROLE  (bytes32, bytes 0-31)
+        line 3: slot 0x5ef78aecfa30460e0deae6cfbf1dd2a4a41edb676a9bcd6634f27eabba7669ff
+          P.admin_of[ADMIN_ROLE]: ADMIN_ROLE -> MINTER  (bytes32, bytes 0-31)
+        line 4: slot 0xe7e1463009544260be4ab74cb561e4cdb5747aa1094212e6141be0ff89380eeb
+          P.delegate[ADMIN_ROLE]: 0x0000000000000000000000000000000000000000 -> ann  (address, bytes 0-19)
+        4 writes, 4 named changes, 0 unexplained bytes, 0 contested slots, 0 warnings
+
+        """,
+    }
+  })
+}
+
+test "a contested slot shows its impossible bool, and its unchanged zero addresses in hex"
+    with scenarios {
+  with_tool(() => {
+    write_file(
+      "layout",
+      `
+        module Old { owner: address, paused: bool }
+        module New { admin: address, fee: u8 }
+        `,
+    )
+    write_file("keys", "ann = 0xa1\nADMIN_ROLE = 0\nMINTER = 0x77\n")
+    changes = """
+      0 0 0x1e0000000000000000000000000000000000000000
+      """
+    expect run_command("explain layout - -k keys --fold Old.paused --fold New.fee", input: changes)
+      == CommandResult {
+        exit_code: 1,
+        stdout: """
+          line 1: slot 0
+            !! contested: claimed by Old and New
+            Old.owner: unchanged at 0x0000000000000000000000000000000000000000  (address, bytes 0-19)
+            Old.paused: false -> invalid(0x1e)  (bool, byte 20)
+              !! a bool can only be 0 or 1
+            New.admin: unchanged at 0x0000000000000000000000000000000000000000  (address, bytes 0-19)
+            New.fee: 0 -> 30  (u8, byte 20)
+          1 write, 2 named changes, 0 unexplained bytes, 1 contested slot, 1 warning
+
+          """,
+      }
+  })
+}
+
 test "a reader that goes away ends the tool with 141" with scenarios {
   with_tool(() => {
     process = start_command("layout token")
