@@ -80,7 +80,16 @@ fn parse_value(text: [u8]) -> Word? {
   if value.is_negative() or value == Word.of(0) { value } else { none }
 }
 
-// How a value is written, given its bytes.
+// How a stored value is written, given its bytes. The zero address is nobody, so it has no name.
+pub spec fn Keys.value_text(self, kind: shapes.Kind, bytes: [u8]) -> [u8] {
+  if kind is :address and every byte in bytes { byte == 0 } {
+    "0x" + word.hex_digits(bytes)
+  } else {
+    @text_of(kind, bytes)
+  }
+}
+
+// How a key is written, given its bytes.
 pub spec fn Keys.text_of(self, kind: shapes.Kind, bytes: [u8]) -> [u8] {
   match kind {
     :boolean => bool_text(bytes.first() else 0)

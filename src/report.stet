@@ -257,8 +257,10 @@ fn Reporter.add_values(
   require offset + scalar.width <= word.word_bytes
 
   // The old and new values are those of the variable's own bytes, before and after the write.
-  spec was = (old @known).text_of(scalar.kind, write.before.bytes()[offset..offset + scalar.width])
-  spec now = (old @known).text_of(scalar.kind, write.after.bytes()[offset..offset + scalar.width])
+  spec was =
+    (old @known).value_text(scalar.kind, write.before.bytes()[offset..offset + scalar.width])
+  spec now =
+    (old @known).value_text(scalar.kind, write.after.bytes()[offset..offset + scalar.width])
   claim @out == old @out + if is_changed { was + " -> " + now } else { "unchanged at " + now }
 
   if is_changed {

@@ -84,6 +84,11 @@ def show(scalar, value, keys):
     return str(value) if name[0] == "u" else keys.get(value) or f"0x{value:0{2 * width}x}"
 
 
+def show_value(scalar, value, keys):
+    is_nobody = scalar == ADDRESS and value % 2**160 == 0
+    return show(scalar, value, {} if is_nobody else keys)
+
+
 def keys_for(scalar, keys):
     _, name, width = scalar
     if name == "bool":
@@ -181,7 +186,7 @@ def report(slots, writes, keys):
                     out.append(f"  {leaf.name}: a map, which reserves this slot")
                 continue
             stray -= set(range(leaf.offset, leaf.offset + leaf.scalar[2]))
-            was, now = (show(leaf.scalar, value >> 8 * leaf.offset, keys) for value in (old, new))
+            was, now = (show_value(leaf.scalar, n >> 8 * leaf.offset, keys) for n in (old, new))
             where = f"({leaf.scalar[1]}, {byte_range(leaf.offset, leaf.scalar[2])})"
             if was != now:
                 changes += 1
@@ -397,7 +402,7 @@ def random_modules(names, bases, declarations, kinds=KINDS):
 
 
 def random_keys(forged):
-    return {key: random.choice([None, f"key{n}"])
+    return {key: random.choice([None, f"key{n}" if key else "zero"])
             for n, key in enumerate(random.sample(KEYS, 4) + forged)}
 
 
@@ -570,6 +575,8 @@ RARE_IN_REPORTS = {
     "an entry or an item inside an item near an array's end": r"\[49\d\].*\[",
     "a named key": r"\[key\d\]",
     "a named value": r" key\d ",
+    "a zero address, with zero named elsewhere": r"\A(?=(?s:.*)zero)(?s:.*) 0x0{40} .*\(address",
+    "bytes that are shown by zero's name": r" zero .*\(bytes",
     "a contest on a folded variable":
         r"contested: .*\n  (\w+\.\w+)\b.* -> .*\n(\D.*\n)*folded \1:",
     "a folded variable's item that's past the end":
