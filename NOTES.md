@@ -49,7 +49,7 @@ None.
   the layout is read, before the keys and the writes are.
 - A map with bool keys is always searched, with no keys listed.
 - A key that's listed twice counts once. A key with two names, or a name with two keys, is refused.
-- A key's name stands for it wherever an address or bytes value equals it. Numbers stay numbers.
+- A number stays a number, even if it equals a named key.
 - A bool that's neither 0 nor 1 is shown as `invalid(0x02)`.
 - Slots below 2^32 are shown in decimal, and the rest as 64 hex digits.
 - One bad line of input means that no report is printed.

@@ -241,7 +241,7 @@ pub fn Findings.has_unclaimed_slots(self) -> Bool { not @unclaimed.is_empty() }
 pub fn Findings.keys_file(self, declared: Layout) -> Text {
   var text = ""
   for each in @found {
-    @known.add_value(each.key_type, each.key, edit text)
+    @known.add_key(each.key_type, each.key, edit text)
     text.add("  # line {each.line_number}: ")
     each.entry.add_name(declared, @known, edit text)
     text.add("\n")

@@ -61,7 +61,7 @@ pub fn Keys.resolve(self, text: Str) -> Word? { parse_value(text) else @by_name.
 
 // A key that's printed in a name reads back as that key, and no other.
 pub proof fn a_printed_key_reads_back(known: Keys, key_type: Scalar, key: Word, text: Str) {
-  require key_type.holds(key), text == known.text_of(key_type.kind, key.bytes()[..key_type.width])
+  require key_type.holds(key), text == known.key_text(key_type.kind, key.bytes()[..key_type.width])
   claim known.resolve(text) == key
 
   match key_type.kind {
@@ -85,12 +85,12 @@ pub spec fn Keys.value_text(self, kind: shapes.Kind, bytes: [u8]) -> [u8] {
   if kind is :address and every byte in bytes { byte == 0 } {
     "0x" + word.hex_digits(bytes)
   } else {
-    @text_of(kind, bytes)
+    @key_text(kind, bytes)
   }
 }
 
 // How a key is written, given its bytes.
-pub spec fn Keys.text_of(self, kind: shapes.Kind, bytes: [u8]) -> [u8] {
+pub spec fn Keys.key_text(self, kind: shapes.Kind, bytes: [u8]) -> [u8] {
   match kind {
     :boolean => bool_text(bytes.first() else 0)
     :unsigned => decimal(little_endian(bytes))
@@ -114,10 +114,21 @@ spec fn Keys.name_of(self, number: Int) -> Text? {
   @names.entry_list().first_where(entry => entry.key.number() == number)?.value
 }
 
-// Adds the value in the low bytes of `bits`. An amount that happens to equal a named key stays a
-// number, so only addresses and bytes are shown by name.
+// Adds the stored value in the low bytes of `bits`.
 pub fn Keys.add_value(self, scalar: Scalar, bits: Word, edit out: Text) {
-  claim out == old out + @text_of(scalar.kind, bits.bytes()[..scalar.width])
+  claim out == old out + @value_text(scalar.kind, bits.bytes()[..scalar.width])
+
+  if scalar.kind is :address and bits.field(0, scalar.width) == Word.of(0) {
+    bits.add_hex(scalar.width, edit out)
+  } else {
+    @add_key(scalar, bits, edit out)
+  }
+}
+
+// Adds the key in the low bytes of `bits`. An amount that happens to equal a named key stays a
+// number, so only addresses and bytes are shown by name.
+pub fn Keys.add_key(self, scalar: Scalar, bits: Word, edit out: Text) {
+  claim out == old out + @key_text(scalar.kind, bits.bytes()[..scalar.width])
 
   value = bits.field(0, scalar.width)
   proof word.field_is_unsigned(bits, 0, scalar.width)

@@ -104,7 +104,7 @@ spec fn step_name(form: shapes.Form, step: Step, known: Keys) -> [u8] {
       ".".bytes + fields[index].name.bytes
     (_, :item(index)) => "[" + decimal(index) + "]"
     (:mapping(key_type, _), :key(key)) =>
-      "[" + known.text_of(key_type.kind, key.bytes()[..key_type.width]) + "]"
+      "[" + known.key_text(key_type.kind, key.bytes()[..key_type.width]) + "]"
     else => []
   }
 }
@@ -133,7 +133,7 @@ pub fn Route.add_name(self, declared: Layout, known: Keys, edit out: Text) {
       }
       (:mapping(key_type, value), :key(key)) => {
         out.add("[")
-        known.add_value(key_type, key, edit out)
+        known.add_key(key_type, key, edit out)
         out.add("]")
         value
       }

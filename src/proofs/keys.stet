@@ -41,7 +41,7 @@ proof fn signed_reads_back(key: Word, width: word.Width, text: Str) {
 }
 
 proof fn bytes_read_back(known: Keys, key: Word, width: word.Width, text: Str) {
-  require key.field(0, width) == key, text == known.text_of(:raw_bytes, key.bytes()[..width])
+  require key.field(0, width) == key, text == known.key_text(:raw_bytes, key.bytes()[..width])
   claim known.resolve(text) == key
 
   word.field_is_unsigned(key, 0, width)
