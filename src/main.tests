@@ -1107,6 +1107,43 @@ test "a contested slot shows its impossible bool, and its unchanged zero address
   })
 }
 
+test "a chain of keys is followed past a map of arrays that's never written" with scenarios {
+  with_tool(() => {
+    write_file(
+      "layout",
+      `
+        struct Order { amount: u256, memo: [u8] }
+        module P {
+          balances: map<address, u256>
+          allowed: map<address, map<address, u256>>
+          loans: map<address, map<u32, u256>>
+          orders: map<address, [Order]>
+        }
+        `,
+    )
+    changes = """
+      0x8dd4bac6eb7cd6a62c297a73a097874a294792d9e762cb4bbc3ab4e69027572f 0 1
+      0x916cf2cd4b217542ab8aded35503b0acdac4db33ac65bdc9a3f16e0b6d734946 0 1
+      0xe4490dffe5ebd338cfc92b521acb3e54eacb3599331116b73abcf8793de9744c 0 1
+      0x5281ace8c9738b5b34645f1b23af7664e1c7f80e8304fd68adb8885bfda3c844 0 9
+      0xcdb81f1e5f7f77d24b30c029c89e4bd378a33aa6665303f3ba75695acc9dacb3 0 5
+      0x79488d8ec9c76529f6b91a46272161ba32dcaa08a482bfd853b08d550880ef09 0 5
+      0x808d132850b0194bc81f35c217693819cf100287abae6caaa4aa1cf92bf5be0f 0 5
+      """
+    expect run_command("keys layout -", input: changes) == CommandResult {
+      exit_code: 1,
+      stdout: """
+        0xa11ce000000000000000000000000000000000a1  # line 7: P.balances[0xa11ce000000000000000000000000000000000a1]
+        0xb0b00000000000000000000000000000000000b0  # line 6: P.allowed[0xa11ce000000000000000000000000000000000a1][0xb0b00000000000000000000000000000000000b0]
+        0xc0ffee00000000000000000000000000000000c1  # line 5: P.allowed[0xb0b00000000000000000000000000000000000b0][0xc0ffee00000000000000000000000000000000c1]
+        500  # line 4: P.loans[0xc0ffee00000000000000000000000000000000c1][500]
+        # ?? line 2: no key fits
+
+        """,
+    }
+  })
+}
+
 test "a reader that goes away ends the tool with 141" with scenarios {
   with_tool(() => {
     process = start_command("layout token")
