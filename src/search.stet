@@ -64,6 +64,7 @@ type Search {
   reach: Reach,
   round: Round?,
   index_keys: List<ItemIndex>,
+  new_index_keys: List<ItemIndex>,
   keys_by_type: Map<Scalar, Frozen<List<Word>>>,
   new_keys_by_type: Map<Scalar, Frozen<List<Word>>>,
   route: Route,  // The route to the value that's being searched.
@@ -72,14 +73,19 @@ type Search {
   claim every index: ItemIndex {
     if @known.all.has(Word.of(u64(index))) { @index_keys.has(index) }
   }
+  claim every index: ItemIndex {
+    if @round?.new_keys is some(new_keys) and new_keys.has(Word.of(u64(index))) {
+      @new_index_keys.has(index)
+    }
+  }
   claim every key_type, keys in @keys_by_type { has_every_key(keys.value, key_type, @known) }
   claim every key_type, keys in @new_keys_by_type {
     has_every_new_key(keys.value, key_type, @round)
   }
 
-// The known keys that could also be an array's indexes.
-pub fn index_keys(known: Keys) -> List<ItemIndex> {
-  known.all.keys().filter_map(key => ItemIndex.of(try key.to_int()))
+// The keys that could also be an array's indexes.
+pub fn index_keys(keys: Set<Word>) -> List<ItemIndex> {
+  keys.keys().filter_map(key => ItemIndex.of(try key.to_int()))
 }
 
 fn Search.new(
@@ -97,7 +103,8 @@ fn Search.new(
     known,
     reach,
     round,
-    index_keys: index_keys(known),
+    index_keys: index_keys(known.all),
+    new_index_keys: if round?.new_keys is some(new_keys) { index_keys(new_keys) } else { [] },
     keys_by_type: Map(),
     new_keys_by_type: Map(),
     route: Route { module: 0, steps: [] },
@@ -217,7 +224,9 @@ fn Search.visit_derived(edit self, slot: Word, shape: Frozen<Shape>) {
       @visit_derived(slot.plus(field.position.slot), field.shape)
       _ = @route.steps.pop()
     }
-    :fixed_array(items) => @visit_items(slot, items, 0, items.count)
+    :fixed_array(items) => if not @is_done_with(items.shape) {
+      @visit_items(slot, items, 0, items.count)
+    }
     :growing_array(items) => @visit_growing_array(slot, items)
     :mapping(key_type, value) => @visit_entries(slot, key_type, value)
   }
@@ -237,7 +246,7 @@ fn Search.visit_growing_array(edit self, slot: Word, items: Items) {
 
   // The ranges may overlap, and an item that was visited twice would compete with itself.
   var next = 0
-  ranges = @likely_items(slot, first, items).sorted()
+  ranges = @items_to_try(slot, first, items).sorted()
   spec noted = self
   for at, (from, to) in ranges {
     invariant @continues(noted)
@@ -249,6 +258,22 @@ fn Search.visit_growing_array(edit self, slot: Word, items: Items) {
   }
 }
 
+fn Search.items_to_try(edit self, slot: Word, first: Word, items: Items) -> List<(Int, Int)> {
+  proved require first == mix.first_item(slot) and items.count == packing.max_items
+  claim @continues(old self)
+  claim every goal: Goal {
+    if (old self).owes_from_array(goal, slot, items)
+        and goal.route.steps.get(@route.steps.size) is some(:item(index))
+        and slots_into(items.shape.form, goal.route.steps, @route.steps.size + 1) is none {
+      covers(result, index)
+    }
+  }
+
+  proof @old_parts_are_not_owed(items.shape)
+  if @is_done_with(items.shape) { return single_items(@new_index_keys) }
+  @likely_items(slot, first, items)
+}
+
 // There are too many items to derive slots from them all, so this picks the ranges to try.
 fn Search.likely_items(self, slot: Word, first: Word, items: Items) -> List<(Int, Int)> {
   proved require first == mix.first_item(slot) and items.count == packing.max_items
@@ -258,9 +283,15 @@ fn Search.likely_items(self, slot: Word, first: Word, items: Items) -> List<(Int
 
   var ranges: List<(Int, Int)> = [(0, @reach)]
   ranges.extend(@last_items(slot))
-  ranges.extend(@index_keys.map(index => (Int(index), index + 1)))
+  ranges.extend(single_items(@index_keys))
   ranges.extend(@written_items(first, items))
   ranges
+}
+
+fn single_items(indexes: [ItemIndex]) -> List<(Int, Int)> {
+  claim every index in indexes { covers(result, index) }
+
+  indexes.map(index => (Int(index), index + 1))
 }
 
 fn Search.last_items(self, slot: Word) -> List<(Int, Int)> {
@@ -327,8 +358,8 @@ inline fn Search.visit_entries(edit self, slot: Word, key_type: Scalar, value: F
   }
 
   mixer = MapMixer(slot)
-  proof @old_entries_are_not_owed(slot, key_type, value)
-  candidates = if @is_retracing() and not value.has_derived_slots {
+  proof @old_parts_are_not_owed(value)
+  candidates = if @is_done_with(value) {
     @new_keys_of_type(key_type)
   } else {
     @keys_of_type(key_type)
@@ -380,6 +411,45 @@ inline fn Search.is_retracing(self) -> Bool {
   claim result == @retraces(@route.steps)
 
   @round?.new_keys is some(new_keys) and avoids(@route.steps, new_keys)
+}
+
+// Whether the old entries or items here, which have this shape, have nothing new in them.
+inline fn Search.is_done_with(edit self, shape: Frozen<Shape>) -> Bool {
+  claim @continues(old self)
+  claim if result {
+    @retraces(@route.steps) and @scope().is_settled(@round, shape)
+  }
+
+  @is_retracing() and not @has_room_for_new_key(shape)
+}
+
+// Whether a search of such a value could come to a map or an array in which to try a new key.
+fn Search.has_room_for_new_key(edit self, shape: Frozen<Shape>) -> Bool {
+  claim @continues(old self)
+  claim result or @scope().is_settled(@round, shape)
+
+  proof @scope().settles(@round, shape)
+  if not shape.has_derived_slots { return false }
+  match shape.form {
+    :scalar(_) => false
+    :record(fields) => {
+      for at, field in fields {
+        invariant @continues(old self)
+        invariant every done in fields[..at] { @scope().is_settled(@round, done.shape) }
+
+        if @has_room_for_new_key(field.shape) { return true }
+      }
+
+      false
+    }
+    :fixed_array(items) => @has_room_for_new_key(items.shape)
+
+    // With no reach, the search may try no item, and then looking inside one could cost far more.
+    :growing_array(items) => items.shape.has_derived_slots
+      and (@new_index_keys.size > 0 or @reach == 0 or @has_room_for_new_key(items.shape))
+    :mapping(key_type, value) => @new_keys_of_type(key_type).value.size > 0
+      or (@keys_of_type(key_type).value.size > 0 and @has_room_for_new_key(value))
+  }
 }
 
 fn avoids(steps: [Step], new_keys: Set<Word>) -> Bool {

@@ -35,7 +35,7 @@ type Counter {
 }
 
 fn Counter.new(known: Keys, reach: Reach) -> Counter {
-  searched_items = reach + search.index_keys(known).count(index => index >= reach)
+  searched_items = reach + search.index_keys(known.all).count(index => index >= reach)
   Counter {
     key_groups: group_keys(known),
     searched_items,

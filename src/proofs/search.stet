@@ -78,6 +78,20 @@ spec fn Search.retraces(self, steps: [Step]) -> Bool {
   @round?.new_keys is some(new_keys) and every step in steps { not is_new(step, new_keys) }
 }
 
+// Whether the round before reached all that this one does in any value of this shape.
+spec fn Scope.is_settled(self, round: Round?, shape: Frozen<Shape>) -> Bool {
+  every goal: Goal {
+    every slot: Word {
+      every at: Int {
+        if @reaches(slot, shape, goal.route.steps, at, goal.end)
+            and @before(round) is some(earlier) {
+          earlier.reaches(slot, shape, goal.route.steps, at, goal.end)
+        }
+      }
+    }
+  }
+}
+
 // Whether the goal's steps from `at` on are in scope, and can't be left to the round before.
 spec fn Search.must_reach(self, goal: Goal, slot: Word, shape: Frozen<Shape>, at: Int) -> Bool {
   steps = goal.route.steps
@@ -321,19 +335,94 @@ proof fn Search.goals_are_passed_on(self, slot: Word, shape: Frozen<Shape>) {
   }
 }
 
-proof fn Search.old_entries_are_not_owed(self, slot: Word, key_type: Scalar, value: Frozen<Shape>) {
+// Whether no step into such a value can be a new one, and each leads to a value that's settled.
+spec fn Scope.has_settled_parts(self, round: Round?, shape: Frozen<Shape>) -> Bool {
+  if not shape.has_derived_slots { return true }
+  new_keys = round?.new_keys else return true
+  match shape.form {
+    :scalar(_) => true
+    :record(fields) => every field in fields { @is_settled(round, field.shape) }
+    :fixed_array(items) => @is_settled(round, items.shape)
+    :growing_array(items) => not items.shape.has_derived_slots
+      or (@is_settled(round, items.shape)
+        and every index: ItemIndex { not new_keys.has(Word.of(u64(index))) })
+    :mapping(key_type, value) => (every key in new_keys { not key_type.holds(key) })
+      and (@is_settled(round, value) or every key: Word {
+        not (key_type.holds(key) and (key_type.kind is :boolean or @known.all.has(key)))
+      })
+  }
+}
+
+proof fn Scope.keeps_route(
+  self,
+  round: Round?,
+  slot: Word,
+  shape: Frozen<Shape>,
+  goal: Goal,
+  at: Int,
+) {
+  spec steps = goal.route.steps
+
+  require @has_settled_parts(round, shape)
+
+  claim if @reaches(slot, shape, steps, at, goal.end) and @before(round) is some(earlier) {
+    earlier.reaches(slot, shape, steps, at, goal.end)
+  }
+
+  if @before(round) is some(earlier) and round?.new_keys is some(new_keys) {
+    plain_routes_end_nearby(self, slot, shape, steps, at, goal.end)
+    plain_routes_need_no_keys(self, earlier, slot, shape, steps, at, goal.end)
+    if shape.has_derived_slots
+        and @reaches(slot, shape, steps, at, goal.end)
+        and steps.get(at) is some(step)
+        and (Place { slot, offset: 0, shape }).follow(step) is some(next) {
+      plain_routes_end_nearby(self, next.slot, next.shape, steps, at + 1, goal.end)
+      plain_routes_need_no_keys(self, earlier, next.slot, next.shape, steps, at + 1, goal.end)
+      prove earlier.reaches(next.slot, next.shape, steps, at + 1, goal.end)
+      prove every key: Word {
+        earlier.known.all.has(key) == (@known.all.has(key) and not new_keys.has(key))
+      }
+
+      if shape.form is :growing_array(items)
+          and step is :item(index)
+          and items.shape.has_derived_slots {
+        prove if @is_likely(slot, items, index) { earlier.is_likely(slot, items, index) }
+      }
+    }
+  }
+}
+
+proof fn Scope.settles(self, round: Round?, shape: Frozen<Shape>) {
+  claim if @has_settled_parts(round, shape) { @is_settled(round, shape) }
+
+  if @has_settled_parts(round, shape) {
+    prove every goal: Goal {
+      every slot: Word {
+        every at: Int {
+          if @reaches(slot, shape, goal.route.steps, at, goal.end)
+              and @before(round) is some(earlier) {
+            earlier.reaches(slot, shape, goal.route.steps, at, goal.end)
+          }
+        }
+      }
+    } by {
+      @keeps_route(round, slot, shape, goal, at)
+    }
+  }
+}
+
+// A value that's settled is only owed anything if the step to it is a new one.
+proof fn Search.old_parts_are_not_owed(self, shape: Frozen<Shape>) {
   spec at = @route.steps.size
   claim every goal: Goal {
-    if @owes_from_map(goal, slot, key_type, value)
-        and @retraces(@route.steps)
-        and not value.has_derived_slots {
-      goal.route.steps.get(at) is some(:key(key))
-        and @round?.new_keys is some(new_keys)
-        and new_keys.has(key)
-    }
-  } by {
-    if goal.route.steps.get(at) is some(:key(key)) {
-      @plain_goals_are_new(goal, MapMixer(slot).entry(key), value, at + 1)
+    every slot: Word {
+      if @retraces(@route.steps)
+          and @scope().is_settled(@round, shape)
+          and starts_with(goal.route, @route)
+          and goal.route.steps.get(at) is some(step)
+          and @must_reach(goal, slot, shape, at + 1) {
+        @round?.new_keys is some(new_keys) and is_new(step, new_keys)
+      }
     }
   }
 }
