@@ -69,6 +69,13 @@ def check_unwritten_orders():
     check(slots_of(names + chain(users[2_899:])), users[:2_899] + loans + users[2_899:], times=5)
 
 
+def check_long_log():
+    save("layout", [f"module P {{ {TOKEN}, log: [u256] }}"])
+    users = addresses(10_000)
+    log, *slots = slots_of(["P.log[0]", *chain(users)])
+    check(slots + [log + n for n in range(990_000)], users, times=10)
+
+
 def random_variable(links, numbers, are_indexes):
     """Returns a type that takes a few million visits to search, and the structs that it uses."""
     indexes = numbers + (links if are_indexes else 0)
@@ -101,3 +108,4 @@ random.seed(1)
 check_unwritten_orders()
 for _ in range(30):
     check_random_variable()
+check_long_log()
