@@ -50,14 +50,18 @@ def chain(users):
     return [f"P.balances[{users[0]}]", *(f"P.allowed[{a}][{b}]" for a, b in zip(users, users[1:]))]
 
 
-def check(slots, keys, times):
+def writes_to(slots):
+    return [f"{slot:#x} 0 1" for slot in slots]
+
+
+def check(writes, keys, times):
     """Both commands have to find `keys`, in `times` the report's time and a second to spare."""
-    save("writes", (f"{slot:#x} 0 1" for slot in slots))
+    save("writes", writes)
     save("keys", keys)
     report, seconds = run("explain", "layout", "writes", "-k", "keys")
     limit = times * seconds + 1
     found, _ = run("keys", "layout", "writes", seconds=limit)
-    assert [line.split()[0] for line in found.splitlines() if not line.startswith("#")] == keys
+    assert sorted(re.findall(r"(?m)^\w+", found)) == sorted(keys)
     assert run("explain", "layout", "writes", "--find-keys", seconds=limit)[0] == report
 
 
@@ -66,14 +70,14 @@ def check_unwritten_orders():
                     f"module P {{ {TOKEN}, loans: map<u256, u256>, orders: map<address, [Order]> }}"])
     users, loans = addresses(3_000), [str(n) for n in range(5_000)]
     names = [f"P.balances[{user}]" for user in users[:2_899]] + [f"P.loans[{n}]" for n in loans]
-    check(slots_of(names + chain(users[2_899:])), users[:2_899] + loans + users[2_899:], times=5)
+    check(writes_to(slots_of(names + chain(users[2_899:]))), users + loans, times=5)
 
 
 def check_long_log():
     save("layout", [f"module P {{ {TOKEN}, log: [u256] }}"])
     users = addresses(10_000)
     log, *slots = slots_of(["P.log[0]", *chain(users)])
-    check(slots + [log + n for n in range(990_000)], users, times=10)
+    check(writes_to(slots + [log + n for n in range(990_000)]), users, times=10)
 
 
 def random_variable(links, numbers, are_indexes):
@@ -101,7 +105,39 @@ def check_random_variable():
     users = [f"0x{70_000 + n:040x}" for n in range(300)] if are_indexes else addresses(300)
     text, structs = random_variable(len(users), len(loans), are_indexes)
     save("layout", [*structs, f"module P {{ {TOKEN}, loans: map<u256, u256>, other: {text} }}"])
-    check(slots_of([f"P.loans[{n}]" for n in loans] + chain(users)), loans + users, times=10)
+    names = [f"P.loans[{n}]" for n in loans] + chain(users)
+    check(writes_to(slots_of(names)), loans + users, times=10)
+
+
+def check_unrelated_writes(kind, count=300_000):
+    """`count` writes of one kind are mixed in with a chain of 3,000."""
+    other = {"pushes": "[Order]", "pushes and pops": "[Round]", "large items": "[Large]",
+             "entries": "map<u256, u256>"}.get(kind, "u256")
+    save("layout", ["struct Order { amount: u256, memo: [u8] }",
+                    "struct Round { total: u256, paid: map<address, u256> }",
+                    "struct Large { totals: [u256; 9999], paid: map<address, u256> }",
+                    f"module P {{ {TOKEN}, other: {other} }}"])
+    keys = addresses(3_000)
+    own, *slots = slots_of(["P.other", *chain(keys)])
+    writes = writes_to(slots)
+    if kind == "pushes":
+        [first] = slots_of(["P.other[0]"])
+        writes += [line for n in range(count // 2)
+                   for line in [f"{first + 2 * n} 0 1", f"{own} {n} {n + 1}"]]
+    elif kind == "pushes and pops":
+        writes += [f"{own} {random.randrange(50)} {random.randrange(50)}" for _ in range(count)]
+    elif kind == "large items":
+        [first] = slots_of(["P.other[0]"])
+        writes += writes_to(range(first, first + count))
+    elif kind == "entries":
+        # These keys are found too, but are too wide for an address or an index.
+        wide = [str(2**256 - 1 - n) for n in range(count)]
+        writes += writes_to(slots_of([f"P.other[{key}]" for key in wide]))
+        keys += wide
+    elif kind == "strays":
+        writes += writes_to(random.getrandbits(256) for _ in range(count))
+    random.shuffle(writes)
+    check(writes, keys, times=5)
 
 
 random.seed(1)
@@ -109,3 +145,5 @@ check_unwritten_orders()
 for _ in range(30):
     check_random_variable()
 check_long_log()
+for each in ["pushes", "pushes and pops", "large items", "entries", "strays"]:
+    check_unrelated_writes(each)
