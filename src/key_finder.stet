@@ -4,7 +4,7 @@ import ./keys { Keys }
 import ./layout { Layout }
 import ./mix { Fingerprint }
 import ./routes { Route }
-import ./search { Reach, ReachedMap, Round, Scope }
+import ./search { Found, Reach, ReachedMap, Scope, Search }
 import ./shapes { Scalar }
 import ./word { Word }
 import ./writes { Write }
@@ -39,8 +39,7 @@ pub type Findings {
 
 // What the rounds so far have shown of a written slot.
 type Slot {
-  line_number: Int,  // That of its first write.
-  is_claimed: Bool = false,
+  line_number: Int,                     // That of its first write.
   maps: List<Frozen<ReachedMap>> = [],  // The reached maps that might have a key for it.
   fitting_keys: Int = 0,
 }
@@ -83,43 +82,32 @@ pub fn find(
   written = WrittenSlots(all)
   var finder = Finder(declared, all, written)
   wanted_maps = Set.of(finder.slots_by_fingerprint.keys())
-  var known = copy listed, found = List<FoundKey>(), new_keys: Set<Word>? = none
+  var rounds = Search.for_rounds(written, listed, reach, wanted_maps), found = List<FoundKey>()
   loop {
     invariant identical(finder.written, written) and identical(finder.declared, declared)
-    invariant are_joined(known, listed, found)
-    invariant finder.is_ready_for(
-      Scope { known, writes: all, reach },
-      Round { wanted_maps, new_keys },
-    )
+    invariant identical(rounds.written, written) and rounds.is_ready(declared)
+    invariant Scope { known: listed, writes: all, reach }.is_within(rounds.scope())
+    invariant are_joined(rounds.known, listed, found)
 
-    before_round(known)
-    fitted = finder.run_round(known, reach, Round { wanted_maps, new_keys })
-
-    spec searched = Scope { known, writes: all, reach }
-    added = add_new(take fitted, edit known, edit found)
-    spec widened = Scope { known, writes: all, reach }
-    if added.is_empty() {
+    before_round(rounds.known)
+    fitted = finder.run_round(edit rounds)
+    new_keys = add_new(take fitted, rounds.known, edit found)
+    if new_keys.is_empty() {
       proof search.more_keys_lose_no_variable(
         Scope { known: listed, writes: all, reach },
-        widened,
+        rounds.scope(),
         declared,
       )
-      return Findings { known, found, unclaimed: finder.unclaimed() }
+      unclaimed = finder.unclaimed(rounds.found)
+      return Findings { known: rounds.known, found, unclaimed }
     }
 
-    new_keys = added
-    proof if widened.before(Round { wanted_maps, new_keys }) is some(earlier) {
-      search.more_keys_lose_no_variable(earlier, searched, declared)
-    }
+    rounds.add_keys(new_keys)
   }
 }
 
-// A key may have fitted several slots. Only the first of them gets it a line.
-fn add_new(take fitted: List<FoundKey>, edit known: Keys, edit found: List<FoundKey>) -> Set<Word> {
-  claim every key: Word {
-    known.all.has(key) == ((old known).all.has(key) or result.has(key))
-  }
-
+// Returns the keys that weren't known. One may have fitted several slots, but only gets one line.
+fn add_new(take fitted: List<FoundKey>, known: Keys, edit found: List<FoundKey>) -> Set<Word> {
   claim every key in result {
     any each in found { each.key == key }
   }
@@ -130,25 +118,24 @@ fn add_new(take fitted: List<FoundKey>, edit known: Keys, edit found: List<Found
 
   claim (old found).is_prefix_of(found)
   claim every each in found[(old found).size..] {
-    known.all.has(each.key) and not (old known).all.has(each.key)
+    result.has(each.key) and not known.all.has(each.key)
   }
 
   var added = Set<Word>()
   for each in take fitted {
-    if known.add(each.key) {
-      added.add(each.key)
-      found.push(each)
-    }
+    if not known.all.has(each.key) and added.add(each.key) { found.push(each) }
   }
 
   added
 }
 
-fn Finder.run_round(edit self, known: Keys, reach: Reach, round: Round) -> List<FoundKey> {
-  spec scope = Scope { known, writes: (old @written).writes, reach }
-  proved require @is_ready_for(scope, round)
-  claim identical(@written, old @written) and identical(@declared, old @declared)
-  claim @has_claims_of(scope)
+fn Finder.run_round(edit self, edit rounds: Search) -> List<FoundKey> {
+  proved require rounds.is_ready(@declared) and identical(rounds.written, @written)
+  claim @has_same_inputs(old self)
+
+  spec scope = (old rounds).scope()
+  claim identical(rounds.scope(), scope) and identical(rounds.written, @written)
+  claim rounds.is_finished(@declared)
 
   // A key is only found for a written slot that no variable in scope has.
   claim every each in result {
@@ -157,39 +144,27 @@ fn Finder.run_round(edit self, known: Keys, reach: Reach, round: Round) -> List<
     }
   }
 
-  searched = search.run(@declared, known, @written, reach, round)
-  @note_claims(searched)
-  prove @has_claims_of(scope)
-  @lone_fits(@note_maps(searched.maps))
-}
-
-fn Finder.note_claims(edit self, searched: search.Found) {
-  claim identical(@written, old @written) and identical(@declared, old @declared)
-  claim every index, slot in old @slots {
-    if slot.is_claimed or any route: Route { searched.has(index, route, 0) } {
-      @slots.get(index)?.is_claimed == true
-    }
-  }
-
-  for index in 0..@slots.size {
-    if searched.is_claimed(index) { @slots[index].is_claimed = true }
-  }
+  rounds.visit_modules(@declared)
+  @lone_fits(@note_maps(rounds.found))
 }
 
 // Returns the unclaimed slots that gained a map, by line. No other slot can have gained a key.
-fn Finder.note_maps(edit self, maps: [ReachedMap]) -> List<Int> {
-  claim @has_same_claims(old self)
-  claim every index in result { @slots.get(index)?.is_claimed == false }
+fn Finder.note_maps(edit self, searched: Found) -> List<Int> {
+  claim @has_same_inputs(old self)
+  claim every index in result {
+    every route: Route { not searched.has(index, route, 0) }
+  }
 
   var changed = Set<Int>()
-  for map in maps {
-    invariant @has_same_claims(old self)
-      and every each in changed { @slots.get(each)?.is_claimed == false }
+  for map in searched.maps {
+    invariant @has_same_inputs(old self) and every each in changed {
+      every route: Route { not searched.has(each, route, 0) }
+    }
 
     shared = Frozen.of(map)
     group = @slots_by_fingerprint.get(map.mixer.fingerprint()) else panic("the map was wanted")
     for index in group {
-      if @slots[index].is_claimed { continue }
+      if searched.is_claimed(index) { continue }
       @slots[index].maps.push(shared)
       changed.add(index)
     }
@@ -200,7 +175,7 @@ fn Finder.note_maps(edit self, maps: [ReachedMap]) -> List<Int> {
 
 // The key of each of these slots that exactly one fits.
 fn Finder.lone_fits(edit self, indexes: [Int]) -> List<FoundKey> {
-  claim @has_same_claims(old self)
+  claim @has_same_inputs(old self)
   claim every each in result {
     any index in indexes { @only_fits(each, index) }
   }
@@ -219,8 +194,14 @@ fn Finder.lone_fits(edit self, indexes: [Int]) -> List<FoundKey> {
   fitted
 }
 
-fn Finder.unclaimed(self) -> List<Slot> {
-  @slots.filter(slot => not slot.is_claimed).sorted_by(slot => slot.line_number)
+fn Finder.unclaimed(self, searched: Found) -> List<Slot> {
+  var slots = List<Slot>()
+  for index, slot in @slots {
+    if not searched.is_claimed(index) { slots.push(slot) }
+  }
+
+  slots.sort_by(slot => slot.line_number)
+  slots
 }
 
 // The indexes of the slots that a map with each fingerprint could have a key for.

@@ -4,8 +4,8 @@
 // items. The search notes which regions hold a written slot, and only later splits those slots
 // into fields, so a large array costs no more than a small one.
 //
-// search_overlaps.stet runs the same search for `layout`. search_cost.stet counts what it would
-// visit, so a change to what's searched belongs there too.
+// search_overlaps.stet runs the same search for `layout`, and search_rounds.stet for finding keys.
+// search_cost.stet counts what it would visit, so a change to what's searched belongs there too.
 import ./attribution { Claim }
 import ./keys { Keys }
 import ./layout { Layout, Module }
@@ -17,7 +17,7 @@ import ./word { Word }
 import ./writes { Write }
 import ./written { WrittenSlots }
 
-part search_overlaps, search_scope, proofs/search
+part search_overlaps, search_rounds, search_scope, proofs/search
 
 // How many items to try at each end of a growing array whose items hold maps or growing arrays.
 pub type Reach = Int where 0 <= it <= packing.max_items
@@ -41,26 +41,28 @@ pub data ReachedMap { route: Route, mixer: MapMixer, key_type: Scalar, entry_slo
 pub type Found {
   regions: List<Region>,
   hits_by_slot: List<List<Hit>>,
-  pub readonly maps: List<ReachedMap>,  // In the order in which a new key's entries would be found.
+
+  // Those that this round was the first to reach, in the order in which `explain` lists entries.
+  pub readonly maps: List<ReachedMap>,
 }
 
 // What a round of finding keys asks of its search.
 pub data Round {
-  wanted_maps: read Set<Fingerprint>,  // There can be too many maps to list them all.
+  wanted_maps: Set<Fingerprint>,  // There can be too many maps to list them all.
 
   // After the first round, only what these lead to has to be found. Otherwise a chain of keys would
   // cost a whole search for each link.
-  new_keys: read Set<Word>? = none,
+  new_keys: Set<Word>? = none,
 }
 
 type Margin = Int where 0 <= it < packing.max_slots
 
-type Search {
+pub type Search {
   // A region is noted if it has a sought slot, or one of the `margin` slots just below one.
   sought: read WrittenSlots,
   margin: Margin,
-  written: read WrittenSlots,  // These add to the items that are searched.
-  known: read Keys,
+  pub readonly written: read WrittenSlots,  // These add to the items that are searched.
+  pub readonly known: Keys,
   reach: Reach,
   round: Round?,
   index_keys: List<ItemIndex>,
@@ -68,7 +70,7 @@ type Search {
   keys_by_type: Map<Scalar, Frozen<List<Word>>>,
   new_keys_by_type: Map<Scalar, Frozen<List<Word>>>,
   route: Route,  // The route to the value that's being searched.
-  found: Found,
+  pub readonly found: Found,
 }
   claim every index: ItemIndex {
     if @known.all.has(Word.of(u64(index))) { @index_keys.has(index) }
@@ -88,14 +90,20 @@ pub fn index_keys(keys: Set<Word>) -> List<ItemIndex> {
   keys.keys().filter_map(key => ItemIndex.of(try key.to_int()))
 }
 
+fn keys_that_fit(key_type: Scalar, keys: Set<Word>) -> List<Word> {
+  keys.filter(key => key_type.holds(key)).keys()
+}
+
 fn Search.new(
   sought: WrittenSlots,
   margin: Margin,
   written: WrittenSlots,
   known: Keys,
   reach: Reach,
-  round: Round? = none,
+  take round: Round? = none,
 ) -> Search {
+  proved require round?.new_keys is none
+
   Search {
     sought,
     margin,
@@ -104,7 +112,7 @@ fn Search.new(
     reach,
     round,
     index_keys: index_keys(known.all),
-    new_index_keys: if round?.new_keys is some(new_keys) { index_keys(new_keys) } else { [] },
+    new_index_keys: [],
     keys_by_type: Map(),
     new_keys_by_type: Map(),
     route: Route { module: 0, steps: [] },
@@ -116,48 +124,45 @@ fn Search.new(
   }
 }
 
-pub fn run(
-  declared: Layout,
-  known: Keys,
-  written: WrittenSlots,
-  reach: Reach,
-  round: Round? = none,
-) -> Found {
-  // Every variable that's in scope at a written slot is found, unless the round before had it.
-  spec scope = Scope { known, writes: written.writes, reach }
-  claim every index, slot in written.slots {
-    every target: Route {
-      if scope.adds(round, target, slot, declared) { result.has(index, target, 0) }
-    }
-  }
+pub fn run(declared: Layout, known: Keys, written: WrittenSlots, reach: Reach) -> Found {
+  claim result.has_all(Scope { known, writes: written.writes, reach }, written, declared)
 
-  var search = Search(sought: written, margin: 0, written, known, reach, round)
-  for index, module in declared.modules {
-    invariant search.route.steps.size == 0
-      and identical(search.sought, written)
-      and identical(search.scope(), scope)
-      and identical(search.round, round)
-    invariant every goal: Goal {
-      if goal.route.module < index
-          and search.seeks(goal)
-          and scope.adds(round, goal.route, goal.end, declared) {
-        search.found.meets(goal)
-      }
-    }
-
-    search.route.module = index
-    search.visit_value(module.base, module.shape)
-  }
-
-  prove every index, slot in written.slots {
-    every target: Route {
-      if scope.adds(round, target, slot, declared) {
-        search.found.meets(Goal { route: target, end: slot, index, gap: 0 })
-      }
-    }
-  }
-
+  var search = Search(sought: written, margin: 0, written, known, reach)
+  search.visit_modules(declared)
   take search.found
+}
+
+pub fn Search.visit_modules(edit self, declared: Layout) {
+  proved require @is_ready(declared)
+  claim identical(@scope(), (old self).scope()) and identical(@written, old @written)
+  claim @is_finished(declared)
+
+  spec scope = @scope()
+  for index, module in declared.modules {
+    invariant @is_at_the_top()
+      and identical(@written, old @written)
+      and identical(@scope(), scope)
+      and identical(@round, old @round)
+    invariant every goal: Goal {
+      if (old @found).meets(goal)
+          or (goal.route.module < index
+            and @seeks(goal)
+            and scope.adds(@round, goal.route, goal.end, declared)) {
+        @found.meets(goal)
+      }
+    }
+
+    @route.module = index
+    @visit_value(module.base, module.shape)
+  }
+
+  prove every index, slot in @written.slots {
+    every target: Route {
+      if scope.has(target, slot, declared) {
+        @found.meets(Goal { route: target, end: slot, index, gap: 0 })
+      }
+    }
+  }
 }
 
 fn Search.visit_value(edit self, slot: Word, shape: Frozen<Shape>) {
@@ -402,7 +407,7 @@ inline fn Search.keys_of_type(edit self, key_type: Scalar) -> Frozen<List<Word>>
 
   @keys_by_type.get_or_insert_by(key_type, () => {
     if key_type.kind is :boolean { return Frozen.of([Word.of(0), Word.of(1)].list()) }
-    Frozen.of(@known.all.filter(key => key_type.holds(key)).keys())
+    Frozen.of(keys_that_fit(key_type, @known.all))
   })
 }
 
@@ -464,9 +469,7 @@ fn Search.new_keys_of_type(edit self, key_type: Scalar) -> Frozen<List<Word>> {
   claim @continues(old self) and has_every_new_key(result.value, key_type, @round)
 
   new_keys = @round?.new_keys else panic("only a later round retraces")
-  @new_keys_by_type.get_or_insert_by(key_type, () => {
-    Frozen.of(new_keys.filter(key => key_type.holds(key)).keys())
-  })
+  @new_keys_by_type.get_or_insert_by(key_type, () => Frozen.of(keys_that_fit(key_type, new_keys)))
 }
 
 pub fn Found.is_claimed(self, index: Int) -> Bool { not @hits_by_slot[index].is_empty() }

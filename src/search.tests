@@ -115,7 +115,10 @@ test "a round lists the maps that it wants and reaches, inner ones first" {
     MapMixer(routes.parse(name, declared, known).place.slot).fingerprint()
   }))
 
-  found = run(declared, known, WrittenSlots([]), 3, Round { wanted_maps })
+  written = WrittenSlots([])
+  var rounds = Search.for_rounds(written, known, 3, wanted_maps)
+  rounds.visit_modules(declared)
+  found = rounds.found
   expect found.maps.map(map => map.route)
     == reached.map(name => routes.parse(name, declared, known).route)
   expect found.maps.map(map => map.entry_slots) == [3, 1, 1, 1]
@@ -124,14 +127,19 @@ test "a round lists the maps that it wants and reaches, inner ones first" {
 test "a later round leaves out the entries and maps that it has already searched" {
   declared = layout.parse(sample)
   var known = Keys.new()
-  for line in ["5", "6"] { known.add_line(line) }
+  known.add_line("5")
   written = WrittenSlots.of_slots(["Market.notes[5]", "Market.notes[6]"].map(name => slot_of(name)))
   maps = ["Market.notes", "Market.orders[5]", "Market.orders[6]", "Market.rounds[6].votes"]
   wanted_maps = Set.of(maps.map(name => MapMixer(slot_of(name)).fingerprint()))
-  new_keys = Set.of([Word.of(6)])
 
-  found = run(declared, known, written, 3, Round { wanted_maps, new_keys })
-  expect written.slot_of_write.map(index => found.is_claimed(index)) == [false, true]
+  var rounds = Search.for_rounds(written, known, 3, wanted_maps)
+  rounds.visit_modules(declared)
+  expect written.slot_of_write.map(index => rounds.found.is_claimed(index)) == [true, false]
+
+  rounds.add_keys(Set.of([Word.of(6)]))
+  rounds.visit_modules(declared)
+  found = rounds.found
+  expect written.slot_of_write.map(index => found.hits_by_slot[index].size) == [1, 1]
   expect found.maps.map(map => map.route)
     == maps[2..].map(name => routes.parse(name, declared, known).route)
 }

@@ -32,6 +32,15 @@ spec fn Scope.reaches(
   is_tried and @reaches(next.slot, next.shape, steps, at + 1, end)
 }
 
+// Every variable that's in scope at a written slot has been found.
+pub spec fn Found.has_all(self, scope: Scope, written: WrittenSlots, declared: Layout) -> Bool {
+  every index, slot in written.slots {
+    every target: Route {
+      if scope.has(target, slot, declared) { @has(index, target, 0) }
+    }
+  }
+}
+
 // Whether `wider` differs only by having more keys, if at all.
 pub spec fn Scope.is_within(self, wider: Scope) -> Bool {
   @writes == wider.writes

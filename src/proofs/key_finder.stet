@@ -1,31 +1,14 @@
 // The terms that the rounds use in their claims.
 part of key_finder
 
-// Every slot that has a variable in `scope` is marked as claimed.
-spec fn Finder.has_claims_of(self, scope: Scope) -> Bool {
-  every index, slot in @written.slots {
-    every route: Route {
-      if scope.has(route, slot, @declared) { @slots.get(index)?.is_claimed == true }
-    }
-  }
-}
-
-spec fn Finder.is_ready_for(self, scope: Scope, round: Round) -> Bool {
-  if scope.before(round) is some(earlier) { @has_claims_of(earlier) } else { true }
-}
-
 spec fn FoundKey.derives(self, slot: Word, declared: Layout) -> Bool {
   @entry.steps.last() == :key(@key)
     and @entry.locate(declared) is some(place)
     and place.covers(slot)
 }
 
-// Only the slots' maps and their counts of keys have changed since `earlier`.
-spec fn Finder.has_same_claims(self, earlier: Finder) -> Bool {
-  identical(@written, earlier.written)
-    and identical(@declared, earlier.declared)
-    and @slots.size == earlier.slots.size
-    and every index, slot in @slots { slot.is_claimed == earlier.slots[index].is_claimed }
+spec fn Finder.has_same_inputs(self, earlier: Finder) -> Bool {
+  identical(@written, earlier.written) and identical(@declared, earlier.declared)
 }
 
 // Whether the key derives the slot at `index`, and no other fits it through any of its maps.

@@ -50,8 +50,27 @@ spec fn Search.seeks(self, goal: Goal) -> Bool {
 
 spec fn Found.meets(self, goal: Goal) -> Bool { @has(goal.index, goal.route, goal.gap) }
 
-spec fn Search.scope(self) -> Scope {
+pub spec fn Search.scope(self) -> Scope {
   Scope { known: @known, writes: @written.writes, reach: @reach }
+}
+
+// It seeks just the written slots, and isn't inside any value.
+spec fn Search.is_at_the_top(self) -> Bool {
+  @route.steps.size == 0 and identical(@sought, @written)
+}
+
+// It has found all that the round before could, if there was one.
+pub spec fn Search.is_ready(self, declared: Layout) -> Bool {
+  @is_at_the_top()
+    and if @scope().before(@round) is some(earlier) {
+      @found.has_all(earlier, @written, declared)
+    } else {
+      true
+    }
+}
+
+pub spec fn Search.is_finished(self, declared: Layout) -> Bool {
+  @is_at_the_top() and @found.has_all(@scope(), @written, declared)
 }
 
 // Only the findings have changed since `earlier`, and none has been lost.
