@@ -59,7 +59,7 @@ fn Finder.new(declared: Layout, all: [Write], written: WrittenSlots) -> Finder {
   Finder { declared, written, slots, slots_by_fingerprint }
 }
 
-// `before_round` is given the keys that each round is about to search with.
+// `before_round` is given the keys that each round is about to search with, the newest last.
 pub fn find(
   declared: Layout,
   listed: Keys,

@@ -10,7 +10,7 @@ import ./listing
 import ./report
 import ./routes
 import ./search
-import ./search_cost
+import ./search_cost { Counter }
 import ./writes { Write }
 
 // Explains a contract machine's raw storage writes as changes to named variables.
@@ -124,16 +124,18 @@ fn announce(variable: Str) {
 }
 
 fn announce_long_searches(declared: Layout, known: Keys, reach: search.Reach) {
-  for name in search_cost.slow_variables(declared, known, reach) { announce(name) }
+  var counter = Counter(known, reach)
+  for name in counter.slow_variables(declared) { announce(name) }
 }
 
 // The last round finds nothing, so its count also covers a report that uses the keys.
 fn find_keys(declared: Layout, listed: Keys, all: [Write], reach: search.Reach) -> Findings {
   claim every key in listed.all { result.known.all.has(key) }
 
-  var announced = Set<Text>()
+  var counter = Counter(listed, reach), announced = Set<Text>()
   key_finder.find(declared, listed, all, reach, known => {
-    for name in search_cost.slow_variables(declared, known, reach) {
+    counter.catch_up(known)
+    for name in counter.slow_variables(declared) {
       if announced.add(name) { announce(name) }
     }
   })

@@ -85,10 +85,10 @@ pub type Search {
     has_every_new_key(keys.value, key_type, @round)
   }
 
-// The keys that could also be an array's indexes.
-pub fn index_keys(keys: Set<Word>) -> List<ItemIndex> {
-  keys.keys().filter_map(key => ItemIndex.of(try key.to_int()))
-}
+// A key could also be an array's index, if it's small enough.
+pub fn as_index(key: Word) -> ItemIndex? { ItemIndex.of(try key.to_int()) }
+
+fn index_keys(keys: Set<Word>) -> List<ItemIndex> { keys.keys().filter_map(key => as_index(key)) }
 
 fn keys_that_fit(key_type: Scalar, keys: Set<Word>) -> List<Word> {
   keys.filter(key => key_type.holds(key)).keys()

@@ -15,43 +15,43 @@ fn capped(count: Int) -> Visits { min(count, long_search + 1) }
 // Keys with the same sign and as many bits fit the same types, so one can stand for them all.
 type KeyGroup { sample: Word, size: Int }
 
-fn group_keys(known: Keys) -> List<KeyGroup> {
-  var groups = Map<(Bool, Int), KeyGroup>()
-  for key in known.all {
-    kind = (key.is_negative(), key.significant_bits())
-    groups.get_or_insert(kind, KeyGroup { sample: key, size: 0 }).size += 1
-  }
-
-  groups.values()
-}
-
-type Counter {
-  key_groups: List<KeyGroup>,
+pub type Counter {
+  reach: Reach,
+  counted_keys: Int = 0,
+  key_groups: Map<(Bool, Int), KeyGroup> = Map(),
   searched_items: Int,  // How many of a growing array's items are searched inside.
-  keys_by_type: Map<Scalar, Int>,
+  keys_by_type: Map<Scalar, Int> = Map(),
 
   // A struct may use another twice, and so on down, so each is only counted once.
-  visits_by_struct: Map<Text, Visits>,
+  visits_by_struct: Map<Text, Visits> = Map(),
 }
 
-fn Counter.new(known: Keys, reach: Reach) -> Counter {
-  searched_items = reach + search.index_keys(known.all).count(index => index >= reach)
-  Counter {
-    key_groups: group_keys(known),
-    searched_items,
-    keys_by_type: Map(),
-    visits_by_struct: Map(),
+pub fn Counter.new(known: Keys, reach: Reach) -> Counter {
+  var counter = Counter { reach, searched_items: reach }
+  counter.catch_up(known)
+  counter
+}
+
+// Counts the keys that were added to the end of `known` since the last time.
+pub fn Counter.catch_up(edit self, known: Keys) {
+  for at in @counted_keys..known.all.size {
+    key = known.all.key_at(at)
+    kind = (key.is_negative(), key.significant_bits())
+    @key_groups.get_or_insert(kind, KeyGroup { sample: key, size: 0 }).size += 1
+    if search.as_index(key) is some(index) and index >= @reach { @searched_items += 1 }
   }
+
+  @counted_keys = known.all.size
+  @keys_by_type.clear()
+  @visits_by_struct.clear()
 }
 
 // The names of the declared variables that may take long to search, in their order.
-pub fn slow_variables(declared: Layout, known: Keys, reach: Reach) -> List<Text> {
-  var counter = Counter(known, reach), names = List<Text>()
+pub fn Counter.slow_variables(edit self, declared: Layout) -> List<Text> {
+  var names = List<Text>()
   for module in declared.modules {
     for variable in module.variables() {
-      if counter.visits_in(variable.shape) > long_search {
-        names.push("{module.name()}.{variable.name}")
-      }
+      if @visits_in(variable.shape) > long_search { names.push("{module.name()}.{variable.name}") }
     }
   }
 
@@ -82,6 +82,6 @@ fn Counter.visits_in_items(edit self, count: Int, item: Shape) -> Visits {
 fn Counter.count_keys(edit self, key_type: Scalar) -> Int {
   if key_type.kind is :boolean { return 2 }
   @keys_by_type.get_or_insert_by(key_type, () => {
-    @key_groups.sum(group => if key_type.holds(group.sample) { group.size } else { 0 })
+    @key_groups.values().sum(group => if key_type.holds(group.sample) { group.size } else { 0 })
   })
 }

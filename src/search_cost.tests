@@ -6,6 +6,11 @@ fn keys_of(lines: [Text]) -> Keys {
 
 fn addresses(count: Int) -> List<Text> { List.filled_by(count, n => "0x{(n + 1).hex(8)}00000000") }
 
+fn slow_variables(declared: Layout, known: Keys, reach: Reach) -> List<Text> {
+  var counter = Counter(known, reach)
+  counter.slow_variables(declared)
+}
+
 fn is_slow(type_text: Str, key_lines: [Text] = [], reach: Reach = search.default_reach) -> Bool {
   declared = layout.parse("module A \{ x: {type_text} }")
   slow_variables(declared, keys_of(key_lines), reach).size > 0
@@ -108,9 +113,10 @@ fn walk(shape: Shape, known: Keys, reach: Int) -> Int {
   inner.sum(each => 1 + walk(each, known, reach))
 }
 
-test "the count is what a walk would visit" (
+test "the count is what a walk would visit, as keys are found too" (
   layers: Layers,
   listed: [SampleKey],
+  found: [SampleKey; 2],
   reach: SmallReach,
 ) {
   var structs = "", type_text = "u8"
@@ -130,7 +136,13 @@ test "the count is what a walk would visit" (
   }
 
   shape = layout.parse("{structs} module A \{ x: {type_text} }").modules[0].variables()[0].shape
-  known = keys_of(listed.map(key => copy key.text))
+  var known = keys_of(listed.map(key => copy key.text))
   var counter = Counter(known, reach)
   expect counter.visits_in(shape) == walk(shape, known, reach)
+
+  for key in found {
+    known.add_line(key.text)
+    counter.catch_up(known)
+    expect counter.visits_in(shape) == walk(shape, known, reach)
+  }
 }
