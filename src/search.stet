@@ -396,8 +396,9 @@ inline fn Search.visit_entries(edit self, slot: Word, key_type: Scalar, value: F
 fn Search.note_map(edit self, slot: Word, key_type: Scalar, value: Frozen<Shape>) {
   claim @continues(old self)
 
+  if @is_retracing() { return }
   mixer = MapMixer(slot)
-  if @round is some(round) and round.wanted_maps.has(mixer.fingerprint()) and not @is_retracing() {
+  if @round is some(round) and round.wanted_maps.has(mixer.fingerprint()) {
     @found.maps.push(ReachedMap { route: @route, mixer, key_type, entry_slots: value.slots() })
   }
 }

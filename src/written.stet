@@ -93,8 +93,9 @@ pub fn WrittenSlots.new(all: [Write]) -> WrittenSlots {
     a_run_has_its_writes(slot, length_starts[index], length_starts[index + 1], order, lengths, all)
   }
 
-  // With a group for each slot, at most about one bucket in 64 is live.
-  group_bits = max(u64(slots.size).bit_width(), 10)
+  // With a group for each top limb, at most about one bucket in 64 is live. An array's slots share
+  // one, so a long array doesn't push the table out of the processor's cache.
+  group_bits = max(u64(count_top_limbs(slots)).bit_width(), 10)
   bucket_shift = 64 - 6 - group_bits
   live_buckets = mark_buckets(slots, 1 << group_bits, bucket_shift)
   group_starts = find_group_starts(slots, 1 << group_bits, bucket_shift)
@@ -114,6 +115,15 @@ pub fn WrittenSlots.new(all: [Write]) -> WrittenSlots {
 pub fn WrittenSlots.of_slots(slots: [Word]) -> WrittenSlots {
   zero = Word.of(0)
   WrittenSlots(slots.map(slot => Write { line_number: 0, slot, before: zero, after: zero }))
+}
+
+fn count_top_limbs(slots: [Word]) -> Size {
+  var count = min(slots.size, 1)
+  for at in 1..slots.size {
+    if slots[at].limbs[3] != slots[at - 1].limbs[3] { count += 1 }
+  }
+
+  count
 }
 
 fn mark_buckets(slots: [Word], groups: Int, shift: Shift) -> List<u64> {
