@@ -10,7 +10,7 @@ import ./attribution { Claim }
 import ./keys { Keys }
 import ./layout { Layout, Module }
 import ./mix { Fingerprint, MapMixer }
-import ./packing { ItemIndex }
+import ./packing { ByteSize, ItemIndex }
 import ./routes { Place, Route, Step }
 import ./shapes { Form, Items, Scalar, Shape }
 import ./word { Word }
@@ -69,6 +69,7 @@ pub type Search {
   new_index_keys: List<ItemIndex>,
   keys_by_type: Map<Scalar, Frozen<List<Word>>>,
   new_keys_by_type: Map<Scalar, Frozen<List<Word>>>,
+  shown_items_by_array: Map<(Word, ByteSize), List<(Int, Int)>>,  // By its slot and item size.
   route: Route,  // The route to the value that's being searched.
   pub readonly found: Found,
 }
@@ -83,6 +84,13 @@ pub type Search {
   claim every key_type, keys in @keys_by_type { has_every_key(keys.value, key_type, @known) }
   claim every key_type, keys in @new_keys_by_type {
     has_every_new_key(keys.value, key_type, @round)
+  }
+  claim every (slot, size), ranges in @shown_items_by_array {
+    has_shown_items(ranges, slot, size, Scope {
+      known: @known,
+      writes: @written.writes,
+      reach: @reach,
+    })
   }
 
 // A key could also be an array's index, if it's small enough.
@@ -115,6 +123,7 @@ fn Search.new(
     new_index_keys: [],
     keys_by_type: Map(),
     new_keys_by_type: Map(),
+    shown_items_by_array: Map(),
     route: Route { module: 0, steps: [] },
     found: Found {
       regions: [],
@@ -280,17 +289,32 @@ fn Search.items_to_try(edit self, slot: Word, first: Word, items: Items) -> List
 }
 
 // There are too many items to derive slots from them all, so this picks the ranges to try.
-fn Search.likely_items(self, slot: Word, first: Word, items: Items) -> List<(Int, Int)> {
+fn Search.likely_items(edit self, slot: Word, first: Word, items: Items) -> List<(Int, Int)> {
   proved require first == mix.first_item(slot) and items.count == packing.max_items
+  claim @continues(old self)
   claim every index: ItemIndex {
     if @scope().is_likely(slot, items, index) { covers(result, index) }
   }
 
   var ranges: List<(Int, Int)> = [(0, @reach)]
-  ranges.extend(@last_items(slot))
   ranges.extend(single_items(@index_keys))
-  ranges.extend(@written_items(first, items))
+  ranges.extend(@shown_items(slot, first, items))
   ranges
+}
+
+// The items that the writes point to. Many writes may point to a few, so later rounds reuse these.
+fn Search.shown_items(edit self, slot: Word, first: Word, items: Items) -> List<(Int, Int)> {
+  proved require first == mix.first_item(slot) and items.count == packing.max_items
+  claim @continues(old self) and has_shown_items(result, slot, items.shape.size, @scope())
+
+  array = (slot, items.shape.size)
+  if @shown_items_by_array.get(array) is some(ranges) { return ranges }
+  all = @last_items(slot) + @written_items(first, items)
+  if @round is none or all.is_empty() { return all }
+
+  distinct = Set.of(all.filter(range => range.0 < range.1)).keys()
+  @shown_items_by_array[array] = distinct
+  distinct
 }
 
 fn single_items(indexes: [ItemIndex]) -> List<(Int, Int)> {

@@ -214,6 +214,19 @@ spec fn covers(ranges: [(Int, Int)], index: Int) -> Bool {
   any range in ranges { range.0 <= index < range.1 }
 }
 
+// Whether the ranges have each item that the writes put in scope, in the array at `slot`.
+spec fn has_shown_items(ranges: [(Int, Int)], slot: Word, item_size: Int, scope: Scope) -> Bool {
+  every items: Items {
+    every index: ItemIndex {
+      if items.shape.size == item_size
+          and (scope.is_near_an_end(slot, index)
+            or scope.is_written(mix.first_item(slot), items, index)) {
+        covers(ranges, index)
+      }
+    }
+  }
+}
+
 proof fn distances_add(first: Word, skipped: Int, end: Word) {
   require 0 <= skipped <= written.max_span
   claim if end.distance_from(first.plus(skipped)) <= written.max_span {
