@@ -36,8 +36,7 @@ pub fn Keys.add_line(edit self, line: [u8]) {
   @all.add(key)
 }
 
-// Returns false if the key was already known.
-pub fn Keys.add(edit self, key: Word) -> Bool { @all.add(key) }
+pub fn Keys.add_all(edit self, found: Set<Word>) { @all.add_all(found) }
 
 // Only claims use this. A spec function's Set wouldn't be known to be a valid one.
 pub fn Keys.without(self, dropped: Set<Word>) -> Keys {

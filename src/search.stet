@@ -96,9 +96,19 @@ pub type Search {
 // A key could also be an array's index, if it's small enough.
 pub fn as_index(key: Word) -> ItemIndex? { ItemIndex.of(try key.to_int()) }
 
-fn index_keys(keys: Set<Word>) -> List<ItemIndex> { keys.keys().filter_map(key => as_index(key)) }
+fn index_keys(keys: Set<Word>) -> List<ItemIndex> {
+  claim every index: ItemIndex {
+    if keys.has(Word.of(u64(index))) { result.has(index) }
+  }
+
+  keys.keys().filter_map(key => as_index(key))
+}
 
 fn keys_that_fit(key_type: Scalar, keys: Set<Word>) -> List<Word> {
+  claim every key in keys {
+    if key_type.holds(key) { result.has(key) }
+  }
+
   keys.filter(key => key_type.holds(key)).keys()
 }
 
@@ -312,9 +322,17 @@ fn Search.shown_items(edit self, slot: Word, first: Word, items: Items) -> List<
   all = @last_items(slot) + @written_items(first, items)
   if @round is none or all.is_empty() { return all }
 
-  distinct = Set.of(all.filter(range => range.0 < range.1)).keys()
+  distinct = without_repeats(all)
   @shown_items_by_array[array] = distinct
   distinct
+}
+
+fn without_repeats(ranges: [(Int, Int)]) -> List<(Int, Int)> {
+  claim every index: Int {
+    if covers(ranges, index) { covers(result, index) }
+  }
+
+  Set.of(ranges.filter(range => range.0 < range.1)).keys()
 }
 
 fn single_items(indexes: [ItemIndex]) -> List<(Int, Int)> {
