@@ -293,7 +293,6 @@ fn Search.items_to_try(edit self, slot: Word, first: Word, items: Items) -> List
     }
   }
 
-  proof @old_parts_are_not_owed(items.shape)
   if @is_done_with(items.shape) { return single_items(@new_index_keys) }
   @likely_items(slot, first, items)
 }

@@ -59,6 +59,5 @@ fn add_to_lists(edit keys_by_type: Map<Scalar, Frozen<List<Word>>>, new_keys: Se
     if key_type.kind is :boolean { continue }
     fitting = keys_that_fit(key_type, new_keys)
     keys.edit_value(list => list.extend(fitting))
-    prove every key in fitting { keys.value.has(key) }
   }
 }

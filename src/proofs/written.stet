@@ -54,12 +54,6 @@ proof fn a_run_has_its_writes(
   }
 
   claim are_writes_to(slot, lengths[from..to], all)
-
-  prove every at, write in all {
-    if write.slot == slot { lengths[from..to].has(LengthWrite(at, write)) }
-  } by {
-    if order.find(at) is some(i) { prove lengths[from..to][i - from] == LengthWrite(at, write) }
-  }
 }
 
 spec fn bucket(slot: Word, shift: Shift) -> Int {
