@@ -68,3 +68,31 @@ test "keys that fit in different rounds are counted together" {
   expect printed(declared, names, "B.later[1]", Word.of(1))
     == ["1  # line 1: A.ids[1]", "# ?? line 2: 3 keys fit"]
 }
+
+test "a round doesn't look through types that the search never enters" {
+  var text = `struct S0 { x: u8 }`
+  for n in 0..45 { text.add(" struct S{n + 1} \{ a: [S{n}], b: [S{n}] }") }
+
+  (reach, deep) = each((0, "S45"), (100, "map<u8, S45>"))
+  declared = layout.parse(text + " module A \{ seen: map<address, bool>, deep: [{deep}; 2] }")
+  all = writes_to(["A.seen[0xc0ffee00000000000000000000000000000000c1]"], declared)
+  expect find(declared, Keys.new(), all, reach, _ => {}).known.all.size == 1
+}
+
+test "a later round goes back into an old item for a new key, wherever the writes point to it" {
+  declared = layout.parse(`
+    struct Round { total: u256, paid: map<address, map<address, u8>> }
+    module A { seen: map<address, bool>, rounds: [Round] }
+    `)
+  users = ["a1", "b2", "c3"].map(tail => "0xc0ffee00000000000000000000000000000000{tail}")
+  names = [
+    "A.seen[{users[0]}]",
+    "A.rounds[900].paid[{users[0]}][{users[1]}]",
+    "A.rounds[700].paid[{users[1]}][{users[2]}]",
+  ]
+
+  var all = writes_to([names[0], names[1], names[2], "A.rounds[900].total", "A.rounds"], declared)
+  all[4].after = Word.of(701)
+  expect find(declared, Keys.new(), all, 1, _ => {}).keys_file(declared)
+    == List.filled_by(3, at => "{users[at]}  # line {at + 1}: {names[at]}\n").join("")
+}

@@ -490,10 +490,13 @@ fn Search.has_room_for_new_key(edit self, shape: Frozen<Shape>) -> Bool {
       false
     }
     :fixed_array(items) => @has_room_for_new_key(items.shape)
+    :growing_array(items) => {
+      if not items.shape.has_derived_slots { return false }
 
-    // With no reach, the search may try no item, and then looking inside one could cost far more.
-    :growing_array(items) => items.shape.has_derived_slots
-      and (@new_index_keys.size > 0 or @reach == 0 or @has_room_for_new_key(items.shape))
+      // If the search may try no item, then looking inside one could cost far more than it does.
+      if @reach == 0 and @index_keys.is_empty() { return true }
+      @new_index_keys.size > 0 or @has_room_for_new_key(items.shape)
+    }
     :mapping(key_type, value) => @new_keys_of_type(key_type).value.size > 0
       or (@keys_of_type(key_type).value.size > 0 and @has_room_for_new_key(value))
   }
