@@ -67,8 +67,9 @@ pub fn explain<E>(
 
   // Each write is explained with every variable that's in scope at its slot, and no other slot's.
   spec scope = search.Scope { known, writes: all, reach }
-  claim before Reporter.add_write(_, write, position, claims, explanation) {
-    position == Reporter.add_write.calls.size
+  claim before Reporter.add_write(writer, write, position, claims, explanation) {
+    writer.written.writes == all
+      and position == Reporter.add_write.calls.size
       and write == all.get(position)
       and explanation == attribution.explain(write, claims)
       and (every owner in claims { owner.route.locate(declared)?.slot == write.slot })
