@@ -117,6 +117,7 @@ spec fn Keys.name_of(self, number: Int) -> Text? {
 pub fn Keys.add_value(self, scalar: Scalar, bits: Word, edit out: Text) {
   claim out == old out + @value_text(scalar.kind, bits.bytes()[..scalar.width])
 
+  proof zero_has_only_zero_bytes(bits, scalar.width)
   if scalar.kind is :address and bits.field(0, scalar.width) == Word.of(0) {
     bits.add_hex(scalar.width, edit out)
   } else {

@@ -9,6 +9,14 @@ proof fn name_goes_by_number(known: Keys, key: Word) {
   }
 }
 
+proof fn zero_has_only_zero_bytes(bits: Word, width: word.Width) {
+  claim (bits.field(0, width) == Word.of(0)) == every byte in bits.bytes()[..width] { byte == 0 }
+
+  word.bytes_decide_word(bits.field(0, width), Word.of(0))
+  prove every at in 0..32 { Word.of(0).byte(at) == 0 }
+  prove every at in 0..width { bits.bytes()[..width][at] == bits.field(0, width).byte(at) }
+}
+
 proof fn reads_as_number(text: Str, key: Word) {
   require text.size > 0, '0' <= text[0] <= '9', word.spelled(text) == key.number()
   claim parse_value(text) == key
