@@ -13,8 +13,6 @@ proof fn zero_has_only_zero_bytes(bits: Word, width: word.Width) {
   claim (bits.field(0, width) == Word.of(0)) == every byte in bits.bytes()[..width] { byte == 0 }
 
   word.bytes_decide_word(bits.field(0, width), Word.of(0))
-  prove every at in 0..32 { Word.of(0).byte(at) == 0 }
-  prove every at in 0..width { bits.bytes()[..width][at] == bits.field(0, width).byte(at) }
 }
 
 proof fn reads_as_number(text: Str, key: Word) {
