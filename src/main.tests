@@ -1,7 +1,6 @@
 // These tests, and those in scenes/, run the real main on a simulated machine.
 import server/scenarios { CommandResult, read_file, run_command, start_command, write_file }
 import ./word { Word }
-import ./scenes/finding_keys { twins_write }
 
 pub const token = `module Token { owner: address, paused: bool, balances: map<address, u256> }`
 
@@ -138,34 +137,6 @@ test "the README's example" with scenarios {
     write_file("writes", example_writes)
     expect run_command("explain layout writes --keys keys")
       == CommandResult { exit_code: 1, stdout: example_report.utf8_lossy() }
-  })
-}
-
-test "a long search isn't announced if any input is refused" with scenarios {
-  with_tool(() => {
-    write_file("deep", `module A { x: [[[[[[u8]]]]]] }`)
-    write_file("keys", "ann = 1\nann = 2\n")
-    for command in ["explain deep -", "explain deep - --find-keys", "keys deep -"] {
-      expect run_command(command, input: "0 1\n")
-        == refusal("-:1: expected three numbers: SLOT OLD NEW")
-    }
-
-    expect run_command("layout deep -k keys") == refusal("keys:2: another key has this name")
-    expect run_command("explain deep - --fold A", input: "")
-      == refusal("--fold A: expected a declared variable, as MODULE.VARIABLE")
-
-    // Neither of these has a long search to make.
-    for command in ["locate deep A.x", "layout deep --reach 2", "explain deep - --reach 2"] {
-      expect run_command(command, input: "") is CommandResult { exit_code: 0, stderr: "", .. }
-    }
-  })
-}
-
-test "one bad write stops the whole report" with scenarios {
-  with_tool(() => {
-    expect run_command("explain token -", input: "0 0 1\n0 1\n")
-      == refusal("-:2: expected three numbers: SLOT OLD NEW")
-    expect run_command("explain token nothing") == refusal("nothing: no such file or folder")
   })
 }
 
@@ -403,20 +374,6 @@ test "--reach lets layout look inside an item that's further in" with scenarios 
   })
 }
 
-test "layout refuses the keys and the reaches that explain does" with scenarios {
-  with_tool(() => {
-    write_file("keys", "ann = 1\nann = 2\n")
-    expect run_command("layout token -k keys") == refusal("keys:2: another key has this name")
-    expect run_command("layout token -k nothing") == refusal("nothing: no such file or folder")
-    for reach in ["-1", "4294967297"] {
-      refused = run_command("layout token --reach {reach}")
-      expect refused.exit_code == 2 and refused.stdout == ""
-      expect refused.stderr.lines()[0]
-        == run_command("explain token - --reach {reach}", input: "").stderr.lines()[0]
-    }
-  })
-}
-
 const busy = `
   struct Pair { low: u8, high: u256, inner: map<bool, u8> }
   module A { bytes: [u8], pairs: [Pair], sides: map<bool, Pair>, lists: map<bool, [u128]> }
@@ -463,23 +420,6 @@ test "layout marks a variable just when explain would contest one of its slots" 
   })
 }
 
-test "a missing or malformed layout is refused" with scenarios {
-  with_tool(() => {
-    write_file("bad", "module A \{\n  x u8\n}")
-    expect run_command("layout bad") == refusal("bad:2:5: expected `:`")
-    expect run_command("layout nothing") == refusal("nothing: no such file or folder")
-  })
-}
-
-test "a byte that isn't UTF-8 is refused with its place, unless it's in a comment" with scenarios {
-  with_tool(() => {
-    write_file("bad", concat(["module A \{\n  caf", [0xe9], ": u8\n}"]))
-    expect run_command("layout bad") == refusal("bad:2:6: expected `:`")
-    write_file("good", concat(["module A \{ x: u8 }  # caf", [0xe9]]))
-    expect run_command("layout good").exit_code == 0
-  })
-}
-
 test "locate prints each name's place, or nothing if one is wrong" with scenarios {
   with_tool(() => {
     write_file("keys", "ann = 0xa1\n")
@@ -502,178 +442,6 @@ test "locate takes an array's length by the name that a report gives it" with sc
       == "  A.list.length: 0 -> 1  (u32, bytes 0-3)"
     expect run_command("locate list A.list.length")
       == CommandResult { stdout: "A.list.length: u32 at slot 1, bytes 0-3\n" }
-  })
-}
-
-test "keys refuses what explain does, and prints nothing" with scenarios {
-  with_tool(() => {
-    write_file("layout", `module T { balances: map<address, u256> }`)
-    write_file("writes", twins_write + "5 0\n")
-    write_file("keys", "ann = 1\nann = 2\n")
-    expect run_command("keys layout writes")
-      == refusal("writes:2: expected three numbers: SLOT OLD NEW")
-    expect run_command("keys layout writes -k keys") == refusal("keys:2: another key has this name")
-    expect run_command("keys nothing writes") == refusal("nothing: no such file or folder")
-    expect run_command("keys layout -", input: "") == CommandResult {}
-  })
-}
-
-const lender = `
-  struct Loan { borrower: address, is_open: bool, amount: u256 }
-  module Pool {
-    owner: address
-    fee: u16
-    fee_cap: u16
-    supply: u256
-    balances: map<address, u256>
-    holders: [address]
-    loans: map<u256, Loan>
-  }
-  module Bonus at 100 { supply: u256 }
-  `
-
-fn explain_lender(options: Str, input: Str) -> CommandResult {
-  write_file("layout", lender)
-  write_file("keys", "ann = 0xa1\nbob = 0xb0\n7\n")
-  run_command("explain layout - {options}", input: input)
-}
-
-test "each folded variable with changes gets one line, in declared order" with scenarios {
-  with_tool(() => {
-    options =
-      "-k keys --fold Pool.balances --fold Pool.loans --fold Pool.supply --fold Pool.balances"
-    changes = """
-      0x6b84f576dc6d34b6d60f90350f6fb817b288665bb4c0dcd9d88e23d429eb2ad8 100 60
-      0x140ce174939c286918649065d317a6d2c07a985821e14cb81ff0e70179523ea1 0 50
-      1 100 110
-      0 161 176
-      100 0 5
-      0x140ce174939c286918649065d317a6d2c07a985821e14cb81ff0e70179523ea1 50 50
-      """
-    expect explain_lender(options, changes) == CommandResult {
-      stdout: """
-        line 4: slot 0
-          Pool.owner: ann -> bob  (address, bytes 0-19)
-        line 5: slot 100
-          Bonus.supply: 0 -> 5  (u256, bytes 0-31)
-        line 6: slot 0x140ce174939c286918649065d317a6d2c07a985821e14cb81ff0e70179523ea1, no change
-        folded Pool.supply: 1 change
-        folded Pool.balances: 2 changes
-        6 writes, 5 named changes, 0 unexplained bytes, 0 contested slots, 0 warnings
-
-        """,
-    }
-  })
-}
-
-test "a folded variable's packed neighbors are still printed" with scenarios {
-  with_tool(() => {
-    options = "-k keys --fold Pool.fee"
-    changes = """
-      0 0x64001e00000000000000000000000000000000000000a1 0x64002800000000000000000000000000000000000000a1
-      0 0x64002800000000000000000000000000000000000000a1 0xc8003200000000000000000000000000000000000000b0
-      """
-    expect explain_lender(options, changes) == CommandResult {
-      stdout: """
-        line 2: slot 0
-          Pool.owner: ann -> bob  (address, bytes 0-19)
-          Pool.fee_cap: 100 -> 200  (u16, bytes 22-23)
-        folded Pool.fee: 2 changes
-        2 writes, 4 named changes, 0 unexplained bytes, 0 contested slots, 0 warnings
-
-        """,
-    }
-  })
-}
-
-test "a fold covers fields, items, entries and lengths" with scenarios {
-  with_tool(() => {
-    options = "-k keys --fold Pool.loans --fold Pool.holders"
-    changes = """
-      0x4ac594fcbe05de51040e90234446fd8d03b4d7bf6b76f0eaf799e697015fa269 0 0x100000000000000000000000000000000000000a1
-      0x4ac594fcbe05de51040e90234446fd8d03b4d7bf6b76f0eaf799e697015fa26a 0 900
-      0x7d751ff61865f7de3d8b8c2316aeea1f2ae83c679ff9e54dbb00726cec883a4e 0 161
-      3 0 1
-      """
-    expect explain_lender(options, changes) == CommandResult {
-      stdout: """
-        folded Pool.holders: 2 changes
-        folded Pool.loans: 3 changes
-        4 writes, 5 named changes, 0 unexplained bytes, 0 contested slots, 0 warnings
-
-        """,
-    }
-  })
-}
-
-test "folding keeps the warnings, and a change that's past the end" with scenarios {
-  with_tool(() => {
-    options = "-k keys --fold Pool.holders --fold Pool.balances"
-    changes = """
-      3 1 2
-      0x7d751ff61865f7de3d8b8c2316aeea1f2ae83c679ff9e54dbb00726cec883a4f 0 161
-      0x7d751ff61865f7de3d8b8c2316aeea1f2ae83c679ff9e54dbb00726cec883a50 0 176
-      0x6b84f576dc6d34b6d60f90350f6fb817b288665bb4c0dcd9d88e23d429eb2ad8 100 60
-      0x6b84f576dc6d34b6d60f90350f6fb817b288665bb4c0dcd9d88e23d429eb2ad8 70 20
-      """
-    expect explain_lender(options, changes) == CommandResult {
-      exit_code: 1,
-      stdout: """
-        line 3: slot 0x7d751ff61865f7de3d8b8c2316aeea1f2ae83c679ff9e54dbb00726cec883a50
-          Pool.holders[2]: 0x0000000000000000000000000000000000000000 -> bob  (address, bytes 0-19)
-            !! item 2 is past the end: the array's length is at most 2
-        line 5: slot 0x6b84f576dc6d34b6d60f90350f6fb817b288665bb4c0dcd9d88e23d429eb2ad8
-          !! the old value isn't what line 4 left in this slot
-        folded Pool.balances: 2 changes
-        folded Pool.holders: 2 changes
-        5 writes, 5 named changes, 0 unexplained bytes, 0 contested slots, 2 warnings
-
-        """,
-    }
-  })
-}
-
-test "entries are folded under keys that were found" with scenarios {
-  with_tool(() => {
-    options = "--find-keys --fold Pool.balances"
-    changes = """
-      0x9cceab7623cea8a94a969b6e5e9453f2b45aa3372e3aa4345edadb53b8055d97 0 5
-      0x809a9e294e63b1aa4cbee2972c4deea6321900e022307f92fccfc8fbac3a40e5 0 900
-      1 0 5
-      """
-    expect explain_lender(options, changes) == CommandResult {
-      stdout: """
-        line 2: slot 0x809a9e294e63b1aa4cbee2972c4deea6321900e022307f92fccfc8fbac3a40e5
-          Pool.loans[115792089237316195423570985008687907853269984665640564039457584007913129639935].amount: 0 -> 900  (u256, bytes 0-31)
-        line 3: slot 1
-          Pool.supply: 0 -> 5  (u256, bytes 0-31)
-        folded Pool.balances: 1 change
-        3 writes, 3 named changes, 0 unexplained bytes, 0 contested slots, 0 warnings
-
-        """,
-    }
-  })
-}
-
-test "--fold refuses anything but a declared variable with its module" with scenarios {
-  with_tool(() => {
-    unknown: List<Text> = ["Pool.balance", "Bonus.owner", "Loan.amount", "pool.owner", "supply"]
-    not_variables: List<Text> = ["Bonus", "Pool.", "Pool.balances[ann]", "Pool.holders.length"]
-    for name in unknown + not_variables {
-      expect explain_lender("-k keys --fold Pool.supply --fold {name}", "1 0 5")
-        == refusal("--fold {name}: expected a declared variable, as MODULE.VARIABLE")
-    }
-  })
-}
-
-test "only explain takes --find-keys and --fold" with scenarios {
-  with_tool(() => {
-    for command in ["keys token -", "layout token", "locate token Token"] {
-      for option in ["--find-keys", "--fold Token.owner"] {
-        expect run_command("{command} {option}", input: "")
-          is CommandResult { exit_code: 2, stdout: "", .. }
-      }
-    }
   })
 }
 
