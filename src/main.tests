@@ -1,4 +1,7 @@
 // Helpers for the tests in scenes/, which run the real main on a simulated machine.
+//
+// Most derived slots in those tests are written out, with a comment that names them. Keep them as
+// numbers: a slot that the program works out for a test wouldn't check the mixing.
 import server/scenarios { CommandResult, run_command }
 import ./word { Word }
 

@@ -15,12 +15,12 @@ const pool = `
 
 const pool_writes = """
   # tx 1
-  0x3a3cc6e09ad49b4116a2897e986b7d447109d714ecdd489e1ae141d9eb4b5b1 0 5
-  0x546c0815e385277d06d5a33258872dc95100074f930a847f8edebe88520bb922 0 40
-  0x526948be5b0f8c38c19603d6154ce3290a98fae2dbc67e40a08192e31fbdf48c 0 900
-  0x7cb9d56ca0fbdbb741c389748dedda63302b275df597cea61d2ccd1b9e3b6c57 100 60
-  0x428bc41b7044dc6faf54a71c7bb3075b1543b53379bd48105c400261c610646f 0 3
-  0x7cb9d56ca0fbdbb741c389748dedda63302b275df597cea61d2ccd1b9e3b6c57 60 20
+  0x3a3cc6e09ad49b4116a2897e986b7d447109d714ecdd489e1ae141d9eb4b5b1 0 5  # Pool.allowed[0xb0][0xd1ce…]
+  0x546c0815e385277d06d5a33258872dc95100074f930a847f8edebe88520bb922 0 40  # Pool.allowed[0xc0ffee…][0xb0]
+  0x526948be5b0f8c38c19603d6154ce3290a98fae2dbc67e40a08192e31fbdf48c 0 900  # Pool.loans[7].amount
+  0x7cb9d56ca0fbdbb741c389748dedda63302b275df597cea61d2ccd1b9e3b6c57 100 60  # Pool.balances[0xc0ffee…]
+  0x428bc41b7044dc6faf54a71c7bb3075b1543b53379bd48105c400261c610646f 0 3  # Pool.stakes[0xc0ffee…].debt
+  0x7cb9d56ca0fbdbb741c389748dedda63302b275df597cea61d2ccd1b9e3b6c57 60 20  # Pool.balances[0xc0ffee…]
   """
 
 test "a key that's found in one map opens others in later rounds" with scenarios {
@@ -51,11 +51,11 @@ test "a found key is tried as an index" with scenarios {
     write_file(
       "writes",
       """
-        0xdcf9192eadb6c1a8898893a6ec5e7790cb4b5a0d8ecc3f80b7eb1d13d8124d02 0 9
-        0xb51ed156769f7b7d75f8374129824e5dc81adfc6f09a3361dbdf6ffee4c0d582 0 9
-        0xe97ca8e96db55996c6d5a5c0aaf2e9892620e0ece84a5039c27379dd5078b1ad 0 1
-        0xee1232e825764c3b2a90a1c3630639f7b828d17e501affb953ec1f68a94680f 0 4
-        0xc3d8d187d65ca23fee41c46c1f1aa385b8311f91ff26486cf934561e507875fd 0 4
+        0xdcf9192eadb6c1a8898893a6ec5e7790cb4b5a0d8ecc3f80b7eb1d13d8124d02 0 9  # Farm.rounds[500].paid[0xa11ce…]
+        0xb51ed156769f7b7d75f8374129824e5dc81adfc6f09a3361dbdf6ffee4c0d582 0 9  # Farm.rounds[501].paid[0xc0ffee…]
+        0xe97ca8e96db55996c6d5a5c0aaf2e9892620e0ece84a5039c27379dd5078b1ad 0 1  # Farm.closed[500]
+        0xee1232e825764c3b2a90a1c3630639f7b828d17e501affb953ec1f68a94680f 0 4  # Farm.stakes[3][0xd1ce…]
+        0xc3d8d187d65ca23fee41c46c1f1aa385b8311f91ff26486cf934561e507875fd 0 4  # Farm.stakes[4][0xb0]
         """,
     )
     write_file("keys", "pool = 3\n")
@@ -88,13 +88,13 @@ test "a chain of keys is followed past a map of arrays that's never written" wit
         `,
     )
     changes = """
-      0x8dd4bac6eb7cd6a62c297a73a097874a294792d9e762cb4bbc3ab4e69027572f 0 1
-      0x916cf2cd4b217542ab8aded35503b0acdac4db33ac65bdc9a3f16e0b6d734946 0 1
-      0xe4490dffe5ebd338cfc92b521acb3e54eacb3599331116b73abcf8793de9744c 0 1
-      0x5281ace8c9738b5b34645f1b23af7664e1c7f80e8304fd68adb8885bfda3c844 0 9
-      0xcdb81f1e5f7f77d24b30c029c89e4bd378a33aa6665303f3ba75695acc9dacb3 0 5
-      0x79488d8ec9c76529f6b91a46272161ba32dcaa08a482bfd853b08d550880ef09 0 5
-      0x808d132850b0194bc81f35c217693819cf100287abae6caaa4aa1cf92bf5be0f 0 5
+      0x8dd4bac6eb7cd6a62c297a73a097874a294792d9e762cb4bbc3ab4e69027572f 0 1  # P.orders[0xa11ce…][500].memo[0]
+      0x916cf2cd4b217542ab8aded35503b0acdac4db33ac65bdc9a3f16e0b6d734946 0 1  # P.orders[0xa11ce…][501].memo[0]
+      0xe4490dffe5ebd338cfc92b521acb3e54eacb3599331116b73abcf8793de9744c 0 1  # P.orders[0xc0ffee…][99].memo[0]
+      0x5281ace8c9738b5b34645f1b23af7664e1c7f80e8304fd68adb8885bfda3c844 0 9  # P.loans[0xc0ffee…][500]
+      0xcdb81f1e5f7f77d24b30c029c89e4bd378a33aa6665303f3ba75695acc9dacb3 0 5  # P.allowed[0xb0b0…][0xc0ffee…]
+      0x79488d8ec9c76529f6b91a46272161ba32dcaa08a482bfd853b08d550880ef09 0 5  # P.allowed[0xa11ce…][0xb0b0…]
+      0x808d132850b0194bc81f35c217693819cf100287abae6caaa4aa1cf92bf5be0f 0 5  # P.balances[0xa11ce…]
       """
     expect run_command("keys layout -", input: changes) == CommandResult {
       exit_code: 1,
@@ -116,15 +116,15 @@ test "keys says how many keys fit each slot that's left" with scenarios {
     write_file(
       "writes",
       """
-        0xe5828c7e08658e0f16a657fdc0ae8ba351f178d083eeb076f60c30d2fabd8ec6 0 1
-        0x428bc41b7044dc6faf54a71c7bb3075b1543b53379bd48105c400261c610646f 0 2
-        0xe5828c7e08658e0f16a657fdc0ae8ba351f178d083eeb076f60c30d2fabd8ec7 0 3
-        0x9408c282968ee04c116e65a9ff60f398a5fdac64039abad6b521e8445696313 0 4
-        0x9408c282968ee04c116e65a9ff60f398a5fdac64039abad6b521e8445696412 0 5
-        0x345a5fcfbd19085e54ff86eaf2a2a0ec87e27cf3b0cff80ad86330ffb5a075e9 6 6
-        0x345a5fcfbd19085e54ff86eaf2a2a0ec87e27cf3b0cff80ad86330ffb5a074e9 0 7  # Just far enough from bob to pass for another address.
+        0xe5828c7e08658e0f16a657fdc0ae8ba351f178d083eeb076f60c30d2fabd8ec6 0 1  # Pool.stakes[0xa11ce…].amount
+        0x428bc41b7044dc6faf54a71c7bb3075b1543b53379bd48105c400261c610646f 0 2  # Pool.stakes[0xc0ffee…].debt
+        0xe5828c7e08658e0f16a657fdc0ae8ba351f178d083eeb076f60c30d2fabd8ec7 0 3  # Pool.stakes[0xa11ce…].debt
+        0x9408c282968ee04c116e65a9ff60f398a5fdac64039abad6b521e8445696313 0 4  # Pool.balances[0xd1ce…]
+        0x9408c282968ee04c116e65a9ff60f398a5fdac64039abad6b521e8445696412 0 5  # 255 above that, so too near for either to give a key
+        0x345a5fcfbd19085e54ff86eaf2a2a0ec87e27cf3b0cff80ad86330ffb5a075e9 6 6  # Pool.balances[bob]
+        0x345a5fcfbd19085e54ff86eaf2a2a0ec87e27cf3b0cff80ad86330ffb5a074e9 0 7  # 256 below that, so just far enough to pass for another address
         0x63 0 1
-        0x428bc41b7044dc6faf54a71c7bb3075b1543b53379bd48105c400261c610646f 2 8
+        0x428bc41b7044dc6faf54a71c7bb3075b1543b53379bd48105c400261c610646f 2 8  # Pool.stakes[0xc0ffee…].debt
         """,
     )
     write_file("keys", "bob = 0xb0\n")
@@ -161,14 +161,14 @@ test "keys only finds those that fit their types, in entries of up to 256 slots"
     write_file(
       "writes",
       """
-        0xbf9646768f4438bc11700921a0c12f7e9f85a42841685c18c361403881496237 0 1
-        0xc3da5d318b4ab7fc5fa9163679728cffe1f73a1a641777b0390564c9e3b5fecf 0 1
-        0x33403937971e93f0b230afec70cf747ef2b2f144ac19c98a55cf5ce8035a40ed 0 1
-        0x57440e8ce1fecae282b971a52e6060dc631750ce3ca3e9753c3b0d4416a3329a 0 1
-        0x7e9bec07720481e4d80f1f06add7776ec25aabbc0ee59dea0aac8f299dd6d5e 0 1
-        0x68fdf9292b5e56332842a74ef390cc4f5dc96933b7ae236e7fa8f953bc98b7b5 0 1
-        0xdccbefef72b455bb2ca97d83cb5bdc738d0a5437ed30446f4f7ab9b0003fca14 0 1
-        0x934ad40098699d1ae1c37b4e4ab239c24487ce41a798569dfc8012a7ef61f8d1 0 1
+        0xbf9646768f4438bc11700921a0c12f7e9f85a42841685c18c361403881496237 0 1  # M.wide[2^63 - 1]
+        0xc3da5d318b4ab7fc5fa9163679728cffe1f73a1a641777b0390564c9e3b5fecf 0 1  # M.wide[2^63]
+        0x33403937971e93f0b230afec70cf747ef2b2f144ac19c98a55cf5ce8035a40ed 0 1  # M.ticks[-887272]
+        0x57440e8ce1fecae282b971a52e6060dc631750ce3ca3e9753c3b0d4416a3329a 0 1  # where M.ticks[2^23] would be, if that were an i24
+        0x7e9bec07720481e4d80f1f06add7776ec25aabbc0ee59dea0aac8f299dd6d5e 0 1  # M.calls[0x095ea7b3]
+        0x68fdf9292b5e56332842a74ef390cc4f5dc96933b7ae236e7fa8f953bc98b7b5 0 1  # M.roles[0x9f2df0fe…], whose key is a hash
+        0xdccbefef72b455bb2ca97d83cb5bdc738d0a5437ed30446f4f7ab9b0003fca14 0 1  # M.fits[200][255]
+        0x934ad40098699d1ae1c37b4e4ab239c24487ce41a798569dfc8012a7ef61f8d1 0 1  # M.big[201][0]
         """,
     )
     expect run_command("keys layout writes") == CommandResult {
@@ -191,6 +191,7 @@ test "keys only finds those that fit their types, in entries of up to 256 slots"
 const twins =
   `module Old { balances: map<address, u256> } module New { credit: map<address, u128> }`
 
+// The slot is both Old.balances[0xa11ce…] and New.credit[0xa11ce…].
 pub const twins_write = "0x808d132850b0194bc81f35c217693819cf100287abae6caaa4aa1cf92bf5be0f 10 25\n"
 
 test "a key that fits through two maps is found, and named by the first" with scenarios {

@@ -27,12 +27,12 @@ test "each folded variable with changes gets one line, in declared order" with s
     options =
       "-k keys --fold Pool.balances --fold Pool.loans --fold Pool.supply --fold Pool.balances"
     changes = """
-      0x6b84f576dc6d34b6d60f90350f6fb817b288665bb4c0dcd9d88e23d429eb2ad8 100 60
-      0x140ce174939c286918649065d317a6d2c07a985821e14cb81ff0e70179523ea1 0 50
+      0x6b84f576dc6d34b6d60f90350f6fb817b288665bb4c0dcd9d88e23d429eb2ad8 100 60  # Pool.balances[ann]
+      0x140ce174939c286918649065d317a6d2c07a985821e14cb81ff0e70179523ea1 0 50  # Pool.balances[bob]
       1 100 110
       0 161 176
       100 0 5
-      0x140ce174939c286918649065d317a6d2c07a985821e14cb81ff0e70179523ea1 50 50
+      0x140ce174939c286918649065d317a6d2c07a985821e14cb81ff0e70179523ea1 50 50  # Pool.balances[bob]
       """
     expect explain_lender(options, changes) == CommandResult {
       stdout: """
@@ -74,9 +74,9 @@ test "a fold covers fields, items, entries and lengths" with scenarios {
   with_tool(() => {
     options = "-k keys --fold Pool.loans --fold Pool.holders"
     changes = """
-      0x4ac594fcbe05de51040e90234446fd8d03b4d7bf6b76f0eaf799e697015fa269 0 0x100000000000000000000000000000000000000a1
-      0x4ac594fcbe05de51040e90234446fd8d03b4d7bf6b76f0eaf799e697015fa26a 0 900
-      0x7d751ff61865f7de3d8b8c2316aeea1f2ae83c679ff9e54dbb00726cec883a4e 0 161
+      0x4ac594fcbe05de51040e90234446fd8d03b4d7bf6b76f0eaf799e697015fa269 0 0x100000000000000000000000000000000000000a1  # Pool.loans[7].borrower, and .is_open
+      0x4ac594fcbe05de51040e90234446fd8d03b4d7bf6b76f0eaf799e697015fa26a 0 900  # Pool.loans[7].amount
+      0x7d751ff61865f7de3d8b8c2316aeea1f2ae83c679ff9e54dbb00726cec883a4e 0 161  # Pool.holders[0]
       3 0 1
       """
     expect explain_lender(options, changes) == CommandResult {
@@ -95,10 +95,10 @@ test "folding keeps the warnings, and a change that's past the end" with scenari
     options = "-k keys --fold Pool.holders --fold Pool.balances"
     changes = """
       3 1 2
-      0x7d751ff61865f7de3d8b8c2316aeea1f2ae83c679ff9e54dbb00726cec883a4f 0 161
-      0x7d751ff61865f7de3d8b8c2316aeea1f2ae83c679ff9e54dbb00726cec883a50 0 176
-      0x6b84f576dc6d34b6d60f90350f6fb817b288665bb4c0dcd9d88e23d429eb2ad8 100 60
-      0x6b84f576dc6d34b6d60f90350f6fb817b288665bb4c0dcd9d88e23d429eb2ad8 70 20
+      0x7d751ff61865f7de3d8b8c2316aeea1f2ae83c679ff9e54dbb00726cec883a4f 0 161  # Pool.holders[1]
+      0x7d751ff61865f7de3d8b8c2316aeea1f2ae83c679ff9e54dbb00726cec883a50 0 176  # Pool.holders[2]
+      0x6b84f576dc6d34b6d60f90350f6fb817b288665bb4c0dcd9d88e23d429eb2ad8 100 60  # Pool.balances[ann]
+      0x6b84f576dc6d34b6d60f90350f6fb817b288665bb4c0dcd9d88e23d429eb2ad8 70 20  # Pool.balances[ann]
       """
     expect explain_lender(options, changes) == CommandResult {
       exit_code: 1,
@@ -121,8 +121,8 @@ test "entries are folded under keys that were found" with scenarios {
   with_tool(() => {
     options = "--find-keys --fold Pool.balances"
     changes = """
-      0x9cceab7623cea8a94a969b6e5e9453f2b45aa3372e3aa4345edadb53b8055d97 0 5
-      0x809a9e294e63b1aa4cbee2972c4deea6321900e022307f92fccfc8fbac3a40e5 0 900
+      0x9cceab7623cea8a94a969b6e5e9453f2b45aa3372e3aa4345edadb53b8055d97 0 5  # Pool.balances[0xc0ffee…]
+      0x809a9e294e63b1aa4cbee2972c4deea6321900e022307f92fccfc8fbac3a40e5 0 900  # Pool.loans[2^256 - 1].amount
       1 0 5
       """
     expect explain_lender(options, changes) == CommandResult {

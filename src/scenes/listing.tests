@@ -22,6 +22,7 @@ test "layout lists the variables, and exits with 1 if modules share a slot" with
 
 test "layout flags a module that lies on another's items" with scenarios {
   with_tool(() => {
+    // This is the slot of Token.holders[2].
     slot = "0xb862f3277f7d1cc3309868eedb59f135fe0f69bff26bd4af5cb003b563b90b78"
     write_file(
       "layout",
@@ -50,6 +51,7 @@ test "layout flags a module that lies on another's items" with scenarios {
 
 test "layout names a whole entry, by a key from any of its files" with scenarios {
   with_tool(() => {
+    // Pool.loans[ann] has the slots that end in 0 and 1.
     stem = "0x88a5ba20517c622b8303fd0fb33257318fe5d293dd17f351488b3436c9f6779"
     write_file(
       "layout",
@@ -79,6 +81,7 @@ test "layout names a whole entry, by a key from any of its files" with scenarios
 
 test "layout names the lowest item in a variable's slots, up to an array's last" with scenarios {
   with_tool(() => {
+    // The items of A.fees have the slots that end in 11cf6c66 to 31cf6c65.
     stem = "0xd13850a22d58ca6d91288ba6c2a3951174408059cc17c4ea594087e0"
     write_file(
       "layout",
@@ -118,6 +121,8 @@ test "layout lists entries after variables, and those of a variable's own module
         module Proxy { admin: address }
         `,
     )
+
+    // These keys put A.notes[first] and A.logs[second] at slot 0.
     write_file(
       "keys",
       """
@@ -148,6 +153,7 @@ test "layout lists entries after variables, and those of a variable's own module
 
 test "--reach lets layout look inside an item that's further in" with scenarios {
   with_tool(() => {
+    // This is the slot of Farm.rounds[100].paid[ann][6].
     slot = "0x14aecc0a3008f9ac5d166103174c04de241dda8629df6192e10c52b2c44ee6df"
     write_file(
       "layout",

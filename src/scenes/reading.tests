@@ -69,6 +69,8 @@ test "every line of each file is read and counted, however it ends" (ends: [Line
 test "a second file of keys doesn't hide a contest that the first one shows" with scenarios {
   with_tool(() => {
     write_file("layout", `module A { owner: u8, notes: map<bytes32, u8> }`)
+
+    // This key puts its entry of A.notes at slot 0, on A.owner.
     write_file("forged", "0x5df69b20b88d17959b112601a4d8945892956d8c18157eb2034fb6711440da7d")
     write_file("users", "ann = 0xa1")
     result = run_command("explain layout - -k forged -k users", input: "0 1 2")

@@ -38,9 +38,9 @@ test "an address of zero is shown in hex, though other zeros keep their key's na
     write_file("keys", "ann = 0xa1\nADMIN_ROLE = 0\nMINTER = 0x77\n")
     changes = """
       0 161 0
-      0xf1a46688a0832689651775656917657508c7417648c49fb78d5c5560fbcc16c 119 0
-      0x5ef78aecfa30460e0deae6cfbf1dd2a4a41edb676a9bcd6634f27eabba7669ff 0 119
-      0xe7e1463009544260be4ab74cb561e4cdb5747aa1094212e6141be0ff89380eeb 0 161
+      0xf1a46688a0832689651775656917657508c7417648c49fb78d5c5560fbcc16c 119 0  # P.admin_of[MINTER]
+      0x5ef78aecfa30460e0deae6cfbf1dd2a4a41edb676a9bcd6634f27eabba7669ff 0 119  # P.admin_of[ADMIN_ROLE]
+      0xe7e1463009544260be4ab74cb561e4cdb5747aa1094212e6141be0ff89380eeb 0 161  # P.delegate[ADMIN_ROLE]
       """
     expect run_command("explain layout - -k keys", input: changes) == CommandResult {
       stdout: """

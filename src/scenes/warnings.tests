@@ -6,20 +6,20 @@ test "a push or a pop may write its item before or after the length" with scenar
   with_tool(() => {
     write_file("layout", `module P { h: [u256] }`)
     changes = """
-      0xd13850a22d58ca6d91288ba6c2a3951174408059cc17c4ea594087e011cf6c66 0 7
+      0xd13850a22d58ca6d91288ba6c2a3951174408059cc17c4ea594087e011cf6c66 0 7  # P.h[0]
       0 0 1
       0 1 2
-      0xd13850a22d58ca6d91288ba6c2a3951174408059cc17c4ea594087e011cf6c67 0 8
-      0xd13850a22d58ca6d91288ba6c2a3951174408059cc17c4ea594087e011cf6c68 0 9
-      0xd13850a22d58ca6d91288ba6c2a3951174408059cc17c4ea594087e011cf6c69 0 9
+      0xd13850a22d58ca6d91288ba6c2a3951174408059cc17c4ea594087e011cf6c67 0 8  # P.h[1]
+      0xd13850a22d58ca6d91288ba6c2a3951174408059cc17c4ea594087e011cf6c68 0 9  # P.h[2]
+      0xd13850a22d58ca6d91288ba6c2a3951174408059cc17c4ea594087e011cf6c69 0 9  # P.h[3]
       0 2 4
-      0xd13850a22d58ca6d91288ba6c2a3951174408059cc17c4ea594087e011cf6c69 9 0
+      0xd13850a22d58ca6d91288ba6c2a3951174408059cc17c4ea594087e011cf6c69 9 0  # P.h[3]
       0 4 3
       0 3 2
-      0xd13850a22d58ca6d91288ba6c2a3951174408059cc17c4ea594087e011cf6c68 9 0
+      0xd13850a22d58ca6d91288ba6c2a3951174408059cc17c4ea594087e011cf6c68 9 0  # P.h[2]
       0 2 0
-      0xd13850a22d58ca6d91288ba6c2a3951174408059cc17c4ea594087e011cf6c66 7 0
-      0xd13850a22d58ca6d91288ba6c2a3951174408059cc17c4ea594087e011cf6c67 8 0
+      0xd13850a22d58ca6d91288ba6c2a3951174408059cc17c4ea594087e011cf6c66 7 0  # P.h[0]
+      0xd13850a22d58ca6d91288ba6c2a3951174408059cc17c4ea594087e011cf6c67 8 0  # P.h[1]
       """
     expect run_command("explain layout - --fold P.h", input: changes) == CommandResult {
       stdout: """
@@ -35,14 +35,14 @@ test "an item is judged by the two writes to the length around it" with scenario
   with_tool(() => {
     write_file("layout", `module P { h: [u256] }`)
     changes = """
-      0xd13850a22d58ca6d91288ba6c2a3951174408059cc17c4ea594087e011cf704e 0 1
+      0xd13850a22d58ca6d91288ba6c2a3951174408059cc17c4ea594087e011cf704e 0 1  # P.h[1000]
       0 1000 1
-      0xd13850a22d58ca6d91288ba6c2a3951174408059cc17c4ea594087e011cf6fea 5 0
+      0xd13850a22d58ca6d91288ba6c2a3951174408059cc17c4ea594087e011cf6fea 5 0  # P.h[900]
       0 1 1
-      0xd13850a22d58ca6d91288ba6c2a3951174408059cc17c4ea594087e011cf6fea 0 6
+      0xd13850a22d58ca6d91288ba6c2a3951174408059cc17c4ea594087e011cf6fea 0 6  # P.h[900]
       0 1 2
-      0xd13850a22d58ca6d91288ba6c2a3951174408059cc17c4ea594087e011cf6c67 0 7
-      0xd13850a22d58ca6d91288ba6c2a3951174408059cc17c4ea594087e011cf6c68 0 8
+      0xd13850a22d58ca6d91288ba6c2a3951174408059cc17c4ea594087e011cf6c67 0 7  # P.h[1]
+      0xd13850a22d58ca6d91288ba6c2a3951174408059cc17c4ea594087e011cf6c68 0 8  # P.h[2]
       """
     expect run_command("explain layout - --fold P.h", input: changes) == CommandResult {
       exit_code: 1,
@@ -70,7 +70,7 @@ test "a length that underflows is a warning, and doesn't silence an earlier item
     write_file("layout", `module P { h: [u256] }`)
     changes = """
       0 3 4
-      0xd13850a22d58ca6d91288ba6c2a3951174408059cc17c4ea594087e011cf6fea 0 1
+      0xd13850a22d58ca6d91288ba6c2a3951174408059cc17c4ea594087e011cf6fea 0 1  # P.h[900]
       0 4 0
       0 0 4294967295
       """
@@ -100,7 +100,7 @@ test "a length may have underflowed if it grows by 2^31 or more" with scenarios 
       1 2147483653 2147483654
       2 0 4294967295
       3 1 2
-      0x7d751ff61865f7de3d8b8c2316aeea1f2ae83c679ff9e54dbb00726cec883a50 0 4294967294
+      0x7d751ff61865f7de3d8b8c2316aeea1f2ae83c679ff9e54dbb00726cec883a50 0 4294967294  # P.rows[2].length
       """
     expect run_command("explain layout - --fold P.a --fold P.b --fold P.rows", input: changes)
       == CommandResult {
