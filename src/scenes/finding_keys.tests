@@ -110,6 +110,38 @@ test "a chain of keys is followed past a map of arrays that's never written" wit
   })
 }
 
+test "at reach 0, a chain is followed through an item that was written" with scenarios {
+  with_tool(() => {
+    write_file(
+      "layout",
+      `
+        struct Round { total: u256, paid: map<address, map<address, u8>> }
+        module Farm { seen: map<address, bool>, rounds: [Round] }
+        `,
+    )
+    write_file(
+      "writes",
+      """
+        0x2db877a5117b8efeb83833af011540310d5db1679178f58f29e0596659717b77 0x0 0x1  # Farm.rounds[900].paid[0xb0b0…][0xc0ffee…]
+        0xc14497db23a2f604e555dd43692b6b65ef763bddb28f9e91e898b96434f55b5c 0x0 0x1  # Farm.rounds[700].paid[0xa11ce…][0xb0b0…]
+        0xe8de43a0e314d23316485b8e41adda003c7c454a7ed0614fd58b0cc3adf77f07 0x0 0x1  # Farm.rounds[900].paid[0xa11ce…][0xb0b0…]
+        0xb862f3277f7d1cc3309868eedb59f135fe0f69bff26bd4af5cb003b563b9127e 0x0 0x2  # Farm.rounds[900].total
+        0x808d132850b0194bc81f35c217693819cf100287abae6caaa4aa1cf92bf5be0f 0x0 0x1  # Farm.seen[0xa11ce…]
+        """,
+    )
+    expect run_command("keys layout writes --reach 0") == CommandResult {
+      exit_code: 1,
+      stdout: """
+        0xa11ce000000000000000000000000000000000a1  # line 5: Farm.seen[0xa11ce000000000000000000000000000000000a1]
+        0xb0b00000000000000000000000000000000000b0  # line 3: Farm.rounds[900].paid[0xa11ce000000000000000000000000000000000a1][0xb0b00000000000000000000000000000000000b0]
+        0xc0ffee00000000000000000000000000000000c1  # line 1: Farm.rounds[900].paid[0xb0b00000000000000000000000000000000000b0][0xc0ffee00000000000000000000000000000000c1]
+        # ?? line 2: no key fits
+
+        """,
+    }
+  })
+}
+
 test "keys says how many keys fit each slot that's left" with scenarios {
   with_tool(() => {
     write_file("layout", pool)

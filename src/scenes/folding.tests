@@ -138,3 +138,36 @@ test "entries are folded under keys that were found" with scenarios {
     }
   })
 }
+
+test "a folded map's entry is still shown if it lands on a folded owner" with scenarios {
+  with_tool(() => {
+    write_file("layout", `module Vault { owner: address, notes: map<bytes32, u256> }`)
+
+    // This key puts its entry of Vault.notes at slot 0.
+    forged = "0x5df69b20b88d17959b112601a4d8945892956d8c18157eb2034fb6711440da7d"
+    write_file("keys", "ann = 0xa1\nbob = 0xb0\nforged = {forged}\n")
+    write_file(
+      "writes",
+      """
+        0x42f601e7055af973557dd785a1e15005f4f2cb3cc1cbccb0fc2b9bd83faa219e 0x0 0x5  # Vault.notes[ann]
+        0 0xa1 0xb0
+        0x42f601e7055af973557dd785a1e15005f4f2cb3cc1cbccb0fc2b9bd83faa219e 0x6 0x7  # Vault.notes[ann]
+        """,
+    )
+    expect run_command("explain layout writes -k keys --fold Vault.notes --fold Vault.owner")
+      == CommandResult {
+        exit_code: 1,
+        stdout: """
+          line 2: slot 0
+            !! contested: variables of Vault collide here
+            Vault.owner: ann -> bob  (address, bytes 0-19)
+            Vault.notes[forged]: 161 -> 176  (u256, bytes 0-31)
+          line 3: slot 0x42f601e7055af973557dd785a1e15005f4f2cb3cc1cbccb0fc2b9bd83faa219e
+            !! the old value isn't what line 1 left in this slot
+          folded Vault.notes: 2 changes
+          3 writes, 4 named changes, 0 unexplained bytes, 1 contested slot, 1 warning
+
+          """,
+      }
+  })
+}

@@ -16,6 +16,23 @@ test "a comment ends at a CR, and doesn't hide the writes below it" with scenari
   })
 }
 
+test "a file may mix its line endings, and its last line needs none" with scenarios {
+  with_tool(() => {
+    write_file("layout", "# a token\rmodule P \{ supply: u256 }\r")
+    changes = "# tx 1\r0 0 1000\r\n\r\n0 1000 10"
+    expect run_command("explain layout -", input: changes) == CommandResult {
+      stdout: """
+        line 2: slot 0
+          P.supply: 0 -> 1000  (u256, bytes 0-31)
+        line 4: slot 0
+          P.supply: 1000 -> 10  (u256, bytes 0-31)
+        2 writes, 2 named changes, 0 unexplained bytes, 0 contested slots, 0 warnings
+
+        """,
+    }
+  })
+}
+
 table LineBreak | written: Str {
   lf            | "\n"
   cr_lf         | "\r\n"

@@ -12,6 +12,14 @@ test "a missing or malformed layout is refused" with scenarios {
   })
 }
 
+test "a struct that's declared below its use is refused" with scenarios {
+  with_tool(() => {
+    write_file("late", "module Pool \{\n  loans: map<u256, Loan>\n}\nstruct Loan \{ amount: u256 }")
+    expect run_command("explain late -", input: "0 0 1\n")
+      == refusal("late:2:20: expected a type, or a struct declared above")
+  })
+}
+
 test "a byte that isn't UTF-8 is refused with its place, unless it's in a comment" with scenarios {
   with_tool(() => {
     write_file("bad", concat(["module A \{\n  caf", [0xe9], ": u8\n}"]))
