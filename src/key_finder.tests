@@ -1,10 +1,6 @@
-fn slot_of(name: Str, declared: Layout) -> Word {
-  routes.parse(name, declared, Keys.new()).place.slot
-}
-
 fn writes_to(names: [Str], declared: Layout) -> List<Write> {
   List.filled_by(names.size, at => {
-    slot = slot_of(names[at], declared)
+    slot = routes.slot_of(names[at], declared)
     Write { line_number: at + 1, slot, before: Word.of(0), after: Word.of(0) }
   })
 }
@@ -12,9 +8,8 @@ fn writes_to(names: [Str], declared: Layout) -> List<Write> {
 test "each round is told of the keys so far, including the last one" {
   declared = layout.parse(`module A { next: map<u8, map<u8, u8>> }`)
   all = writes_to(["A.next[2][3]", "A.next[1][2]", "A.next[1][4]"], declared)
-  var listed = Keys.new(), rounds = List<List<Int>>()
-  listed.add_line("1")
-  findings = find(declared, listed, all, 0, known => {
+  var rounds = List<List<Int>>()
+  findings = find(declared, keys.keys_of("1"), all, 0, known => {
     rounds.push(known.all.filter_map(key => key.to_int()))
   })
 
@@ -24,9 +19,8 @@ test "each round is told of the keys so far, including the last one" {
 
 // What `keys` prints, with one listed key. It's `forged`, and puts its entry in `map` at `target`.
 fn printed(declared: Layout, names: [Str], map: Str, target: Word) -> List<Text> {
-  var line = "forged = ", listed = Keys.new()
-  mix.key_for(slot_of(map, declared), target).add_decimal(edit line)
-  listed.add_line(line)
+  forged = mix.key_for(routes.slot_of(map, declared), target)
+  listed = keys.keys_of("forged = {word.decimal_of(forged)}")
   findings = find(declared, listed, writes_to(names, declared), 0, _ => {})
   findings.keys_file(declared).lines().map(each => copy each)
 }
@@ -35,7 +29,7 @@ test "no key is taken from a slot that the same round finds a claim on" {
   declared = layout.parse(`
     module A { ids: map<u8, u8>, next: map<u8, map<u8, u8>>, notes: map<u8, map<bytes32, u8>> }
     `)
-  target = slot_of("A.next[1][2]", declared)
+  target = routes.slot_of("A.next[1][2]", declared)
   expect printed(declared, ["A.ids[1]", "A.next[1][2]"], "A.notes[1]", target)
     == ["1  # line 1: A.ids[1]"]
   expect printed(declared, ["A.ids[1]", "A.next[1][2]"], "A.notes[9]", target)

@@ -1,5 +1,6 @@
 import ./mix
 import ./packing
+import ./word { decimal_of }
 
 type Start = Int where 0 <= it < 12
 type Span = Int where 1 <= it <= 3
@@ -12,9 +13,7 @@ fn Sketch.slots_of(self, variable: Int) -> List<Int> {
 }
 
 fn Sketch.declaration(self, name: Str) -> Text {
-  var text = "module {name} at "
-  Word.of(6).negated().plus(@start).add_decimal(edit text)
-  text.add(" \{")
+  var text = "module {name} at {decimal_of(Word.of(6).negated().plus(@start))} \{"
   for variable, span in @spans { text.add(" v{variable}: [u256; {span}]") }
   text + " }\n"
 }
@@ -51,17 +50,10 @@ test "each variable is listed with just those that share a slot with it" (sketch
   expect listing.has_shared_slots == expected.any(line => line.contains("!!"))
 }
 
-fn decimal_of(slot: Word) -> Text {
-  var text = ""
-  slot.add_decimal(edit text)
-  text
-}
-
 // What's named under the variable of a module B, which has `slots` slots from `base` on.
 fn names_under(base: Word, slots: Int, others: Str, key_lines: [Text] = []) -> List<Text> {
   declared = layout.parse("{others} module B at {decimal_of(base)} \{ x: [u256; {slots}] }")
-  var known = Keys.new()
-  for line in key_lines { known.add_line(line) }
+  known = keys.keys_of(key_lines.join("\n"))
   lines = list(declared, known, 3).text.cut_text("module B\n").1 else panic("B is listed")
   lines.lines()[1..].map(line => copy line.trim_prefix("    !! shares a slot with "))
 }

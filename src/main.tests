@@ -3,7 +3,6 @@
 // Most derived slots in those tests are written out, with a comment that names them. Keep them as
 // numbers: a slot that the program works out for a test wouldn't check the mixing.
 import server/scenarios { CommandResult, run_command }
-import ./word { Word }
 
 pub const token = `module Token { owner: address, paused: bool, balances: map<address, u256> }`
 
@@ -15,12 +14,7 @@ pub fn refusal(message: Str) -> CommandResult {
   CommandResult { exit_code: 2, stderr: "slotlens: {message}\n" }
 }
 
-pub fn slot_of(layout_file: Str, name: Str) -> Text {
+// The slot that the locate command prints for a name.
+pub fn located_slot(layout_file: Str, name: Str) -> Text {
   run_command("locate {layout_file} {name}").stdout.words().list()[4].trim_suffix(",")
-}
-
-pub fn decimal_of(slot: Word) -> Text {
-  var text = ""
-  slot.add_decimal(edit text)
-  text
 }

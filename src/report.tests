@@ -10,10 +10,10 @@ fn report_for(
   folded: [Text] = [],
 ) -> List<Text> {
   declared = layout.parse(layout_text)
-  var known = Keys.new(), all = List<Write>(), out = List<u8>()
-  for line in key_lines.lines() { known.add_line(line) }
+  known = keys.keys_of(key_lines)
+  var all = List<Write>(), out = List<u8>()
   for at, (name, before, after) in changes {
-    slot = word.parse(name) else routes.parse(name, declared, known).place.slot
+    slot = word.parse(name) else routes.slot_of(name, declared)
     all.push(Write { line_number: at + 1, slot, before: Word.of(before), after: Word.of(after) })
   }
 
@@ -66,9 +66,7 @@ test "a contested slot shows every claim, and counts once" {
 
 // Names the key whose entry is at slot 0, in a map at slot 1.
 fn forged_key() -> Text {
-  var line = "forged = "
-  mix.key_for(Word.of(1), Word.of(0)).add_hex(32, edit line)
-  line
+  "forged = {word.hex_of(mix.key_for(Word.of(1), Word.of(0)))}"
 }
 
 test "a forged key that lands on a variable of its own module is a contest" {

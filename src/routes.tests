@@ -1,3 +1,5 @@
+pub fn slot_of(name: Str, declared: Layout) -> Word { parse(name, declared, Keys.new()).place.slot }
+
 const sample = `
   struct Order { price: u256, amount: u64, is_open: bool }
   module Market at 10 {
@@ -8,9 +10,7 @@ const sample = `
   `
 
 fn ann() -> Keys {
-  var known = Keys.new()
-  known.add_line("ann = 0xa1") catch _ { panic("the key is valid") }
-  known
+  keys.keys_of("ann = 0xa1") catch _ { panic("the key is valid") }
 }
 
 fn spot(path: Str) -> (Word, Int) {

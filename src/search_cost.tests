@@ -1,17 +1,15 @@
-fn keys_of(lines: [Text]) -> Keys {
-  var known = Keys.new()
-  for line in lines { known.add_line(line) }
-  known
-}
+import ./keys { keys_of }
 
-fn addresses(count: Int) -> List<Text> { List.filled_by(count, n => "0x{(n + 1).hex(8)}00000000") }
+fn addresses(count: Int) -> Text {
+  List.filled_by(count, n => "0x{(n + 1).hex(8)}00000000\n").join("")
+}
 
 fn slow_variables(declared: Layout, known: Keys, reach: Reach) -> List<Text> {
   var counter = Counter(known, reach)
   counter.slow_variables(declared)
 }
 
-fn is_slow(type_text: Str, key_lines: [Text] = [], reach: Reach = search.default_reach) -> Bool {
+fn is_slow(type_text: Str, key_lines: Str = "", reach: Reach = search.default_reach) -> Bool {
   declared = layout.parse("module A \{ x: {type_text} }")
   slow_variables(declared, keys_of(key_lines), reach).size > 0
 }
@@ -25,13 +23,13 @@ test "a search is long if it makes over a billion visits" {
 }
 
 test "an index that's a known key counts only if it's out of reach" {
-  expect not is_slow("[[u8]]", ["999999999", "4294967296", "-1"], 1_000_000_000)
-  expect is_slow("[[u8]]", [each("1000000000", "4294967295")], 1_000_000_000)
+  expect not is_slow("[[u8]]", "999999999\n4294967296\n-1", 1_000_000_000)
+  expect is_slow("[[u8]]", each("1000000000", "4294967295"), 1_000_000_000)
 }
 
 test "a map that no key fits costs nothing, whatever it holds" {
-  expect not is_slow("map<u8, [[[[[[u8]]]]]]>", ["256"])
-  expect is_slow("map<u8, [[[[[[u8]]]]]]>", ["255"])
+  expect not is_slow("map<u8, [[[[[[u8]]]]]]>", "256")
+  expect is_slow("map<u8, [[[[[[u8]]]]]]>", "255")
 }
 
 test "each variable is counted by itself, and they're named in their order" {
@@ -40,7 +38,7 @@ test "each variable is counted by itself, and they're named in their order" {
     module Farm { rounds: map<u256, [Round]>, few: [Round], deep: [[[[[[u8]]]]]] }
     module Round { a: [[[[[u8]]]]; 900], b: [[[[[u8]]]]; 900], again: map<u256, [Round]> }
     `)
-  known = keys_of(addresses(10_000) + List.filled_by(100, n => "{n + 1}"))
+  known = keys_of(addresses(10_000) + List.filled_by(100, n => "{n + 1}").join("\n"))
   expect slow_variables(declared, known, 100) == ["Farm.rounds", "Farm.deep", "Round.again"]
   expect slow_variables(declared, known, 0) == ["Farm.rounds", "Farm.deep", "Round.again"]
   expect slow_variables(declared, Keys.new(), 100) == ["Farm.deep"]
@@ -66,7 +64,7 @@ test "keys are counted for just the types that they fit" {
     lines.extend([power, one_less, "-{power}", "-{one_less}"])
   }
 
-  known = keys_of(lines)
+  known = keys_of(lines.join("\n"))
   var counter = Counter(known, 0)
   for kind in [shapes.Kind.unsigned, :signed] {
     for width in 1..=32 {
@@ -103,7 +101,7 @@ fn walk(shape: Shape, known: Keys, reach: Int) -> Int {
       if is_searched and items.shape.has_derived_slots { inner.push(items.shape) }
     }
     :mapping(key_type, value) => {
-      tried = if key_type.kind is :boolean { keys_of(["0", "1"]) } else { known }
+      tried = if key_type.kind is :boolean { keys_of("0\n1") } else { known }
       for key in tried.all {
         if key_type.holds(key) { inner.push(value) }
       }
@@ -136,7 +134,7 @@ test "the count is what a walk would visit, as keys are found too" (
   }
 
   shape = layout.parse("{structs} module A \{ x: {type_text} }").modules[0].variables()[0].shape
-  var known = keys_of(listed.map(key => copy key.text))
+  var known = keys_of(listed.map(key => key.text).join("\n"))
   var counter = Counter(known, reach)
   expect counter.visits_in(shape) == walk(shape, known, reach)
 

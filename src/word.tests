@@ -19,24 +19,24 @@ fn word_of(limbs: [Limb; 4]) -> Word {
 
 fn Word.nat(self) -> Nat { Nat.from_limbs(@limbs) }
 
-fn Word.decimal(self) -> Text {
+pub fn decimal_of(word: Word) -> Text {
   var out = ""
-  @add_decimal(edit out)
+  word.add_decimal(edit out)
   out
 }
 
-fn Word.hex(self, width: Width) -> Text {
+pub fn hex_of(word: Word) -> Text {
   var out = ""
-  @add_hex(width, edit out)
+  word.add_hex(32, edit out)
   out
 }
 
 test "numbers are written as big numbers are, and read back" (limbs: [Limb; 4]) {
   word = word_of(limbs)
-  expect word.decimal() == word.nat().decimal()
-  expect word.hex(32) == "0x" + word.nat().to_radix(16).pad_start(64, '0')
-  expect parse(word.decimal()) == word
-  expect parse(word.hex(32)) == word
+  expect decimal_of(word) == word.nat().decimal()
+  expect hex_of(word) == "0x" + word.nat().to_radix(16).pad_start(64, '0')
+  expect parse(decimal_of(word)) == word
+  expect parse(hex_of(word)) == word
   expect parse("0x" + word.nat().to_radix(16).upper_ascii()) == word
 }
 

@@ -1,7 +1,7 @@
 // The layout command.
 import server/scenarios { CommandResult, run_command, write_file }
-import ../main { decimal_of, slot_of, token, with_tool }
-import ../word { Word }
+import ../main { located_slot, token, with_tool }
+import ../word { Word, decimal_of }
 
 test "layout lists the variables, and exits with 1 if modules share a slot" with scenarios {
   with_tool(() => {
@@ -203,7 +203,7 @@ test "layout marks a variable just when explain would contest one of its slots" 
 ) with scenarios {
   with_tool(() => {
     write_file("layout", busy)
-    landmark = word.parse(slot_of("layout", each(Landmark.all).path)) else panic("it's a slot")
+    landmark = word.parse(located_slot("layout", each(Landmark.all).path)) else panic("it's a slot")
     base = landmark.minus(Word.of(8)).plus(offset)
     var declared = "{busy} module B at {decimal_of(base)} \{"
     for variable, span in spans { declared.add(" v{variable}: [u256; {span}]") }

@@ -1,6 +1,6 @@
 // How the files are split into lines, and how several files of keys add up.
 import server/scenarios { CommandResult, read_file, run_command, write_file }
-import ../main { refusal, slot_of, with_tool }
+import ../main { located_slot, refusal, with_tool }
 
 test "a comment ends at a CR, and doesn't hide the writes below it" with scenarios {
   with_tool(() => {
@@ -113,7 +113,7 @@ test "keys count the same, however they're spread over files" (homes: [KeyFile; 
 
     for n in 0..homes.size {
       names.add(" Token.balances[{n}]")
-      changes.add("{slot_of("token", "Token.balances[{n}]")} 0 1\n")
+      changes.add("{located_slot("token", "Token.balances[{n}]")} 0 1\n")
     }
 
     for command in ["explain token -{options}", "locate token{names}{options}"] {

@@ -1,6 +1,6 @@
 // What explain finds, and how it shows values.
 import server/scenarios { CommandResult, run_command, write_file }
-import ../main { slot_of, with_tool }
+import ../main { located_slot, with_tool }
 
 test "by default, the first 100 items and the 100 below each length are searched" with scenarios {
   with_tool(() => {
@@ -12,7 +12,8 @@ test "by default, the first 100 items and the 100 below each length are searched
     ] {
       for index in searched.list() + skipped.list() {
         name = "A.r[{index}][true]"
-        result = run_command("explain rounds -", input: "{lengths}\n{slot_of("rounds", name)} 0 1")
+        result =
+          run_command("explain rounds -", input: "{lengths}\n{located_slot("rounds", name)} 0 1")
         expect result.stdout.contains("  {name}: 0 -> 1") == searched.has(index)
         expect result.exit_code == if searched.has(index) { 0 } else { 1 }
       }
@@ -23,7 +24,7 @@ test "by default, the first 100 items and the 100 below each length are searched
 test "--reach finds an array inside an item that's further in" with scenarios {
   with_tool(() => {
     write_file("grid", `module A { grid: [[u256]] }`)
-    write_file("writes", "{slot_of("grid", "A.grid[100][0]")} 0 1")
+    write_file("writes", "{located_slot("grid", "A.grid[100][0]")} 0 1")
     expect run_command("explain grid writes").stdout.contains("?? unexplained byte 0")
     expect run_command("explain grid writes --reach 101").stdout.contains("A.grid[100][0]: 0 -> 1")
   })
