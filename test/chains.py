@@ -2,7 +2,8 @@
 """Times a chain of keys beside a map of arrays, and a long one among a million writes."""
 import random
 
-from timed_chain import TOKEN, addresses, chain, check, save, slots_of, writes_to
+from program import save, slots_of
+from timed_chain import TOKEN, addresses, chain, check, writes_to
 
 
 def check_unwritten_orders():

@@ -2,7 +2,8 @@
 """Times a chain of keys among each kind of write that has nothing to do with it."""
 import random
 
-from timed_chain import TOKEN, addresses, chain, check, save, slots_of, writes_to
+from program import save, slots_of
+from timed_chain import TOKEN, addresses, chain, check, writes_to
 
 
 def check_unrelated_writes(kind, count=300_000):
@@ -33,7 +34,9 @@ def check_unrelated_writes(kind, count=300_000):
     elif kind == "strays":
         writes += writes_to(random.getrandbits(256) for _ in range(count))
     random.shuffle(writes)
-    check(writes, keys, times=5)
+
+    # A stray write is marked, and so is a length that was shuffled out of its order.
+    check(writes, keys, times=5, exit_codes=(0, 1))
 
 
 random.seed(1)

@@ -2,7 +2,8 @@
 """Times a chain of keys beside variables of random types, which are never written."""
 import random
 
-from timed_chain import TOKEN, addresses, chain, check, save, slots_of, writes_to
+from program import save, slots_of
+from timed_chain import TOKEN, addresses, chain, check, writes_to
 
 
 def random_variable(links, numbers, are_indexes):

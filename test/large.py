@@ -1,28 +1,23 @@
 #!/usr/bin/env python3
 """Explains a million writes with 10,000 known keys, which lead to 100 million nested entries."""
-import os
 import random
-import re
-import subprocess
 
-PROGRAM = os.environ["PROGRAM"]
+from program import run, save, slots_of
+
 KEYS, PUSHES = 10_000, 495_000
 
 random.seed(1)
-with open("layout", "w") as file:
-    file.write("module T { holders: [u256], allowed: map<address, map<address, u256>> }")
-with open("keys", "w") as file:
-    file.writelines(f"k{n} = {random.getrandbits(160):#x}\n" for n in range(KEYS))
+save("layout", ["module T { holders: [u256], allowed: map<address, map<address, u256>> }"])
+save("keys", (f"k{n} = {random.getrandbits(160):#x}" for n in range(KEYS)))
 
 names = [f"T.allowed[k{n}][k{random.randrange(KEYS)}]" for n in range(KEYS)]
-located = subprocess.check_output([PROGRAM, "locate", "layout", "-k", "keys", "T.holders[0]", *names])
-first_item, *entries = [int(slot, 16) for slot in re.findall(rb"slot (0x\w+)", located)]
+first_item, *entries = slots_of(["T.holders[0]", *names], "-k", "keys")
+writes = [f"{slot:#x} 0 5" for slot in entries]
+for n in range(PUSHES):
+    writes += [f"{first_item + n:#x} 0 7", f"0 {n} {n + 1}"]
+save("writes", writes)
 
-with open("writes", "w") as file:
-    file.writelines(f"{slot:#x} 0 5\n" for slot in entries)
-    file.writelines(f"{first_item + n:#x} 0 7\n0 {n} {n + 1}\n" for n in range(PUSHES))
-
-report = subprocess.check_output([PROGRAM, "explain", "layout", "writes", "-k", "keys"], text=True)
+report = run("explain", "layout", "writes", "-k", "keys").output
 *paragraphs, summary = report.splitlines()
 expected = [f"  {name}: 0 -> 5  (u256, bytes 0-31)" for name in names]
 for n in range(PUSHES):
@@ -33,6 +28,5 @@ assert paragraphs[1::2] == expected
 assert summary == ("1,000,000 writes, 1,000,000 named changes, 0 unexplained bytes, "
                    "0 contested slots, 0 warnings"), summary
 
-command = [PROGRAM, "explain", "layout", "writes", "-k", "keys", "--fold", "T.holders"]
-folded = subprocess.check_output(command, text=True).splitlines()
+folded = run("explain", "layout", "writes", "-k", "keys", "--fold", "T.holders").output.splitlines()
 assert folded == [*paragraphs[:2 * KEYS], "folded T.holders: 990,000 changes", summary]

@@ -3,22 +3,12 @@
 import contextlib
 import os
 import random
-import re
 import subprocess
 import threading
 
-PROGRAM = os.environ["PROGRAM"]
+from program import PROGRAM, save, slots_of
+
 LINE = "slotlens: searching {} may take long: list fewer keys or lower --reach\n"
-
-
-def save(name, text):
-    with open(name, "w") as file:
-        file.write(text)
-
-
-def slot_of(layout, name):
-    located = subprocess.check_output([PROGRAM, "locate", layout, name], text=True)
-    return re.search(r"slot (\w+)", located)[1]
 
 
 @contextlib.contextmanager
@@ -37,14 +27,13 @@ def started(*arguments, seconds, stderr=subprocess.PIPE):
 
 # The first variable would take minutes, so the others' lines can't have waited for its search.
 random.seed(1)
-save("keys", "".join(f"{key}\n" for key in [*(random.getrandbits(160) for _ in range(10_000)),
-                                            *range(1, 101)]))
-save("farm", """
+save("keys", map(str, [*(random.getrandbits(160) for _ in range(10_000)), *range(1, 101)]))
+save("farm", ["""
     struct Round { total: u256, paid: map<address, u256> }
     module Farm { rounds: map<u256, [Round]>, allowed: map<address, map<address, u256>> }
     module Grid at 9 { size: u8, cells: [[[[[[u8]]]]]] }
-""")
-save("writes", "0 0 1")
+"""])
+save("writes", ["0 0 1"])
 for command in [["explain", "farm", "writes"], ["layout", "farm"], ["keys", "farm", "writes"],
                 ["explain", "farm", "writes", "--find-keys"]]:
     with started(*command, "-k", "keys", seconds=10) as process:
@@ -53,10 +42,10 @@ for command in [["explain", "farm", "writes"], ["layout", "farm"], ["keys", "far
 
 # This is just over a billion visits, and B lies on the very last of them.
 LAST = "A.x[333333333][true]"
-save("long", "module A { x: [map<bool, u8>; 333333334] }")
-slot = slot_of("long", LAST)
-save("both", f"module A {{ x: [map<bool, u8>; 333333334] }} module B at {slot} {{ y: u8 }}")
-save("writes", f"{slot} 0 1")
+save("long", ["module A { x: [map<bool, u8>; 333333334] }"])
+slot = "0x{:064x}".format(*slots_of([LAST], layout="long"))
+save("both", [f"module A {{ x: [map<bool, u8>; 333333334] }} module B at {slot} {{ y: u8 }}"])
+save("writes", [f"{slot} 0 1"])
 report = (f"line 1: slot {slot}\n  {LAST}: 0 -> 1  (u8, byte 0)\n"
           "1 write, 1 named change, 0 unexplained bytes, 0 contested slots, 0 warnings\n")
 listing = ("module A\n  x: [map<bool, u8>; 333333334] at slots 0-333333333\n"
@@ -73,8 +62,9 @@ with (started("explain", "long", "writes", seconds=300) as explain,
     assert (unheard.communicate()[0], unheard.returncode) == (report, 0), unheard.returncode
 
 # A.x is long in both rounds, and announced once. A.deep is only long with the key that's found.
-save("late", "module A { x: [map<bool, u8>; 333333334], deep: map<u8, [[[[[[u8]]]]]]> }")
-save("writes", f"{slot_of('late', 'A.deep[7]')} 0 1")
+save("late", ["module A { x: [map<bool, u8>; 333333334], deep: map<u8, [[[[[[u8]]]]]]> }"])
+[deep] = slots_of(["A.deep[7]"], layout="late")
+save("writes", [f"{deep} 0 1"])
 with (started("keys", "late", "writes", seconds=300) as keys,
       started("explain", "late", "writes", "--find-keys", seconds=300) as explain):
     for process in [keys, explain]:

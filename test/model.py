@@ -8,11 +8,12 @@ that list. A type is ("scalar", name, width), ("struct", name, fields), ("fixed"
 import collections
 import difflib
 import itertools
-import os
 import random
 import re
 import subprocess
 import sys
+
+from program import PROGRAM, save
 
 WORD = 2**256
 MAX_ITEMS = 2**32
@@ -383,7 +384,7 @@ def check_names(lines):
     if not places:
         return
 
-    command = [os.environ["PROGRAM"], "locate", "layout", "-k", "keys", *places]
+    command = [PROGRAM, "locate", "layout", "-k", "keys", *places]
     located = subprocess.run(command, capture_output=True, text=True)
     answers = located.stdout.splitlines()
     assert (located.returncode, len(answers)) == (0, len(places)), located.stderr
@@ -406,18 +407,13 @@ def random_keys(forged):
             for n, key in enumerate(random.sample(KEYS, 4) + forged)}
 
 
-def save(name, lines):
-    with open(name, "w") as file:
-        file.write("\n".join(lines))
-
-
 def save_keys(known):
     save("keys", [*map(hex, known), *(f"{name} = {key}" if name else str(key)
                                       for key, name in known.items())])
 
 
 def run(reach, *arguments, last_keys=()):
-    command = [os.environ["PROGRAM"], *arguments, "-k", "keys", *last_keys, "--reach", str(reach)]
+    command = [PROGRAM, *arguments, "-k", "keys", *last_keys, "--reach", str(reach)]
     return subprocess.run(command, capture_output=True, text=True)
 
 
