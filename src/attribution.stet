@@ -74,10 +74,10 @@ fn Claim.competes_with(self, other: Claim) -> Bool {
     or (@offset < other.reserved_end() and other.offset < @reserved_end())
 }
 
-// `index` is a position in the list of claims.
-pub data Finding { index: Int, is_changed: Bool }
+// A claim that the report has to account for. `index` is its position in the list of claims.
+pub data Mention { index: Int, is_changed: Bool }
 pub data ByteRun { offset: ByteIndex, width: Width } where offset + width <= word_bytes
-pub data Explanation { is_contested: Bool, findings: List<Finding>, unexplained: List<ByteRun> }
+pub data Explanation { is_contested: Bool, mentions: List<Mention>, unexplained: List<ByteRun> }
 
 spec fn Claim.stores(self, at: Int) -> Bool {
   match @role {
@@ -110,7 +110,7 @@ pub fn explain(write: Write, claims: [Claim]) -> Explanation {
   claim every at in 0..32 {
     if write.changes(at) {
       (any run in result.unexplained { run.has(at) })
-        or any found in result.findings { found.is_changed and claims[found.index].stores(at) }
+        or any each in result.mentions { each.is_changed and claims[each.index].stores(at) }
     }
   }
 
@@ -123,15 +123,15 @@ pub fn explain(write: Write, claims: [Claim]) -> Explanation {
 
   // A variable is reported as changed just when one of its own bytes changed. An unchanged one is
   // left out unless the slot is contested, and then every claim is shown.
-  claim every found in result.findings {
-    0 <= found.index < claims.size
-      and found.is_changed == is_touched(claims[found.index], write)
-      and (found.is_changed or result.is_contested)
+  claim every each in result.mentions {
+    0 <= each.index < claims.size
+      and each.is_changed == is_touched(claims[each.index], write)
+      and (each.is_changed or result.is_contested)
   }
 
   claim every index in 0..claims.size {
     if result.is_contested or is_touched(claims[index], write) {
-      any found in result.findings { found.index == index }
+      any each in result.mentions { each.index == index }
     }
   }
 
@@ -156,13 +156,13 @@ pub fn explain(write: Write, claims: [Claim]) -> Explanation {
   }
 
   is_contested = has_rivals(claims)
-  var findings = List<Finding>()
+  var mentions = List<Mention>()
   for index, owner in claims {
     is_changed = owner.is_changed_by(write)
-    if is_changed or is_contested { findings.push(Finding { index, is_changed }) }
+    if is_changed or is_contested { mentions.push(Mention { index, is_changed }) }
   }
 
-  Explanation { is_contested, findings, unexplained: stray_runs(write, claims) }
+  Explanation { is_contested, mentions, unexplained: stray_runs(write, claims) }
 }
 
 fn has_rivals(claims: [Claim]) -> Bool {

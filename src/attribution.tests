@@ -32,7 +32,7 @@ test "unchanged neighbors are left out, and changed padding is unexplained" {
   expect explained(0, ["A.low", "A.middle", "A.high"], 0x0000_0000_0900_0007, 0x0100_0101_0901_0007)
     == Explanation {
       is_contested: false,
-      findings: [Finding { index: 1, is_changed: true }],
+      mentions: [Mention { index: 1, is_changed: true }],
       unexplained: [ByteRun { offset: 4, width: 2 }, ByteRun { offset: 7, width: 1 }],
     }
 }
@@ -40,7 +40,7 @@ test "unchanged neighbors are left out, and changed padding is unexplained" {
 test "a contested slot shows every claim, even if their bytes don't overlap" {
   expect explained(0, ["A.high", "B.wide"], 0, 1) == Explanation {
     is_contested: true,
-    findings: [Finding { index: 0, is_changed: false }, Finding { index: 1, is_changed: true }],
+    mentions: [Mention { index: 0, is_changed: false }, Mention { index: 1, is_changed: true }],
     unexplained: [],
   }
 }
@@ -49,7 +49,7 @@ test "a length explains four bytes, and a map's own slot none" {
   expect explained(1, ["A.list"], 0, 0x1_0100_0000).unexplained == [ByteRun { offset: 4, width: 1 }]
   expect explained(2, ["A.votes"], 0, 1) == Explanation {
     is_contested: false,
-    findings: [],
+    mentions: [],
     unexplained: [ByteRun { offset: 0, width: 1 }],
   }
 }

@@ -4,7 +4,7 @@ import ./keys { Keys }
 import ./layout { Layout }
 import ./mix { Fingerprint }
 import ./routes { Route }
-import ./search { Found, Reach, ReachedMap, Scope, Search }
+import ./search { Hits, Reach, ReachedMap, Scope, Search }
 import ./shapes { Scalar }
 import ./word { Word }
 import ./writes { Write }
@@ -31,7 +31,7 @@ fn FoundKey.new(
   FoundKey { key, key_type: map.key_type, entry, line_number }
 }
 
-pub type Findings {
+pub type FoundKeys {
   pub readonly known: Keys,  // The listed keys, and then the found ones in the order printed.
   found: List<FoundKey>,
   unclaimed: List<Slot>,
@@ -66,7 +66,7 @@ pub fn find(
   all: [Write],
   reach: Reach,
   before_round: fn(Keys),
-) -> Findings {
+) -> FoundKeys {
   // The keys are the listed ones and those that get a line, which weren't listed.
   claim are_joined(result.known, listed, result.found)
 
@@ -98,8 +98,8 @@ pub fn find(
         rounds.scope(),
         declared,
       )
-      unclaimed = finder.unclaimed(rounds.found)
-      return Findings { known: rounds.known, found, unclaimed }
+      unclaimed = finder.unclaimed(rounds.hits)
+      return FoundKeys { known: rounds.known, found, unclaimed }
     }
 
     rounds.add_keys(new_keys)
@@ -145,26 +145,26 @@ fn Finder.run_round(edit self, edit rounds: Search) -> List<FoundKey> {
   }
 
   rounds.visit_modules(@declared)
-  @lone_fits(@note_maps(rounds.found))
+  @lone_fits(@note_maps(rounds.hits))
 }
 
 // Returns the unclaimed slots that gained a map, by line. No other slot can have gained a key.
-fn Finder.note_maps(edit self, searched: Found) -> List<Int> {
+fn Finder.note_maps(edit self, hits: Hits) -> List<Int> {
   claim @has_same_inputs(old self)
   claim every index in result {
-    every route: Route { not searched.has(index, route, 0) }
+    every route: Route { not hits.has(index, route, 0) }
   }
 
   var changed = Set<Int>()
-  for map in searched.maps {
+  for map in hits.maps {
     invariant @has_same_inputs(old self) and every each in changed {
-      every route: Route { not searched.has(each, route, 0) }
+      every route: Route { not hits.has(each, route, 0) }
     }
 
     shared = Frozen.of(map)
     group = @slots_by_fingerprint.get(map.mixer.fingerprint()) else panic("the map was wanted")
     for index in group {
-      if searched.is_claimed(index) { continue }
+      if hits.is_claimed(index) { continue }
       @slots[index].maps.push(shared)
       changed.add(index)
     }
@@ -194,10 +194,10 @@ fn Finder.lone_fits(edit self, indexes: [Int]) -> List<FoundKey> {
   fitted
 }
 
-fn Finder.unclaimed(self, searched: Found) -> List<Slot> {
+fn Finder.unclaimed(self, hits: Hits) -> List<Slot> {
   var slots = List<Slot>()
   for index, slot in @slots {
-    if not searched.is_claimed(index) { slots.push(slot) }
+    if not hits.is_claimed(index) { slots.push(slot) }
   }
 
   slots.sort_by(slot => slot.line_number)
@@ -217,12 +217,12 @@ fn group_by_fingerprint(slots: [Word]) -> Map<Fingerprint, List<Int>> {
   groups
 }
 
-pub fn Findings.has_unclaimed_slots(self) -> Bool { not @unclaimed.is_empty() }
+pub fn FoundKeys.has_unclaimed_slots(self) -> Bool { not @unclaimed.is_empty() }
 
-pub fn Findings.keys_file(self, declared: Layout) -> Text {
+pub fn FoundKeys.keys_file(self, declared: Layout) -> Text {
   var text = ""
   for each in @found {
-    @known.add_key(each.key_type, each.key, edit text)
+    @known.format_key(each.key_type, each.key, edit text)
     text.add("  # line {each.line_number}: ")
     each.entry.add_name(declared, @known, edit text)
     text.add("\n")

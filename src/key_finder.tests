@@ -9,20 +9,20 @@ test "each round is told of the keys so far, including the last one" {
   declared = layout.parse(`module A { next: map<u8, map<u8, u8>> }`)
   all = writes_to(["A.next[2][3]", "A.next[1][2]", "A.next[1][4]"], declared)
   var rounds = List<List<Int>>()
-  findings = find(declared, keys.keys_of("1"), all, 0, known => {
+  found = find(declared, keys.keys_of("1"), all, 0, known => {
     rounds.push(known.all.filter_map(key => key.to_int()))
   })
 
   expect rounds == [[1], [1, 2, 4], [1, 2, 4, 3]]
-  expect findings.known.all.size == 4
+  expect found.known.all.size == 4
 }
 
 // What `keys` prints, with one listed key. It's `forged`, and puts its entry in `map` at `target`.
 fn printed(declared: Layout, names: [Str], map: Str, target: Word) -> List<Text> {
   forged = mix.key_for(routes.slot_of(map, declared), target)
   listed = keys.keys_of("forged = {word.decimal_of(forged)}")
-  findings = find(declared, listed, writes_to(names, declared), 0, _ => {})
-  findings.keys_file(declared).lines().map(each => copy each)
+  found = find(declared, listed, writes_to(names, declared), 0, _ => {})
+  found.keys_file(declared).lines().map(each => copy each)
 }
 
 test "no key is taken from a slot that the same round finds a claim on" {

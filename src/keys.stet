@@ -114,20 +114,20 @@ spec fn Keys.name_of(self, number: Int) -> Text? {
 }
 
 // Adds the stored value in the low bytes of `bits`.
-pub fn Keys.add_value(self, scalar: Scalar, bits: Word, edit out: Text) {
+pub fn Keys.format_value(self, scalar: Scalar, bits: Word, edit out: Text) {
   claim out == old out + @value_text(scalar.kind, bits.bytes()[..scalar.width])
 
   proof zero_has_only_zero_bytes(bits, scalar.width)
   if scalar.kind is :address and bits.field(0, scalar.width) == Word.of(0) {
     bits.add_hex(scalar.width, edit out)
   } else {
-    @add_key(scalar, bits, edit out)
+    @format_key(scalar, bits, edit out)
   }
 }
 
 // Adds the key in the low bytes of `bits`. An amount that happens to equal a named key stays a
 // number, so only addresses and bytes are shown by name.
-pub fn Keys.add_key(self, scalar: Scalar, bits: Word, edit out: Text) {
+pub fn Keys.format_key(self, scalar: Scalar, bits: Word, edit out: Text) {
   claim out == old out + @key_text(scalar.kind, bits.bytes()[..scalar.width])
 
   value = bits.field(0, scalar.width)

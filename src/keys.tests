@@ -7,7 +7,7 @@ pub fn keys_of(text: Str) -> Keys {
 fn shown(type_name: Str, bits: Str) -> Text {
   var out = ""
   scalar = shapes.scalar_named(type_name) else panic("unknown type")
-  keys_of("ann = 0xa1").add_value(scalar, parse_value(bits) else panic("bad number"), edit out)
+  keys_of("ann = 0xa1").format_value(scalar, parse_value(bits) else panic("bad number"), edit out)
   out
 }
 
@@ -40,7 +40,7 @@ test "a value reads back as itself, so a change never looks like none" (
   bits: Word,
 ) {
   var out = ""
-  Keys.new().add_value(scalar, bits, edit out)
+  Keys.new().format_value(scalar, bits, edit out)
   if scalar.kind is :boolean { return }  // An invalid bool has no number to read back.
   expect parse_value(out)?.field(0, scalar.width) == bits.field(0, scalar.width)
 }

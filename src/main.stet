@@ -3,7 +3,7 @@ import cli
 import io
 import system
 import ./folding { Folds }
-import ./key_finder { Findings }
+import ./key_finder { FoundKeys }
 import ./keys { Keys }
 import ./layout { Layout }
 import ./listing
@@ -82,11 +82,11 @@ fn read_layout(file: cli.File) -> Layout {
 
 fn read_keys(files: [cli.File]) -> Keys {
   var known = Keys.new()
-  for file in files { add_keys(file, edit known) }
+  for file in files { read_key_file(file, edit known) }
   known
 }
 
-fn add_keys(file: cli.File, edit known: Keys) {
+fn read_key_file(file: cli.File, edit known: Keys) {
   var line_number = 0
   each_line(io.reader(file.path()), line => {
     line_number += 1
@@ -129,7 +129,7 @@ fn announce_long_searches(declared: Layout, known: Keys, reach: search.Reach) {
 }
 
 // The last round finds nothing, so its count also covers a report that uses the keys.
-fn find_keys(declared: Layout, listed: Keys, all: [Write], reach: search.Reach) -> Findings {
+fn find_keys(declared: Layout, listed: Keys, all: [Write], reach: search.Reach) -> FoundKeys {
   claim every key in listed.all { result.known.all.has(key) }
 
   var counter = Counter(listed, reach), announced = Set<Text>()
@@ -151,7 +151,7 @@ spec fn searches_in_full(known: Keys, reach: Int, options: SearchOptions) -> Boo
 // The same, for a search with the keys that were found too.
 spec fn searches_with_found_keys(known: Keys, reach: Int, options: SearchOptions) -> Bool {
   reach == options.reach
-    and any find_keys returned findings { identical(known, findings.known) }
+    and any find_keys returned found { identical(known, found.known) }
     and any read_keys returned listed {
       every key in listed.all { known.all.has(key) }
     }
@@ -207,17 +207,17 @@ fn list_keys(
   options: SearchOptions,
 ) -> Outcome {
   claim if succeeds {
-    any find_keys returned findings {
-      result.exit_code == if findings.has_unclaimed_slots() { 1 } else { 0 }
+    any find_keys returned found {
+      result.exit_code == if found.has_unclaimed_slots() { 1 } else { 0 }
     }
   }
 
   declared = read_layout(layout_file)
   listed = read_keys(options.keys)
   all = read_writes(writes_file)
-  findings = find_keys(declared, listed, all, options.reach)
-  print(findings.keys_file(declared))
-  if findings.has_unclaimed_slots() { :flagged } else { :clean }
+  found = find_keys(declared, listed, all, options.reach)
+  print(found.keys_file(declared))
+  if found.has_unclaimed_slots() { :flagged } else { :clean }
 }
 
 fn list_layout(layout_file: cli.File, options: SearchOptions) -> Outcome {

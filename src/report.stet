@@ -93,7 +93,7 @@ pub fn explain<E>(
   }
 
   written = WrittenSlots(all)
-  found = search.run(declared, known, written, reach)
+  hits = search.run(declared, known, written, reach)
   var reporter = Reporter { declared, known, written, folds }
   var contested = Set<Int>(), last_write = List<Int?>()
   last_write.grow_to(written.slots.size, none)
@@ -105,7 +105,7 @@ pub fn explain<E>(
     invariant reporter.unfolded_changes() == printed_changes()
 
     index = written.slot_of_write[at]
-    claims = found.claims_on(index, write.slot, declared)
+    claims = hits.claims_on(index, write.slot, declared)
     explanation = attribution.explain(write, claims)
     reporter.add_heading(write)
     heading_size = reporter.out.size
@@ -132,16 +132,16 @@ fn Reporter.add_heading(edit self, write: Write) {
 }
 
 fn Reporter.add_write(edit self, write: Write, at: Int, claims: [Claim], explanation: Explanation) {
-  // Every finding and every unexplained run is reported, once and in order.
+  // Every mention and every unexplained run is reported, once and in order.
   claim (Reporter.add_contest called) == explanation.is_contested
-  claim never uses Reporter.add_claim except [Reporter.add_finding]
-  claim Reporter.add_finding.calls.size == explanation.findings.size
-  claim before Reporter.add_finding(_, shown, position, owner, is_changed, is_contested) {
-    explanation.findings.get(Reporter.add_finding.calls.size) is some(found)
+  claim never uses Reporter.add_claim except [Reporter.show_or_fold]
+  claim Reporter.show_or_fold.calls.size == explanation.mentions.size
+  claim before Reporter.show_or_fold(_, shown, position, owner, is_changed, is_contested) {
+    explanation.mentions.get(Reporter.show_or_fold.calls.size) is some(each)
       and shown == write
       and position == at
-      and owner == claims.get(found.index)
-      and is_changed == found.is_changed
+      and owner == claims.get(each.index)
+      and is_changed == each.is_changed
       and is_contested == explanation.is_contested
   }
 
@@ -160,8 +160,8 @@ fn Reporter.add_write(edit self, write: Write, at: Int, claims: [Claim], explana
 
   @totals.writes += 1
   if explanation.is_contested { @add_contest(claims) }
-  for found in explanation.findings {
-    @add_finding(write, at, claims[found.index], found.is_changed, explanation.is_contested)
+  for each in explanation.mentions {
+    @show_or_fold(write, at, claims[each.index], each.is_changed, explanation.is_contested)
   }
 
   for run in explanation.unexplained { @add_unexplained(write, run) }
@@ -177,7 +177,7 @@ fn Reporter.add_contest(edit self, claims: [Claim]) {
   }
 }
 
-fn Reporter.add_finding(
+fn Reporter.show_or_fold(
   edit self,
   write: Write,
   at: Int,
@@ -185,7 +185,7 @@ fn Reporter.add_finding(
   is_changed: Bool,
   is_contested: Bool,
 ) {
-  // A finding gets its line, once, just when it isn't counted as folded.
+  // A mention gets its line, once, just when it isn't counted as folded.
   claim Reporter.add_claim.calls.size == if Folds.absorb returned true { 0 } else { 1 }
   claim before Reporter.add_claim(_, shown, shown_owner, shows_change) {
     shown == write and shown_owner == owner and shows_change == is_changed
@@ -265,13 +265,13 @@ fn Reporter.add_values(
   claim @out == old @out + if is_changed { was + " -> " + now } else { "unchanged at " + now }
 
   if is_changed {
-    @known.add_value(scalar, write.before.field(offset, scalar.width), edit @out)
+    @known.format_value(scalar, write.before.field(offset, scalar.width), edit @out)
     @out.add(" -> ")
   } else {
     @out.add("unchanged at ")
   }
 
-  @known.add_value(scalar, write.after.field(offset, scalar.width), edit @out)
+  @known.format_value(scalar, write.after.field(offset, scalar.width), edit @out)
 }
 
 // If a slot changed between two of its writes, then the list is missing one, or is out of order.

@@ -133,7 +133,7 @@ pub fn Route.add_name(self, declared: Layout, known: Keys, edit out: Text) {
       }
       (:mapping(key_type, value), :key(key)) => {
         out.add("[")
-        known.add_key(key_type, key, edit out)
+        known.format_key(key_type, key, edit out)
         out.add("]")
         value
       }

@@ -38,9 +38,9 @@ type Hit { region: Int, distance: Int }
 
 pub data ReachedMap { route: Route, mixer: MapMixer, key_type: Scalar, entry_slots: Int }
 
-pub type Found {
+pub type Hits {
   regions: List<Region>,
-  hits_by_slot: List<List<Hit>>,
+  by_slot: List<List<Hit>>,
 
   // Those that this round was the first to reach, in the order in which `explain` lists entries.
   pub readonly maps: List<ReachedMap>,
@@ -71,7 +71,7 @@ pub type Search {
   new_keys_by_type: Map<Scalar, Frozen<List<Word>>>,
   shown_items_by_array: Map<(Word, ByteSize), List<(Int, Int)>>,  // By its slot and item size.
   route: Route,  // The route to the value that's being searched.
-  pub readonly found: Found,
+  pub readonly hits: Hits,
 }
   claim every index: ItemIndex {
     if @known.all.has(Word.of(u64(index))) { @index_keys.has(index) }
@@ -135,20 +135,16 @@ fn Search.new(
     new_keys_by_type: Map(),
     shown_items_by_array: Map(),
     route: Route { module: 0, steps: [] },
-    found: Found {
-      regions: [],
-      hits_by_slot: List.filled(sought.slots.size, List<Hit>()),
-      maps: [],
-    },
+    hits: Hits { regions: [], by_slot: List.filled(sought.slots.size, List<Hit>()), maps: [] },
   }
 }
 
-pub fn run(declared: Layout, known: Keys, written: WrittenSlots, reach: Reach) -> Found {
+pub fn run(declared: Layout, known: Keys, written: WrittenSlots, reach: Reach) -> Hits {
   claim result.has_all(Scope { known, writes: written.writes, reach }, written, declared)
 
   var search = Search(sought: written, margin: 0, written, known, reach)
   search.visit_modules(declared)
-  take search.found
+  take search.hits
 }
 
 pub fn Search.visit_modules(edit self, declared: Layout) {
@@ -163,11 +159,11 @@ pub fn Search.visit_modules(edit self, declared: Layout) {
       and identical(@scope(), scope)
       and identical(@round, old @round)
     invariant every goal: Goal {
-      if (old @found).meets(goal)
+      if (old @hits).meets(goal)
           or (goal.route.module < index
             and @seeks(goal)
             and scope.adds(@round, goal.route, goal.end, declared)) {
-        @found.meets(goal)
+        @hits.meets(goal)
       }
     }
 
@@ -178,7 +174,7 @@ pub fn Search.visit_modules(edit self, declared: Layout) {
   prove every index, slot in @written.slots {
     every target: Route {
       if scope.has(target, slot, declared) {
-        @found.meets(Goal { route: target, end: slot, index, gap: 0 })
+        @hits.meets(Goal { route: target, end: slot, index, gap: 0 })
       }
     }
   }
@@ -187,7 +183,7 @@ pub fn Search.visit_modules(edit self, declared: Layout) {
 fn Search.visit_value(edit self, slot: Word, shape: Frozen<Shape>) {
   claim @continues(old self)
   claim every goal: Goal {
-    if (old self).owes(goal, slot, shape) { @found.meets(goal) }
+    if (old self).owes(goal, slot, shape) { @hits.meets(goal) }
   }
 
   proof @goals_are_near_or_derived(slot, shape)
@@ -202,7 +198,7 @@ fn Search.note_region(edit self, first: Word, content: Content) {
         and not @retraces(@route.steps)
         and goal.end.distance_from(first) < content.slots()
         and is_tenant(goal.route, @route, content.form(), goal.end.distance_from(first)) {
-      @found.meets(goal)
+      @hits.meets(goal)
     }
   }
 
@@ -210,15 +206,15 @@ fn Search.note_region(edit self, first: Word, content: Content) {
   nearby = @sought.within(first, content.slots() + @margin)
   if nearby.is_empty() { return }
 
-  region = @found.regions.size
-  @found.regions.push(Region { route: @route, content })
+  region = @hits.regions.size
+  @hits.regions.push(Region { route: @route, content })
   for at, near in nearby {
     invariant every done in nearby[..at] {
-      @found.hits_by_slot.get(done.index) is some(hits)
+      @hits.by_slot.get(done.index) is some(hits)
         and hits.has(Hit { region, distance: done.distance })
     }
 
-    @found.hits_by_slot[near.index].push(Hit { region, distance: near.distance })
+    @hits.by_slot[near.index].push(Hit { region, distance: near.distance })
   }
 }
 
@@ -226,7 +222,7 @@ fn Search.note_region(edit self, first: Word, content: Content) {
 fn Search.visit_derived(edit self, slot: Word, shape: Frozen<Shape>) {
   claim @continues(old self)
   claim every goal: Goal {
-    if (old self).owes_derived(goal, slot, shape) { @found.meets(goal) }
+    if (old self).owes_derived(goal, slot, shape) { @hits.meets(goal) }
   }
 
   proof @goals_are_near_or_derived(slot, shape)
@@ -240,7 +236,7 @@ fn Search.visit_derived(edit self, slot: Word, shape: Frozen<Shape>) {
         if (old self).owes_derived(goal, slot, shape)
             and goal.route.steps.get(@route.steps.size) is some(:field(done))
             and done < index {
-          @found.meets(goal)
+          @hits.meets(goal)
         }
       }
 
@@ -260,7 +256,7 @@ fn Search.visit_growing_array(edit self, slot: Word, items: Items) {
   proved require items.count == packing.max_items
   claim @continues(old self)
   claim every goal: Goal {
-    if (old self).owes_from_array(goal, slot, items) { @found.meets(goal) }
+    if (old self).owes_from_array(goal, slot, items) { @hits.meets(goal) }
   }
 
   first = mix.first_item(slot)
@@ -400,7 +396,7 @@ fn Search.visit_items(edit self, first: Word, items: Items, from: Int, to: Int) 
 inline fn Search.visit_entries(edit self, slot: Word, key_type: Scalar, value: Frozen<Shape>) {
   claim @continues(old self)
   claim every goal: Goal {
-    if (old self).owes_from_map(goal, slot, key_type, value) { @found.meets(goal) }
+    if (old self).owes_from_map(goal, slot, key_type, value) { @hits.meets(goal) }
   }
 
   mixer = MapMixer(slot)
@@ -417,7 +413,7 @@ inline fn Search.visit_entries(edit self, slot: Word, key_type: Scalar, value: F
       if (old self).owes_from_map(goal, slot, key_type, value)
           and goal.route.steps.get(@route.steps.size) is some(:key(done))
           and candidates.value[..at].has(done) {
-        @found.meets(goal)
+        @hits.meets(goal)
       }
     }
 
@@ -440,7 +436,7 @@ fn Search.note_map(edit self, slot: Word, key_type: Scalar, value: Frozen<Shape>
   if @is_retracing() { return }
   mixer = MapMixer(slot)
   if @round is some(round) and round.wanted_maps.has(mixer.fingerprint()) {
-    @found.maps.push(ReachedMap { route: @route, mixer, key_type, entry_slots: value.slots() })
+    @hits.maps.push(ReachedMap { route: @route, mixer, key_type, entry_slots: value.slots() })
   }
 }
 
@@ -517,10 +513,10 @@ fn Search.new_keys_of_type(edit self, key_type: Scalar) -> Frozen<List<Word>> {
   @new_keys_by_type.get_or_insert_by(key_type, () => Frozen.of(keys_that_fit(key_type, new_keys)))
 }
 
-pub fn Found.is_claimed(self, index: Int) -> Bool { not @hits_by_slot[index].is_empty() }
+pub fn Hits.is_claimed(self, index: Int) -> Bool { not @by_slot[index].is_empty() }
 
 // Lists the claims on one of the written slots, a region at a time, in the order of the search.
-pub fn Found.claims_on(self, index: Int, slot: Word, declared: Layout) -> List<Claim> {
+pub fn Hits.claims_on(self, index: Int, slot: Word, declared: Layout) -> List<Claim> {
   claim every made in result {
     made.route.locate(declared) is some(place) and place.slot == slot
   }
@@ -533,9 +529,9 @@ pub fn Found.claims_on(self, index: Int, slot: Word, declared: Layout) -> List<C
   }
 
   var tenants = List<Route>()
-  for at, hit in @hits_by_slot[index] {
+  for at, hit in @by_slot[index] {
     invariant every target: Route {
-      if any done in @hits_by_slot[index][..at] { done.leads_to(target, 0, @regions) } {
+      if any done in @by_slot[index][..at] { done.leads_to(target, 0, @regions) } {
         tenants.has(target)
       }
     }

@@ -122,10 +122,10 @@ test "a round lists the maps that it wants and reaches, inner ones first" {
   written = WrittenSlots([])
   var rounds = Search.for_rounds(written, known, 3, wanted_maps)
   rounds.visit_modules(sample())
-  found = rounds.found
-  expect found.maps.map(map => map.route)
+  hits = rounds.hits
+  expect hits.maps.map(map => map.route)
     == reached.map(name => routes.parse(name, sample(), known).route)
-  expect found.maps.map(map => map.entry_slots) == [3, 1, 1, 1]
+  expect hits.maps.map(map => map.entry_slots) == [3, 1, 1, 1]
 }
 
 test "a later round leaves out the entries and maps that it has already searched" {
@@ -138,18 +138,18 @@ test "a later round leaves out the entries and maps that it has already searched
 
   var rounds = Search.for_rounds(written, known, 3, wanted_maps)
   rounds.visit_modules(sample())
-  expect written.slot_of_write.map(index => rounds.found.is_claimed(index)) == [true, false]
+  expect written.slot_of_write.map(index => rounds.hits.is_claimed(index)) == [true, false]
 
   rounds.add_keys(Set.of([Word.of(6)]))
   rounds.visit_modules(sample())
-  found = rounds.found
-  expect written.slot_of_write.map(index => found.hits_by_slot[index].size) == [1, 1]
-  expect found.maps.map(map => map.route)
+  hits = rounds.hits
+  expect written.slot_of_write.map(index => hits.by_slot[index].size) == [1, 1]
+  expect hits.maps.map(map => map.route)
     == maps[2..].map(name => routes.parse(name, sample(), known).route)
 }
 
 test "a slot is claimed just when it has claims" {
   written = WrittenSlots.of_slots([Word.of(each(u64(0), 1, 7, 8))])
-  found = run(sample(), Keys.new(), written, 3)
-  expect found.is_claimed(0) == (found.claims_on(0, written.slots[0], sample()).size > 0)
+  hits = run(sample(), Keys.new(), written, 3)
+  expect hits.is_claimed(0) == (hits.claims_on(0, written.slots[0], sample()).size > 0)
 }

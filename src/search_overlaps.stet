@@ -30,7 +30,7 @@ pub fn find_overlaps(declared: Layout, known: Keys, reach: Reach) -> List<Overla
           and search.seeks(goal)
           and scope.has(goal.route, goal.end, declared)
           and is_derived(goal.route, declared) {
-        search.found.meets(goal)
+        search.hits.meets(goal)
       }
     }
 
@@ -50,19 +50,19 @@ pub fn find_overlaps(declared: Layout, known: Keys, reach: Reach) -> List<Overla
         spec end = module.base.plus(offset)
         spec gap = module.shape.slots() - 1 - offset
         if scope.has(target, end, declared) and is_derived(target, declared) {
-          search.found.meets(Goal { route: target, end, index: last, gap })
+          search.hits.meets(Goal { route: target, end, index: last, gap })
         }
       }
     }
 
-    all.push(search.found.overlaps_of(last, module, declared))
+    all.push(search.hits.overlaps_of(last, module, declared))
   }
 
   all
 }
 
 // The module's last slot is the sought one at `index`.
-fn Found.overlaps_of(self, index: Int, module: Module, declared: Layout) -> Overlaps {
+fn Hits.overlaps_of(self, index: Int, module: Module, declared: Layout) -> Overlaps {
   claim result.are_real(module, declared)
   claim every target: Route {
     every offset: Int {
@@ -74,13 +74,11 @@ fn Found.overlaps_of(self, index: Int, module: Module, declared: Layout) -> Over
 
   last = module.shape.slots() - 1
   var overlaps = Overlaps { by_variable: List.filled(module.variables().size, List<Route>()) }
-  for at, hit in @hits_by_slot[index] {
+  for at, hit in @by_slot[index] {
     invariant overlaps.are_real(module, declared)
     invariant every target: Route {
       every offset: Int {
-        if any done in @hits_by_slot[index][..at] {
-          done.leads_to(target, last - offset, @regions)
-        } {
+        if any done in @by_slot[index][..at] { done.leads_to(target, last - offset, @regions) } {
           overlaps.shows(target, offset, module)
         }
       }

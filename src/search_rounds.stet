@@ -33,7 +33,7 @@ pub fn Search.add_keys(edit self, take new_keys: Set<Word>) {
   prove every index in @new_index_keys { @index_keys.has(index) }
   add_to_lists(edit @keys_by_type, new_keys)
   @new_keys_by_type.clear()
-  @found.maps.clear()
+  @hits.maps.clear()
   edit round = @round else panic("only a search for keys has rounds")
   round.new_keys = new_keys
 

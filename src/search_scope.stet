@@ -33,7 +33,7 @@ spec fn Scope.reaches(
 }
 
 // Every variable that's in scope at a written slot has been found.
-pub spec fn Found.has_all(self, scope: Scope, written: WrittenSlots, declared: Layout) -> Bool {
+pub spec fn Hits.has_all(self, scope: Scope, written: WrittenSlots, declared: Layout) -> Bool {
   every index, slot in written.slots {
     every target: Route {
       if scope.has(target, slot, declared) { @has(index, target, 0) }

@@ -36,8 +36,8 @@ spec fn Hit.leads_to(self, target: Route, gap: Int, regions: [Region]) -> Bool {
 }
 
 // Whether a region has been noted that puts `target` `gap` slots below the sought one at `index`.
-pub spec fn Found.has(self, index: Int, target: Route, gap: Int) -> Bool {
-  @hits_by_slot.get(index) is some(hits) and any hit in hits { hit.leads_to(target, gap, @regions) }
+pub spec fn Hits.has(self, index: Int, target: Route, gap: Int) -> Bool {
+  @by_slot.get(index) is some(hits) and any hit in hits { hit.leads_to(target, gap, @regions) }
 }
 
 // A route, and a slot that it might end at, which is `gap` slots below the sought one at `index`.
@@ -48,7 +48,7 @@ spec fn Search.seeks(self, goal: Goal) -> Bool {
     and slot.distance_from(goal.end) == goal.gap <= @margin
 }
 
-spec fn Found.meets(self, goal: Goal) -> Bool { @has(goal.index, goal.route, goal.gap) }
+spec fn Hits.meets(self, goal: Goal) -> Bool { @has(goal.index, goal.route, goal.gap) }
 
 pub spec fn Search.scope(self) -> Scope {
   Scope { known: @known, writes: @written.writes, reach: @reach }
@@ -63,17 +63,17 @@ spec fn Search.is_at_the_top(self) -> Bool {
 pub spec fn Search.is_ready(self, declared: Layout) -> Bool {
   @is_at_the_top()
     and if @scope().before(@round) is some(earlier) {
-      @found.has_all(earlier, @written, declared)
+      @hits.has_all(earlier, @written, declared)
     } else {
       true
     }
 }
 
 pub spec fn Search.is_finished(self, declared: Layout) -> Bool {
-  @is_at_the_top() and @found.has_all(@scope(), @written, declared)
+  @is_at_the_top() and @hits.has_all(@scope(), @written, declared)
 }
 
-// Only the findings have changed since `earlier`, and none has been lost.
+// Only the hits have changed since `earlier`, and none has been lost.
 spec fn Search.continues(self, earlier: Search) -> Bool {
   @route == earlier.route
     and identical(@sought, earlier.sought)
@@ -83,7 +83,7 @@ spec fn Search.continues(self, earlier: Search) -> Bool {
     and @reach == earlier.reach
     and identical(@round, earlier.round)
     and every goal: Goal {
-      if earlier.found.meets(goal) { @found.meets(goal) }
+      if earlier.hits.meets(goal) { @hits.meets(goal) }
     }
 }
 
@@ -160,7 +160,7 @@ spec fn Search.has_searched(
   to: Int,
 ) -> Bool {
   every goal: Goal {
-    if earlier.owes_from_items(goal, first, items, from, to) { @found.meets(goal) }
+    if earlier.owes_from_items(goal, first, items, from, to) { @hits.meets(goal) }
   }
 }
 
