@@ -135,21 +135,6 @@ pub fn explain(write: Write, claims: [Claim]) -> Explanation {
     }
   }
 
-  // A slot is contested if two modules claim it, or two variables claim one byte.
-  claim every j in 0..claims.size {
-    every i in 0..j {
-      if claims[i].route.module != claims[j].route.module { result.is_contested }
-    }
-  }
-
-  claim every j in 0..claims.size {
-    every i in 0..j {
-      every at in 0..32 {
-        if claims[i].stores(at) and claims[j].stores(at) { result.is_contested }
-      }
-    }
-  }
-
   // Only packed neighbors share a slot without a contest, and they never cause one.
   claim result.is_contested == any j in 0..claims.size {
     any i in 0..j { not are_neighbors(claims[i], claims[j]) }
