@@ -119,25 +119,19 @@ fn print(text: Str) {
 }
 
 // This isn't part of the report, so it goes to standard error and has no say in the exit code.
-fn announce(variable: Str) {
-  io.print_error("slotlens: searching {variable} may take long: list fewer keys or lower --reach")
-}
-
-fn announce_long_searches(declared: Layout, known: Keys, reach: search.Reach) {
-  var counter = Counter(known, reach)
-  for name in counter.slow_variables(declared) { announce(name) }
+fn announce_long_searches(edit counter: Counter, declared: Layout, known: Keys) {
+  for name in counter.newly_slow_variables(declared, known) {
+    io.print_error("slotlens: searching {name} may take long: list fewer keys or lower --reach")
+  }
 }
 
 // The last round finds nothing, so its count also covers a report that uses the keys.
 fn find_keys(declared: Layout, listed: Keys, all: [Write], reach: search.Reach) -> FoundKeys {
   claim every key in listed.all { result.known.all.has(key) }
 
-  var counter = Counter(listed, reach), announced = Set<Text>()
+  var counter = Counter(reach)
   key_finder.find(declared, listed, all, reach, known => {
-    counter.catch_up(known)
-    for name in counter.slow_variables(declared) {
-      if announced.add(name) { announce(name) }
-    }
+    announce_long_searches(edit counter, declared, known)
   })
 }
 
@@ -188,7 +182,8 @@ fn explain(
   if finds_keys {
     known = find_keys(declared, known, all, options.reach).known
   } else {
-    announce_long_searches(declared, known, options.reach)
+    var counter = Counter(options.reach)
+    announce_long_searches(edit counter, declared, known)
   }
 
   var totals = report.Totals {}
@@ -233,7 +228,8 @@ fn list_layout(layout_file: cli.File, options: SearchOptions) -> Outcome {
 
   declared = read_layout(layout_file)
   known = read_keys(options.keys)
-  announce_long_searches(declared, known, options.reach)
+  var counter = Counter(options.reach)
+  announce_long_searches(edit counter, declared, known)
   listed = listing.list(declared, known, options.reach)
   print(listed.text)
   if listed.has_shared_slots { :flagged } else { :clean }

@@ -21,19 +21,16 @@ pub type Counter {
   key_groups: Map<(Bool, Int), KeyGroup> = Map(),
   searched_items: Int,  // How many of a growing array's items are searched inside.
   keys_by_type: Map<Scalar, Int> = Map(),
+  slow_variables: Set<Text> = Set(),
 
   // A struct may use another twice, and so on down, so each is only counted once.
   visits_by_struct: Map<Text, Visits> = Map(),
 }
 
-pub fn Counter.new(known: Keys, reach: Reach) -> Counter {
-  var counter = Counter { reach, searched_items: reach }
-  counter.catch_up(known)
-  counter
-}
+pub fn Counter.new(reach: Reach) -> Counter { Counter { reach, searched_items: reach } }
 
 // Counts the keys that were added to the end of `known` since the last time.
-pub fn Counter.catch_up(edit self, known: Keys) {
+fn Counter.catch_up(edit self, known: Keys) {
   for at in @counted_keys..known.all.size {
     key = known.all.key_at(at)
     kind = (key.is_negative(), key.significant_bits())
@@ -46,12 +43,16 @@ pub fn Counter.catch_up(edit self, known: Keys) {
   @visits_by_struct.clear()
 }
 
-// The names of the declared variables that may take long to search, in their order.
-pub fn Counter.slow_variables(edit self, declared: Layout) -> List<Text> {
+// The names of the declared variables that may take long to search, in their order, without those
+// that an earlier call gave. `known` has to start with that call's keys.
+pub fn Counter.newly_slow_variables(edit self, declared: Layout, known: Keys) -> List<Text> {
+  @catch_up(known)
   var names = List<Text>()
   for module in declared.modules {
     for variable in module.variables() {
-      if @visits_in(variable.shape) > long_search { names.push("{module.name()}.{variable.name}") }
+      if @visits_in(variable.shape) <= long_search { continue }
+      name = "{module.name()}.{variable.name}"
+      if @slow_variables.add(name) { names.push(name) }
     }
   }
 

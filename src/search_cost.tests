@@ -5,8 +5,8 @@ fn addresses(count: Int) -> Text {
 }
 
 fn slow_variables(declared: Layout, known: Keys, reach: Reach) -> List<Text> {
-  var counter = Counter(known, reach)
-  counter.slow_variables(declared)
+  var counter = Counter(reach)
+  counter.newly_slow_variables(declared, known)
 }
 
 fn is_slow(type_text: Str, key_lines: Str = "", reach: Reach = search.default_reach) -> Bool {
@@ -44,6 +44,14 @@ test "each variable is counted by itself, and they're named in their order" {
   expect slow_variables(declared, Keys.new(), 100) == ["Farm.deep"]
 }
 
+test "a variable is named once, as soon as the keys make it slow" {
+  declared = layout.parse(`module A { late: map<u8, [[[[[[u8]]]]]]>, early: [[[[[[u8]]]]]] }`)
+  var counter = Counter(100)
+  expect counter.newly_slow_variables(declared, Keys.new()) == ["A.early"]
+  expect counter.newly_slow_variables(declared, keys_of("1")) == ["A.late"]
+  expect counter.newly_slow_variables(declared, keys_of("1\n2")).is_empty()
+}
+
 test "a count with hundreds of digits takes no longer than a small one" {
   expect is_slow("[".repeat(99) + "u8" + "]".repeat(99), reach: 1 << 32)
 
@@ -65,7 +73,8 @@ test "keys are counted for just the types that they fit" {
   }
 
   known = keys_of(lines.join("\n"))
-  var counter = Counter(known, 0)
+  var counter = Counter(0)
+  counter.catch_up(known)
   for kind in [shapes.Kind.unsigned, :signed] {
     for width in 1..=32 {
       key_type = Scalar { kind, width }
@@ -135,7 +144,8 @@ test "the count is what a walk would visit, as keys are found too" (
 
   shape = layout.parse("{structs} module A \{ x: {type_text} }").modules[0].variables()[0].shape
   var known = keys_of(listed.map(key => key.text).join("\n"))
-  var counter = Counter(known, reach)
+  var counter = Counter(reach)
+  counter.catch_up(known)
   expect counter.visits_in(shape) == walk(shape, known, reach)
 
   for key in found {
