@@ -1,5 +1,6 @@
 import ./keys { Keys }
 import ./routes { Route }
+import ./writes
 
 const mixer = mix.MapMixer(Word.of(0))
 
@@ -18,7 +19,7 @@ fn key_of(text: Str) -> Word { Keys.new().resolve(text) else panic("it's a key")
 // are.
 fn fits(key: Str, offsets: [Int], maps: [Frozen<ReachedMap>]) -> Map<Word, Int> {
   slots = offsets.map(offset => mixer.entry(key_of(key)).minus(Word.of(1000)).plus(1000 + offset))
-  fitting_keys(slots[0], maps, WrittenSlots.of_slots(slots))
+  fitting_keys(slots[0], maps, WrittenSlots(writes.blanks_at(slots)))
 }
 
 test "a key has to fit its type, and i64 too if that's wider than 20 bytes" {
@@ -67,5 +68,6 @@ test "an entry that crosses into the next limb, or wraps around, is still found"
 
   map = Frozen.of(ReachedMap { ..map_of("u8", 256), mixer: mix.mixer_with_key_0_at(first) })
   expect fingerprints_for(slot).has(map.mixer.fingerprint())
-  expect fitting_keys(slot, [map], WrittenSlots.of_slots([first, slot])).keys() == [Word.of(0)]
+  expect fitting_keys(slot, [map], WrittenSlots(writes.blanks_at([first, slot]))).keys()
+    == [Word.of(0)]
 }

@@ -9,6 +9,7 @@
 import ./attribution { Claim }
 import ./keys { Keys }
 import ./layout { Layout, Module }
+import ./lengths
 import ./mix { Fingerprint, MapMixer }
 import ./packing { ByteSize, ItemIndex }
 import ./routes { Place, Route, Step }
@@ -342,11 +343,11 @@ fn Search.last_items(self, slot: Word) -> List<(Int, Int)> {
   }
 
   var ranges = List<(Int, Int)>()
-  lengths = @written.lengths_at(slot)
-  for at, each in lengths {
+  history = lengths.history(slot, @written)
+  for at, each in history {
     invariant ranges.size == 2 * at and every i in 0..at {
-      ranges[2 * i] == (max(lengths[i].before - @reach, 0), Int(lengths[i].before))
-        and ranges[2 * i + 1] == (max(lengths[i].after - @reach, 0), Int(lengths[i].after))
+      ranges[2 * i] == (max(history[i].before - @reach, 0), Int(history[i].before))
+        and ranges[2 * i + 1] == (max(history[i].after - @reach, 0), Int(history[i].after))
     }
 
     ranges.push((max(Int(each.before) - @reach, 0), Int(each.before)))

@@ -130,8 +130,8 @@ test "a round lists the maps that it wants and reaches, inner ones first" {
 
 test "a later round leaves out the entries and maps that it has already searched" {
   known = keys_of("5")
-  written = WrittenSlots.of_slots(
-    ["Market.notes[5]", "Market.notes[6]"].map(name => slot_of(name, sample()))
+  written = WrittenSlots(
+    writes.blanks_at(["Market.notes[5]", "Market.notes[6]"].map(name => slot_of(name, sample())))
   )
   maps = ["Market.notes", "Market.orders[5]", "Market.orders[6]", "Market.rounds[6].votes"]
   wanted_maps = Set.of(maps.map(name => MapMixer(slot_of(name, sample())).fingerprint()))
@@ -149,7 +149,7 @@ test "a later round leaves out the entries and maps that it has already searched
 }
 
 test "a slot is claimed just when it has claims" {
-  written = WrittenSlots.of_slots([Word.of(each(u64(0), 1, 7, 8))])
+  written = WrittenSlots(writes.blanks_at([Word.of(each(u64(0), 1, 7, 8))]))
   hits = run(sample(), Keys.new(), written, 3)
   expect hits.is_claimed(0) == (hits.claims_on(0, written.slots[0], sample()).size > 0)
 }

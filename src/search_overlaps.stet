@@ -15,7 +15,8 @@ pub fn find_overlaps(declared: Layout, known: Keys, reach: Reach) -> List<Overla
   spec scope = Scope { known, writes: [], reach }
   claim every index, module in declared.modules { result[index].has_all(scope, module, declared) }
 
-  sought = WrittenSlots.of_slots(declared.modules.map(module => module.last_slot()))
+  last_slots = writes.blanks_at(declared.modules.map(module => module.last_slot()))
+  sought = WrittenSlots(last_slots)
   margin = declared.modules.map(module => module.shape.slots() - 1).max() else return []
   no_writes = WrittenSlots([])
   var search = Search(sought, margin, written: no_writes, known, reach)

@@ -1,6 +1,7 @@
 // The warnings that go under a change. Each keeps its change from being folded.
 import ./attribution { Claim }
 import ./layout { Layout }
+import ./lengths
 import ./packing { ItemIndex }
 import ./routes { Route }
 import ./shapes
@@ -36,7 +37,7 @@ spec fn is_judged_by(
     and item == index
     and route.place_after(depth, declared) is some(array)
     and array.shape.form is :growing_array(_)
-    and writes.is_longest_around(longest, array.slot, at, all)
+    and lengths.is_longest_around(longest, array.slot, at, all)
 }
 
 // `write` is the one at position `at`, and it changed `owner`.
@@ -83,7 +84,7 @@ pub fn for_change(
       // A push may write its item before the new length, and a pop after it, so both sides count.
       if place.shape.form is :growing_array(_)
           and step is :item(index)
-          and written.longest_around(place.slot, at) is some(longest)
+          and lengths.longest_around(place.slot, at, written) is some(longest)
           and index >= longest {
         found.push(:past_end(index, longest))
       }

@@ -1,5 +1,4 @@
 // The list of raw writes.
-import ./shapes
 import ./word { ByteIndex, Word }
 
 pub data Write { line_number: Int, slot: Word, before: Word, after: Word }
@@ -42,26 +41,12 @@ pub fn parse_line(line: [u8], line_number: Int) -> Write? {
   }
 }
 
+// The write `SLOT 0 0` for each slot, to search for slots that have no values to show.
+pub fn blanks_at(slots: [Word]) -> List<Write> {
+  slots.map(slot => Write { line_number: 0, slot, before: Word.of(0), after: Word.of(0) })
+}
+
 pub fn Write.changes(self, at: ByteIndex) -> Bool { @before.byte(at) != @after.byte(at) }
-
-// Whether the write at `other` is the last to `slot` before position `at`, or the first from it on.
-pub spec fn is_around(other: Int, slot: Word, at: Int, all: [Write]) -> Bool {
-  all.get(other)?.slot == slot and every between, write in all {
-    if other < between < at or at <= between < other { write.slot != slot }
-  }
-}
-
-// Whether `length` is the greatest of the old and new lengths in those writes. There has to be one.
-pub spec fn is_longest_around(length: Int, slot: Word, at: Int, all: [Write]) -> Bool {
-  (any other, write in all {
-    is_around(other, slot, at, all) and write.longest() == length
-  })
-    and every other, write in all {
-      if is_around(other, slot, at, all) { write.longest() <= length }
-    }
-}
-
-pub spec fn Write.longest(self) -> Int { max(shapes.length_in(@before), shapes.length_in(@after)) }
 
 // Comparing bytes misses no difference between two values.
 pub proof fn a_change_shows_in_some_byte(write: Write) {

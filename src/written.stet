@@ -1,6 +1,5 @@
 // The slots that were written, indexed so that a search can ask about millions of others.
 import ./packing
-import ./shapes
 import ./word { Word }
 import ./writes { Write }
 
@@ -9,23 +8,27 @@ part proofs/written
 // The most slots that a search asks about at once, which is the longest array and then a module.
 pub const max_span = packing.max_slots * packing.max_items + packing.max_slots
 
-// A slot's top bits choose its bucket, and every 64 buckets are a group.
+// A slot's top bits choose its bucket. Every 64 buckets are a group, whose bits fill one u64.
+const bucket_in_group_bits = 6
+const min_group_bits = 10
+const limb_bits = 64
+
 pub type WrittenSlots {
+  pub readonly writes: [Write],
   pub readonly slots: List<Word>,  // Sorted, with no repeats. Other modules name one by its index.
   pub readonly slot_of_write: List<Int>,
-  pub readonly writes: ProofOnly<List<Write>>,
-  lengths: List<LengthWrite>,  // One for each write, by slot and then in the writes' order.
-  length_starts: List<Int>,
+  positions: List<Int>,  // Those of the writes, in a run for each slot.
+  run_starts: List<Int>,
   bucket_shift: Shift,
   live_buckets: List<u64>,  // A clear bit means that no span from that bucket has a written slot.
   group_starts: List<Int>,
 }
-  // Every write's slot is here, with just its own writes' lengths.
+  // Every write's slot is here, and its run has just its own writes.
   claim @slot_of_write.size == @writes.size
   claim every at, write in @writes { @slots.get(@slot_of_write[at]) == write.slot }
-  claim @length_starts.size == @slots.size + 1 and are_starts(@length_starts, @lengths.size)
+  claim @run_starts.size == @slots.size + 1 and are_starts(@run_starts, @positions.size)
   claim every index, slot in @slots {
-    are_writes_to(slot, run_of(@lengths, @length_starts, index), @writes)
+    are_writes_to(slot, run_of(@positions, @run_starts, index), @writes)
   }
   claim are_rising(@slots)
   claim every slot in @slots { is_marked(@live_buckets, slot, @bucket_shift) }
@@ -35,13 +38,6 @@ type Shift = Int where 1 <= it <= 48
 
 // The written slot at `index` is `distance` slots into a span.
 pub data Nearby { index: Int, distance: Int }
-
-// The write at position `at`, with its old and new values read as an array's length.
-pub data LengthWrite { at: Int, before: u32, after: u32 }
-
-fn LengthWrite.new(at: Int, write: Write) -> LengthWrite {
-  LengthWrite { at, before: shapes.length_in(write.before), after: shapes.length_in(write.after) }
-}
 
 inline fn bucket_of(slot: Word, shift: Shift) -> Int { Int(slot.limbs[3] >> shift) }
 
@@ -58,20 +54,18 @@ pub fn WrittenSlots.new(all: [Write]) -> WrittenSlots {
     }
   }
 
-  var slots = List<Word>(), slot_of_write = List.filled(all.size, 0)
-  var lengths = List<LengthWrite>(), length_starts = List<Int>()
+  var slots = List<Word>(), slot_of_write = List.filled(all.size, 0), run_starts = List<Int>()
   for done, at in order {
     invariant slot_of_write.size == all.size and are_rising(slots)
     invariant if done == 0 { slots.size == 0 } else { slots.last() == all[order[done - 1]].slot }
     invariant every i in 0..done { slots.get(slot_of_write[order[i]]) == all[order[i]].slot }
 
-    invariant length_starts.size == slots.size and lengths.size == done
-    invariant are_starts(length_starts, done)
-    invariant every i in 0..done { lengths[i] == LengthWrite(order[i], all[order[i]]) }
+    invariant run_starts.size == slots.size
+    invariant are_starts(run_starts, done)
     invariant every i in 0..done {
       every index, slot in slots {
         (all[order[i]].slot == slot)
-          == (length_starts[index] <= i and i < (length_starts.get(index + 1) else done))
+          == (run_starts[index] <= i and i < (run_starts.get(index + 1) else done))
       }
     }
 
@@ -79,42 +73,37 @@ pub fn WrittenSlots.new(all: [Write]) -> WrittenSlots {
     if slots.last() != write.slot {
       proof word.number_decides_word(slots.last() else write.slot, write.slot)
       slots.push(write.slot)
-      length_starts.push(lengths.size)
+      run_starts.push(done)
     }
 
     slot_of_write[at] = slots.size - 1
-    lengths.push(LengthWrite(at, write))
   }
 
-  length_starts.push(lengths.size)
+  run_starts.push(order.size)
   prove every index, slot in slots {
-    are_writes_to(slot, run_of(lengths, length_starts, index), all)
+    are_writes_to(slot, run_of(order, run_starts, index), all)
   } by {
-    a_run_has_its_writes(slot, length_starts[index], length_starts[index + 1], order, lengths, all)
+    a_run_has_its_writes(slot, run_starts[index], run_starts[index + 1], order, all)
   }
 
   // With a group for each top limb, at most about one bucket in 64 is live. An array's slots share
   // one, so a long array doesn't push the table out of the processor's cache.
-  group_bits = max(u64(count_top_limbs(slots)).bit_width(), 10)
-  bucket_shift = 64 - 6 - group_bits
+  group_bits = max(u64(count_top_limbs(slots)).bit_width(), min_group_bits)
+
+  // Shifting the top limb by this leaves a group's number, followed by a bucket's within it.
+  bucket_shift = limb_bits - group_bits - bucket_in_group_bits
   live_buckets = mark_buckets(slots, 1 << group_bits, bucket_shift)
   group_starts = find_group_starts(slots, 1 << group_bits, bucket_shift)
   WrittenSlots {
+    writes: all,
     slots,
     slot_of_write,
-    writes: proof_only(all),
-    lengths,
-    length_starts,
+    positions: order,
+    run_starts,
     bucket_shift,
     live_buckets,
     group_starts,
   }
-}
-
-// Indexes slots that have no values to show, as if each had the write `SLOT 0 0`.
-pub fn WrittenSlots.of_slots(slots: [Word]) -> WrittenSlots {
-  zero = Word.of(0)
-  WrittenSlots(slots.map(slot => Write { line_number: 0, slot, before: zero, after: zero }))
 }
 
 fn count_top_limbs(slots: [Word]) -> Size {
@@ -245,24 +234,10 @@ pub fn WrittenSlots.within(self, first: Word, count: Int) -> List<Nearby> {
   found
 }
 
-// The writes to the length of the growing array at `slot`, in their order.
-pub fn WrittenSlots.lengths_at(self, slot: Word) -> [LengthWrite] {
+// The positions of the writes to `slot`, in their order.
+pub fn WrittenSlots.positions_of(self, slot: Word) -> [Int] {
   claim are_writes_to(slot, result, @writes)
 
   near = @within(slot, 1).first() else return []
-  @lengths[@length_starts[near.index]..@length_starts[near.index + 1]]
-}
-
-// The greatest length in the last write to `slot` before position `at`, and the first from it on.
-pub fn WrittenSlots.longest_around(self, slot: Word, at: Int) -> u32? {
-  claim every length: Int {
-    (result is some(longest) and longest == length)
-      == writes.is_longest_around(length, slot, at, @writes)
-  }
-
-  lengths = @lengths_at(slot)
-  next = lengths.partition_point(each => each.at < at)
-  earlier = lengths.get(next - 1).map(each => max(each.before, each.after))
-  later = lengths.get(next).map(each => max(each.before, each.after))
-  if earlier is some(a) and later is some(b) { max(a, b) } else { earlier else later }
+  @positions[@run_starts[near.index]..@run_starts[near.index + 1]]
 }

@@ -18,7 +18,7 @@ fn found_within(index: WrittenSlots, first: Word, count: Int) -> List<(Word, Int
 
 test "it finds what trying every slot would" (spots: List<Spot>, first: Spot, count: Near) {
   slots = spots.map(spot => spot.slot())
-  index = WrittenSlots.of_slots(slots)
+  index = WrittenSlots(writes.blanks_at(slots))
   expect index.slot_of_write.map(at => index.slots[at]) == slots
 
   span = List.filled_by(count, distance => (first.slot().plus(distance), distance))
@@ -27,7 +27,7 @@ test "it finds what trying every slot would" (spots: List<Spot>, first: Spot, co
 
 test "the longest span reaches in from another bucket" {
   slot = Word { limbs: [0, 0, 0, each(Edge.all).top] }
-  index = WrittenSlots.of_slots([slot])
+  index = WrittenSlots(writes.blanks_at([slot]))
   expect found_within(index, slot.minus(Word.of(max_span - 1)), max_span) == [(slot, max_span - 1)]
   expect found_within(index, slot.minus(Word.of(max_span)), max_span).is_empty()
 }

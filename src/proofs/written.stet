@@ -13,47 +13,36 @@ spec fn are_starts(starts: [Int], size: Int) -> Bool {
   }
 }
 
-spec fn run_of(lengths: [LengthWrite], starts: [Int], index: Int) -> [LengthWrite] {
-  require 0 <= index < starts.size - 1, are_starts(starts, lengths.size)
+spec fn run_of(positions: [Int], starts: [Int], index: Int) -> [Int] {
+  require 0 <= index < starts.size - 1, are_starts(starts, positions.size)
 
-  lengths[starts[index]..starts[index + 1]]
+  positions[starts[index]..starts[index + 1]]
 }
 
-// Whether `run` has every write to `slot` and no other, in their order.
-pub spec fn are_writes_to(slot: Word, run: [LengthWrite], all: [Write]) -> Bool {
+// Whether `run` has the position of every write to `slot` and no other, in their order.
+pub spec fn are_writes_to(slot: Word, run: [Int], all: [Write]) -> Bool {
   (every at, write in all {
-    if write.slot == slot { run.has(LengthWrite(at, write)) }
+    if write.slot == slot { run.has(at) }
   })
-    and (every each in run {
-      all.get(each.at) is some(write) and write.slot == slot and each == LengthWrite(each.at, write)
-    })
+    and (every at in run { all.get(at) is some(write) and write.slot == slot })
     and every j in 0..run.size {
-      every i in 0..j { run[i].at < run[j].at }
+      every i in 0..j { run[i] < run[j] }
     }
 }
 
 // `order` has the writes' positions as they were sorted, and those to `slot` are at `from..to`.
-proof fn a_run_has_its_writes(
-  slot: Word,
-  from: Int,
-  to: Int,
-  order: [Int],
-  lengths: [LengthWrite],
-  all: [Write],
-) {
-  require 0 <= from <= to <= order.size, order.size == lengths.size
+proof fn a_run_has_its_writes(slot: Word, from: Int, to: Int, order: [Int], all: [Write]) {
+  require 0 <= from <= to <= order.size
   require every at in 0..all.size { order.has(at) }
   require every i, at in order {
-    all.get(at) is some(write)
-      and lengths[i] == LengthWrite(at, write)
-      and (write.slot == slot) == (from <= i < to)
+    all.get(at) is some(write) and (write.slot == slot) == (from <= i < to)
   }
 
   require every j in from..to {
     every i in from..j { order[i] < order[j] }
   }
 
-  claim are_writes_to(slot, lengths[from..to], all)
+  claim are_writes_to(slot, order[from..to], all)
 }
 
 spec fn bucket(slot: Word, shift: Shift) -> Int {
