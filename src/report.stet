@@ -42,7 +42,25 @@ type Reporter {
   written: read WrittenSlots,
   folds: Folds,
   totals: Totals = Totals {},
-  out: Text = "",
+
+  // These two go by a slot's index among the written ones.
+  contested_slots: Set<Int> = Set(),
+  latest_write_by_slot: List<Int?>,
+
+  // The paragraph for one write. Its heading is made last, once it's known to be needed.
+  heading: Text = "",
+  body: Text = "",
+}
+
+fn Reporter.new(
+  declared: Layout,
+  known: Keys,
+  written: WrittenSlots,
+  take folds: Folds,
+) -> Reporter {
+  var latest_write_by_slot = List<Int?>()
+  latest_write_by_slot.grow_to(written.slots.size, none)
+  Reporter { declared, known, written, folds, latest_write_by_slot }
 }
 
 spec fn has_marked_line() -> Bool {
@@ -94,41 +112,38 @@ pub fn explain<E>(
 
   written = WrittenSlots(all)
   hits = search.run(declared, known, written, reach)
-  var reporter = Reporter { declared, known, written, folds }
-  var contested = Set<Int>(), last_write = List<Int?>()
-  last_write.grow_to(written.slots.size, none)
+  var reporter = Reporter(declared, known, written, folds)
   for at, write in all {
-    invariant (contested.size > 0) == (Reporter.add_contest called)
+    invariant (reporter.totals.contested_slots > 0) == (Reporter.add_contest called)
     invariant (reporter.totals.unexplained_bytes > 0) == (Reporter.add_unexplained called)
     invariant reporter.totals.unexplained_bytes >= 0
     invariant reporter.totals.warnings == Reporter.add_warning.calls.size
     invariant reporter.unfolded_changes() == printed_changes()
 
-    index = written.slot_of_write[at]
-    claims = hits.claims_on(index, write.slot, declared)
-    explanation = attribution.explain(write, claims)
-    reporter.add_heading(write)
-    heading_size = reporter.out.size
-    reporter.add_write(write, at, claims, explanation)
-    if explanation.is_contested { contested.add(index) }
-    if last_write[index] is some(earlier) { reporter.check_continuity(all[earlier], write) }
-    last_write[index] = at
-
-    is_folded_away = reporter.out.size == heading_size and write.before != write.after
-    if not is_folded_away { print(reporter.out) }
-    reporter.out.clear()
+    claims = hits.claims_on(written.slot_of_write[at], write.slot, declared)
+    reporter.add_write(write, at, claims, attribution.explain(write, claims))
+    reporter.print_paragraph(write, print)
   }
 
-  reporter.totals.contested_slots = contested.size
   print(reporter.folds.summary())
   print(reporter.totals.summary())
   reporter.totals
 }
 
-fn Reporter.add_heading(edit self, write: Write) {
-  @out.add("line {write.line_number}: slot ")
-  write.slot.add_as_slot(edit @out)
-  @out.add(if write.before == write.after { ", no change\n" } else { "\n" })
+fn Reporter.print_paragraph<E>(edit self, write: Write, print: fn([u8]) fails E) {
+  // Every changed byte gets a line unless it's folded, so a write that has changes and no body
+  // had them all folded. One that changed nothing keeps its heading, which says so.
+  has_changes = write.before != write.after
+  is_folded_away = has_changes and @body.is_empty()
+  if is_folded_away { return }
+
+  @heading.add("line {write.line_number}: slot ")
+  write.slot.add_as_slot(edit @heading)
+  @heading.add(if has_changes { "\n" } else { ", no change\n" })
+  print(@heading)
+  print(@body)
+  @heading.clear()
+  @body.clear()
 }
 
 fn Reporter.add_write(edit self, write: Write, at: Int, claims: [Claim], explanation: Explanation) {
@@ -150,6 +165,9 @@ fn Reporter.add_write(edit self, write: Write, at: Int, claims: [Claim], explana
     shown == write and run == explanation.unexplained.get(Reporter.add_unexplained.calls.size)
   }
 
+  claim (@totals.contested_slots > 0)
+    == (old @totals.contested_slots > 0 or explanation.is_contested)
+
   // Every warning is counted, and just the unexplained runs add to the unexplained bytes.
   claim @totals.warnings == old @totals.warnings + Reporter.add_warning.calls.size
   claim explanation.unexplained.size
@@ -159,21 +177,25 @@ fn Reporter.add_write(edit self, write: Write, at: Int, claims: [Claim], explana
   claim @unfolded_changes() == (old self).unfolded_changes() + printed_changes()
 
   @totals.writes += 1
-  if explanation.is_contested { @add_contest(claims) }
+  if explanation.is_contested { @add_contest(@written.slot_of_write[at], claims) }
   for each in explanation.mentions {
     @show_or_fold(write, at, claims[each.index], each.is_changed, explanation.is_contested)
   }
 
   for run in explanation.unexplained { @add_unexplained(write, run) }
+  @check_continuity(write, at)
 }
 
-fn Reporter.add_contest(edit self, claims: [Claim]) {
+fn Reporter.add_contest(edit self, slot_index: Int, claims: [Claim]) {
+  @contested_slots.add(slot_index)
+  @totals.contested_slots = @contested_slots.size
+
   var modules = claims.map(owner => @declared.modules[owner.route.module].name())
   modules.dedup()
   if modules.size == 1 {
-    @out.add("  !! contested: variables of {modules[0]} collide here\n")
+    @body.add("  !! contested: variables of {modules[0]} collide here\n")
   } else {
-    @out.add("  !! contested: claimed by {modules.join(" and ")}\n")
+    @body.add("  !! contested: claimed by {modules.join(" and ")}\n")
   }
 }
 
@@ -238,14 +260,14 @@ inline fn Reporter.add_claim(edit self, write: Write, owner: Claim, is_changed: 
 
   claim @totals == old @totals
 
-  @out.add("  ")
-  owner.route.add_name(@declared, @known, edit @out)
-  scalar = owner.scalar() else return @out.add(": a map, which reserves this slot\n")
+  @body.add("  ")
+  owner.route.add_name(@declared, @known, edit @body)
+  scalar = owner.scalar() else return @body.add(": a map, which reserves this slot\n")
 
-  if owner.role is :array_length { @out.add(routes.length_suffix) }
-  @out.add(": ")
+  if owner.role is :array_length { @body.add(routes.length_suffix) }
+  @body.add(": ")
   @add_values(write, owner.offset, scalar, is_changed)
-  @out.add("  ({scalar.name()}, {word.byte_range(owner.offset, scalar.width)})\n")
+  @body.add("  ({scalar.name()}, {word.byte_range(owner.offset, scalar.width)})\n")
 }
 
 fn Reporter.add_values(
@@ -262,37 +284,37 @@ fn Reporter.add_values(
     (old @known).value_text(scalar.kind, write.before.bytes()[offset..offset + scalar.width])
   spec now =
     (old @known).value_text(scalar.kind, write.after.bytes()[offset..offset + scalar.width])
-  claim @out == old @out + if is_changed { was + " -> " + now } else { "unchanged at " + now }
+  claim @body == old @body + if is_changed { was + " -> " + now } else { "unchanged at " + now }
 
   if is_changed {
-    @known.format_value(scalar, write.before.field(offset, scalar.width), edit @out)
-    @out.add(" -> ")
+    @known.format_value(scalar, write.before.field(offset, scalar.width), edit @body)
+    @body.add(" -> ")
   } else {
-    @out.add("unchanged at ")
+    @body.add("unchanged at ")
   }
 
-  @known.format_value(scalar, write.after.field(offset, scalar.width), edit @out)
+  @known.format_value(scalar, write.after.field(offset, scalar.width), edit @body)
 }
 
-// If a slot changed between two of its writes, then the list is missing one, or is out of order.
-fn Reporter.check_continuity(edit self, earlier: Write, write: Write) {
+fn Reporter.check_continuity(edit self, write: Write, at: Int) {
   claim @totals
     == Totals { ..old @totals, warnings: old @totals.warnings + Reporter.add_warning.calls.size }
 
-  if earlier.after == write.before { return }
-  @add_warning("  !! the old value isn't what line {earlier.line_number} left in this slot\n")
+  previous = replace(edit @latest_write_by_slot[@written.slot_of_write[at]], at) else return
+  warning = warnings.for_write(write, @written.writes[previous]) else return
+  @add_warning(warning.line())
 }
 
 fn Reporter.add_warning(edit self, line: Str) {
   @totals.warnings += 1
-  @out.add(line)
+  @body.add(line)
 }
 
 fn Reporter.add_unexplained(edit self, write: Write, run: ByteRun) {
   @totals.unexplained_bytes += run.width
-  @out.add("  ?? unexplained {word.byte_range(run.offset, run.width)}: ")
-  write.before.field(run.offset, run.width).add_hex(run.width, edit @out)
-  @out.add(" -> ")
-  write.after.field(run.offset, run.width).add_hex(run.width, edit @out)
-  @out.add("\n")
+  @body.add("  ?? unexplained {word.byte_range(run.offset, run.width)}: ")
+  write.before.field(run.offset, run.width).add_hex(run.width, edit @body)
+  @body.add(" -> ")
+  write.after.field(run.offset, run.width).add_hex(run.width, edit @body)
+  @body.add("\n")
 }

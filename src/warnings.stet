@@ -1,4 +1,4 @@
-// The warnings that go under a change. Each keeps its change from being folded.
+// When a change or a whole write gets a warning, and what the warning says.
 import ./attribution { Claim }
 import ./layout { Layout }
 import ./lengths
@@ -8,6 +8,7 @@ import ./shapes
 import ./writes { Write }
 import ./written { WrittenSlots }
 
+// These go under a change, and keep it from being folded.
 pub type Warning = past_end(index: ItemIndex, longest: u32) | underflow | invalid_bool
 
 // A length that grows by this much in one write is likelier to have wrapped around below zero.
@@ -103,4 +104,18 @@ pub fn for_change(
   }
 
   found
+}
+
+// If a slot changed between two of its writes, then the list is missing one, or is out of order.
+// That's about a whole write, so it doesn't keep the write's changes from being folded.
+pub data Discontinuity { previous_line: Int }
+
+pub fn Discontinuity.line(self) -> Text {
+  "  !! the old value isn't what line {@previous_line} left in this slot\n"
+}
+
+// `previous` is the last write to the same slot before this one.
+pub fn for_write(write: Write, previous: Write) -> Discontinuity? {
+  if write.before == previous.after { return none }
+  Discontinuity { previous_line: previous.line_number }
 }
