@@ -18,34 +18,11 @@ import ./word { Word }
 import ./writes { Write }
 import ./written { WrittenSlots }
 
-part search_overlaps, search_rounds, search_scope, proofs/search
+part search_hits, search_items, search_overlaps, search_rounds, search_scope, proofs/search
 
 // How many items to try at each end of a growing array whose items hold maps or growing arrays.
 pub type Reach = Int where 0 <= it <= packing.max_items
 pub const default_reach = 100
-
-type Region { route: Route, content: Content }
-type Content = value(Frozen<Shape>) | items(Items)
-
-fn Content.slots(self) -> Int {
-  match self {
-    :value(shape) => shape.slots()
-    :items(items) => items.slots()
-  }
-}
-
-// A sought slot is `distance` slots after a region's first.
-type Hit { region: Int, distance: Int }
-
-pub data ReachedMap { route: Route, mixer: MapMixer, key_type: Scalar, entry_slots: Int }
-
-pub type Hits {
-  regions: List<Region>,
-  by_slot: List<List<Hit>>,
-
-  // Those that this round was the first to reach, in the order in which `explain` lists entries.
-  pub readonly maps: List<ReachedMap>,
-}
 
 // What a round of finding keys asks of its search.
 pub data Round {
@@ -70,7 +47,7 @@ pub type Search {
   new_index_keys: List<ItemIndex>,
   keys_by_type: Map<Scalar, Frozen<List<Word>>>,
   new_keys_by_type: Map<Scalar, Frozen<List<Word>>>,
-  shown_items_by_array: Map<(Word, ByteSize), List<(Int, Int)>>,  // By its slot and item size.
+  hinted_items_by_array: Map<(Word, ByteSize), List<(Int, Int)>>,  // By its slot and item size.
   route: Route,  // The route to the value that's being searched.
   pub readonly hits: Hits,
 }
@@ -86,8 +63,8 @@ pub type Search {
   claim every key_type, keys in @new_keys_by_type {
     has_every_new_key(keys.value, key_type, @round)
   }
-  claim every (slot, size), ranges in @shown_items_by_array {
-    has_shown_items(ranges, slot, size, Scope {
+  claim every (slot, size), ranges in @hinted_items_by_array {
+    has_hinted_items(ranges, slot, size, Scope {
       known: @known,
       writes: @written.writes,
       reach: @reach,
@@ -134,7 +111,7 @@ fn Search.new(
     new_index_keys: [],
     keys_by_type: Map(),
     new_keys_by_type: Map(),
-    shown_items_by_array: Map(),
+    hinted_items_by_array: Map(),
     route: Route { module: 0, steps: [] },
     hits: Hits { regions: [], by_slot: List.filled(sought.slots.size, List<Hit>()), maps: [] },
   }
@@ -294,92 +271,6 @@ fn Search.items_to_try(edit self, slot: Word, first: Word, items: Items) -> List
   @likely_items(slot, first, items)
 }
 
-// There are too many items to derive slots from them all, so this picks the ranges to try.
-fn Search.likely_items(edit self, slot: Word, first: Word, items: Items) -> List<(Int, Int)> {
-  proved require first == mix.first_item(slot) and items.count == packing.max_items
-  claim @continues(old self)
-  claim every index: ItemIndex {
-    if @scope().is_likely(slot, items, index) { covers(result, index) }
-  }
-
-  var ranges: List<(Int, Int)> = [(0, @reach)]
-  ranges.extend(single_items(@index_keys))
-  ranges.extend(@shown_items(slot, first, items))
-  ranges
-}
-
-// The items that the writes point to. Many writes may point to a few, so later rounds reuse these.
-fn Search.shown_items(edit self, slot: Word, first: Word, items: Items) -> List<(Int, Int)> {
-  proved require first == mix.first_item(slot) and items.count == packing.max_items
-  claim @continues(old self) and has_shown_items(result, slot, items.shape.size, @scope())
-
-  array = (slot, items.shape.size)
-  if @shown_items_by_array.get(array) is some(ranges) { return ranges }
-  all = @last_items(slot) + @written_items(first, items)
-  if @round is none or all.is_empty() { return all }
-
-  distinct = without_repeats(all)
-  @shown_items_by_array[array] = distinct
-  distinct
-}
-
-fn without_repeats(ranges: [(Int, Int)]) -> List<(Int, Int)> {
-  claim every index: Int {
-    if covers(ranges, index) { covers(result, index) }
-  }
-
-  Set.of(ranges.filter(range => range.0 < range.1)).keys()
-}
-
-fn single_items(indexes: [ItemIndex]) -> List<(Int, Int)> {
-  claim every index in indexes { covers(result, index) }
-
-  indexes.map(index => (Int(index), index + 1))
-}
-
-fn Search.last_items(self, slot: Word) -> List<(Int, Int)> {
-  claim every index: ItemIndex {
-    if @scope().is_near_an_end(slot, index) { covers(result, index) }
-  }
-
-  var ranges = List<(Int, Int)>()
-  history = lengths.history(slot, @written)
-  for at, each in history {
-    invariant ranges.size == 2 * at and every i in 0..at {
-      ranges[2 * i] == (max(history[i].before - @reach, 0), Int(history[i].before))
-        and ranges[2 * i + 1] == (max(history[i].after - @reach, 0), Int(history[i].after))
-    }
-
-    ranges.push((max(Int(each.before) - @reach, 0), Int(each.before)))
-    ranges.push((max(Int(each.after) - @reach, 0), Int(each.after)))
-  }
-
-  ranges
-}
-
-fn Search.written_items(self, first: Word, items: Items) -> List<(Int, Int)> {
-  proved require items.count == packing.max_items
-  claim every index: ItemIndex {
-    if @scope().is_written(first, items, index) { covers(result, index) }
-  }
-
-  ranges = @written.within(first, items.slots()).map(near => {
-    packing.items_in_slot(items.shape.size, items.count, near.distance)
-  })
-
-  prove every index: ItemIndex {
-    every write in @written.writes {
-      if write.slot.distance_from(item_slot(first, items, index)) < items.shape.slots() {
-        covers(ranges, index)
-      }
-    }
-  } by {
-    distances_add(first, packing.item_position(items.shape.size, index).slot, write.slot)
-  }
-
-  ranges
-}
-
 fn Search.visit_items(edit self, first: Word, items: Items, from: Int, to: Int) {
   claim @continues(old self)
   claim @has_searched(old self, first, items, from, to)
@@ -512,118 +403,4 @@ fn Search.new_keys_of_type(edit self, key_type: Scalar) -> Frozen<List<Word>> {
 
   new_keys = @round?.new_keys else panic("only a later round retraces")
   @new_keys_by_type.get_or_insert_by(key_type, () => Frozen.of(keys_that_fit(key_type, new_keys)))
-}
-
-pub fn Hits.is_claimed(self, index: Int) -> Bool { not @by_slot[index].is_empty() }
-
-// Lists the claims on one of the written slots, a region at a time, in the order of the search.
-pub fn Hits.claims_on(self, index: Int, slot: Word, declared: Layout) -> List<Claim> {
-  claim every made in result {
-    made.route.locate(declared) is some(place) and place.slot == slot
-  }
-
-  // Every variable that a region has in the slot is listed.
-  claim every target: Route {
-    if @has(index, target, 0) {
-      any made in result { made.route == target }
-    }
-  }
-
-  var tenants = List<Route>()
-  for at, hit in @by_slot[index] {
-    invariant every target: Route {
-      if any done in @by_slot[index][..at] { done.leads_to(target, 0, @regions) } {
-        tenants.has(target)
-      }
-    }
-
-    region = @regions[hit.region]
-    var route = copy region.route
-    match region.content {
-      :value(shape) => add_tenants(shape.form, hit.distance, edit route, edit tenants)
-      :items(items) => add_item_tenants(items, hit.distance, edit route, edit tenants)
-    }
-  }
-
-  var claims = List<Claim>()
-  spec routes_found = tenants
-  for at, route in take tenants {
-    invariant claims.size == at and every i in 0..at { claims[i].route == routes_found[i] }
-
-    claims.push(Claim.derive(route, declared, slot) else panic("a route missed its slot"))
-  }
-
-  claims
-}
-
-// Adds a route for each part of a value that's `distance` slots into it.
-fn add_tenants(form: Form, distance: Int, edit route: Route, edit tenants: List<Route>) {
-  proved require if form is :record(fields) { shapes.are_packed(fields) }
-  claim route == old route and (old tenants).is_prefix_of(tenants)
-  claim every target: Route {
-    if is_tenant(target, route, form, distance) { tenants.has(target) }
-  }
-
-  match form {
-    :scalar(_) | :growing_array(_) | :mapping(_, _) => tenants.push(route)
-    :fixed_array(items) => add_item_tenants(items, distance, edit route, edit tenants)
-    :record(fields) => {
-      (from, to) = shapes.fields_in_slots(fields, distance, distance + 1)
-      prove every target: Route {
-        if is_tenant(target, route, form, distance) {
-          target.steps.get(route.steps.size) is some(:field(i)) and from <= i < to
-        }
-      } by {
-        if target.steps.get(route.steps.size) is some(:field(i)) and fields.get(i) is some(field) {
-          stays_within(field.shape, target.steps, route.steps.size + 1)
-        }
-      }
-
-      for index in from..to {
-        invariant every target: Route {
-          if is_tenant(target, route, form, distance)
-              and target.steps[route.steps.size] is :field(i)
-              and i < index {
-            tenants.has(target)
-          }
-        }
-
-        field = fields[index]
-        route.steps.push(:field(index))
-        add_tenants(field.shape.form, distance - field.position.slot, edit route, edit tenants)
-        _ = route.steps.pop()
-      }
-    }
-  }
-}
-
-fn add_item_tenants(items: Items, distance: Int, edit route: Route, edit tenants: List<Route>) {
-  claim route == old route and (old tenants).is_prefix_of(tenants)
-  claim every target: Route {
-    if is_tenant(target, route, :fixed_array(items), distance) { tenants.has(target) }
-  }
-
-  (from, to) = packing.items_in_slot(items.shape.size, items.count, distance)
-  prove every target: Route {
-    if is_tenant(target, route, :fixed_array(items), distance) {
-      target.steps.get(route.steps.size) is some(:item(i)) and from <= i < to
-    }
-  } by {
-    stays_within(items.shape, target.steps, route.steps.size + 1)
-  }
-
-  for index in from..to {
-    invariant every target: Route {
-      if is_tenant(target, route, :fixed_array(items), distance)
-          and target.steps[route.steps.size] is :item(i)
-          and i < index {
-        tenants.has(target)
-      }
-    }
-
-    start = packing.item_position(items.shape.size, index).slot
-    route.steps.push(:item(index))
-    add_tenants(items.shape.form, distance - start, edit route, edit tenants)
-    _ = route.steps.pop()
-  }
 }

@@ -215,7 +215,7 @@ spec fn covers(ranges: [(Int, Int)], index: Int) -> Bool {
 }
 
 // Whether the ranges have each item that the writes put in scope, in the array at `slot`.
-spec fn has_shown_items(ranges: [(Int, Int)], slot: Word, item_size: Int, scope: Scope) -> Bool {
+spec fn has_hinted_items(ranges: [(Int, Int)], slot: Word, item_size: Int, scope: Scope) -> Bool {
   every items: Items {
     every index: ItemIndex {
       if items.shape.size == item_size
