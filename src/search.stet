@@ -7,6 +7,7 @@
 // search_overlaps.stet runs the same search for `layout`, and search_rounds.stet for finding keys.
 // search_cost.stet counts what it would visit, so a change to what's searched belongs there too.
 import ./attribution { Claim }
+import ./key_lists { KeyLists }
 import ./keys { Keys }
 import ./layout { Layout, Module }
 import ./lengths
@@ -43,26 +44,14 @@ pub type Search {
   pub readonly known: Keys,
   reach: Reach,
   round: Round?,
-  index_keys: List<ItemIndex>,
-  new_index_keys: List<ItemIndex>,
-  keys_by_type: Map<Scalar, Frozen<List<Word>>>,
-  new_keys_by_type: Map<Scalar, Frozen<List<Word>>>,
+  known_lists: KeyLists,
+  new_lists: KeyLists,
   hinted_items_by_array: Map<(Word, ByteSize), List<(Int, Int)>>,  // By its slot and item size.
   route: Route,  // The route to the value that's being searched.
   pub readonly hits: Hits,
 }
-  claim every index: ItemIndex {
-    if @known.all.has(Word.of(u64(index))) { @index_keys.has(index) }
-  }
-  claim every index: ItemIndex {
-    if @round?.new_keys is some(new_keys) and new_keys.has(Word.of(u64(index))) {
-      @new_index_keys.has(index)
-    }
-  }
-  claim every key_type, keys in @keys_by_type { has_every_key(keys.value, key_type, @known) }
-  claim every key_type, keys in @new_keys_by_type {
-    has_every_new_key(keys.value, key_type, @round)
-  }
+  claim identical(@known_lists.keys, @known.all)
+  claim if @round?.new_keys is some(new_keys) { identical(@new_lists.keys, new_keys) }
   claim every (slot, size), ranges in @hinted_items_by_array {
     has_hinted_items(ranges, slot, size, Scope {
       known: @known,
@@ -70,25 +59,6 @@ pub type Search {
       reach: @reach,
     })
   }
-
-// A key could also be an array's index, if it's small enough.
-pub fn as_index(key: Word) -> ItemIndex? { ItemIndex.of(try key.to_int()) }
-
-fn index_keys(keys: Set<Word>) -> List<ItemIndex> {
-  claim every index: ItemIndex {
-    if keys.has(Word.of(u64(index))) { result.has(index) }
-  }
-
-  keys.keys().filter_map(key => as_index(key))
-}
-
-fn keys_that_fit(key_type: Scalar, keys: Set<Word>) -> List<Word> {
-  claim every key in keys {
-    if key_type.holds(key) { result.has(key) }
-  }
-
-  keys.filter(key => key_type.holds(key)).keys()
-}
 
 fn Search.new(
   sought: WrittenSlots,
@@ -107,10 +77,8 @@ fn Search.new(
     known,
     reach,
     round,
-    index_keys: index_keys(known.all),
-    new_index_keys: [],
-    keys_by_type: Map(),
-    new_keys_by_type: Map(),
+    known_lists: KeyLists(known.all),
+    new_lists: KeyLists(Set()),
     hinted_items_by_array: Map(),
     route: Route { module: 0, steps: [] },
     hits: Hits { regions: [], by_slot: List.filled(sought.slots.size, List<Hit>()), maps: [] },
@@ -267,7 +235,7 @@ fn Search.items_to_try(edit self, slot: Word, first: Word, items: Items) -> List
     }
   }
 
-  if @is_done_with(items.shape) { return single_items(@new_index_keys) }
+  if @is_done_with(items.shape) { return single_items(@new_lists.indexes) }
   @likely_items(slot, first, items)
 }
 
@@ -335,10 +303,7 @@ fn Search.note_map(edit self, slot: Word, key_type: Scalar, value: Frozen<Shape>
 inline fn Search.keys_of_type(edit self, key_type: Scalar) -> Frozen<List<Word>> {
   claim @continues(old self) and has_every_key(result.value, key_type, @known)
 
-  @keys_by_type.get_or_insert_by(key_type, () => {
-    if key_type.kind is :boolean { return Frozen.of([Word.of(0), Word.of(1)].list()) }
-    Frozen.of(keys_that_fit(key_type, @known.all))
-  })
+  @known_lists.to_try(key_type, @known.all)
 }
 
 // Whether the round before reached the value that's being searched.
@@ -382,8 +347,8 @@ fn Search.has_room_for_new_key(edit self, shape: Frozen<Shape>) -> Bool {
       if not items.shape.has_derived_slots { return false }
 
       // If the search may try no item, then looking inside one could cost far more than it does.
-      if @reach == 0 and @index_keys.is_empty() { return true }
-      @new_index_keys.size > 0 or @has_room_for_new_key(items.shape)
+      if @reach == 0 and @known_lists.indexes.is_empty() { return true }
+      @new_lists.indexes.size > 0 or @has_room_for_new_key(items.shape)
     }
     :mapping(key_type, value) => @new_keys_of_type(key_type).value.size > 0
       or (@keys_of_type(key_type).value.size > 0 and @has_room_for_new_key(value))
@@ -402,5 +367,5 @@ fn Search.new_keys_of_type(edit self, key_type: Scalar) -> Frozen<List<Word>> {
   claim @continues(old self) and has_every_new_key(result.value, key_type, @round)
 
   new_keys = @round?.new_keys else panic("only a later round retraces")
-  @new_keys_by_type.get_or_insert_by(key_type, () => Frozen.of(keys_that_fit(key_type, new_keys)))
+  @new_lists.of_type(key_type, new_keys)
 }

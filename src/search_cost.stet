@@ -1,4 +1,5 @@
 // Counts what a search would visit, without searching, so that a long one can be announced.
+import ./key_lists
 import ./keys { Keys }
 import ./layout { Layout }
 import ./search { Reach }
@@ -35,7 +36,7 @@ fn Counter.catch_up(edit self, known: Keys) {
     key = known.all.key_at(at)
     kind = (key.is_negative(), key.significant_bits())
     @key_groups.get_or_insert(kind, KeyGroup { sample: key, size: 0 }).size += 1
-    if search.as_index(key) is some(index) and index >= @reach { @searched_items += 1 }
+    if key_lists.as_index(key) is some(index) and index >= @reach { @searched_items += 1 }
   }
 
   @counted_keys = known.all.size

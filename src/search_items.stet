@@ -9,7 +9,7 @@ fn Search.likely_items(edit self, slot: Word, first: Word, items: Items) -> List
   }
 
   var ranges: List<(Int, Int)> = [(0, @reach)]
-  ranges.extend(single_items(@index_keys))
+  ranges.extend(single_items(@known_lists.indexes))
   ranges.extend(@hinted_items(slot, first, items))
   ranges
 }

@@ -27,12 +27,8 @@ pub fn Search.add_keys(edit self, take new_keys: Set<Word>) {
 
   spec earlier = @scope()
   @known.add_all(new_keys)
-  @new_index_keys = index_keys(new_keys)
-  @index_keys.extend(@new_index_keys)
-  prove every index in old @index_keys { @index_keys.has(index) }
-  prove every index in @new_index_keys { @index_keys.has(index) }
-  add_to_lists(edit @keys_by_type, new_keys)
-  @new_keys_by_type.clear()
+  @known_lists.extend(new_keys, proof_only(@known.all))
+  @new_lists = KeyLists(new_keys)
   @hits.maps.clear()
   edit round = @round else panic("only a search for keys has rounds")
   round.new_keys = new_keys
@@ -43,21 +39,5 @@ pub fn Search.add_keys(edit self, take new_keys: Set<Word>) {
     if @scope().before(@round) is some(before) {
       more_keys_lose_no_variable(before, earlier, declared)
     }
-  }
-}
-
-fn add_to_lists(edit keys_by_type: Map<Scalar, Frozen<List<Word>>>, new_keys: Set<Word>) {
-  claim every key_type, keys in keys_by_type {
-    (old keys_by_type).get(key_type) is some(earlier)
-      and earlier.value.is_prefix_of(keys.value)
-      and every key in new_keys {
-        if key_type.holds(key) and key_type.kind is not :boolean { keys.value.has(key) }
-      }
-  }
-
-  for key_type, edit keys in keys_by_type {
-    if key_type.kind is :boolean { continue }
-    fitting = keys_that_fit(key_type, new_keys)
-    keys.edit_value(list => list.extend(fitting))
   }
 }
