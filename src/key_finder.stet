@@ -144,19 +144,19 @@ fn Finder.run_round(edit self, edit rounds: Search) -> List<FoundKey> {
     }
   }
 
-  rounds.visit_modules(@declared)
-  @lone_fits(@note_maps(rounds.hits))
+  maps = rounds.run_round(@declared)
+  @lone_fits(@note_maps(maps, rounds.hits))
 }
 
 // Returns the unclaimed slots that gained a map, by line. No other slot can have gained a key.
-fn Finder.note_maps(edit self, hits: Hits) -> List<Int> {
+fn Finder.note_maps(edit self, maps: [ReachedMap], hits: Hits) -> List<Int> {
   claim @has_same_inputs(old self)
   claim every index in result {
     every route: Route { not hits.has(index, route, 0) }
   }
 
   var changed = Set<Int>()
-  for map in hits.maps {
+  for map in maps {
     invariant @has_same_inputs(old self) and every each in changed {
       every route: Route { not hits.has(each, route, 0) }
     }

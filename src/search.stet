@@ -19,20 +19,17 @@ import ./word { Word }
 import ./writes { Write }
 import ./written { WrittenSlots }
 
-part search_hits, search_items, search_overlaps, search_rounds, search_scope, proofs/search
+part search_hits
+part search_items
+part search_overlaps
+part search_pass
+part search_rounds
+part search_scope
+part proofs/search
 
 // How many items to try at each end of a growing array whose items hold maps or growing arrays.
 pub type Reach = Int where 0 <= it <= packing.max_items
 pub const default_reach = 100
-
-// What a round of finding keys asks of its search.
-pub data Round {
-  wanted_maps: Set<Fingerprint>,  // There can be too many maps to list them all.
-
-  // After the first round, only what these lead to has to be found. Otherwise a chain of keys would
-  // cost a whole search for each link.
-  new_keys: Set<Word>? = none,
-}
 
 type Margin = Int where 0 <= it < packing.max_slots
 
@@ -42,23 +39,14 @@ pub type Search {
   margin: Margin,
   pub readonly written: read WrittenSlots,  // These add to the items that are searched.
   pub readonly known: Keys,
-  reach: Reach,
-  round: Round?,
   known_lists: KeyLists,
-  new_lists: KeyLists,
-  hinted_items_by_array: Map<(Word, ByteSize), List<(Int, Int)>>,  // By its slot and item size.
+  reach: Reach,
+  pass: Pass,
   route: Route,  // The route to the value that's being searched.
   pub readonly hits: Hits,
 }
   claim identical(@known_lists.keys, @known.all)
-  claim if @round?.new_keys is some(new_keys) { identical(@new_lists.keys, new_keys) }
-  claim every (slot, size), ranges in @hinted_items_by_array {
-    has_hinted_items(ranges, slot, size, Scope {
-      known: @known,
-      writes: @written.writes,
-      reach: @reach,
-    })
-  }
+  claim @pass.has_hints_for(Scope { known: @known, writes: @written.writes, reach: @reach })
 
 fn Search.new(
   sought: WrittenSlots,
@@ -66,22 +54,17 @@ fn Search.new(
   written: WrittenSlots,
   known: Keys,
   reach: Reach,
-  take round: Round? = none,
 ) -> Search {
-  proved require round?.new_keys is none
-
   Search {
     sought,
     margin,
     written,
     known,
-    reach,
-    round,
     known_lists: KeyLists(known.all),
-    new_lists: KeyLists(Set()),
-    hinted_items_by_array: Map(),
+    reach,
+    pass: :plain,
     route: Route { module: 0, steps: [] },
-    hits: Hits { regions: [], by_slot: List.filled(sought.slots.size, List<Hit>()), maps: [] },
+    hits: Hits(sought),
   }
 }
 
@@ -93,7 +76,7 @@ pub fn run(declared: Layout, known: Keys, written: WrittenSlots, reach: Reach) -
   take search.hits
 }
 
-pub fn Search.visit_modules(edit self, declared: Layout) {
+fn Search.visit_modules(edit self, declared: Layout) {
   proved require @is_ready(declared)
   claim identical(@scope(), (old self).scope()) and identical(@written, old @written)
   claim @is_finished(declared)
@@ -103,12 +86,12 @@ pub fn Search.visit_modules(edit self, declared: Layout) {
     invariant @is_at_the_top()
       and identical(@written, old @written)
       and identical(@scope(), scope)
-      and identical(@round, old @round)
+      and identical(@pass.new_keys(), (old @pass).new_keys())
     invariant every goal: Goal {
       if (old @hits).meets(goal)
           or (goal.route.module < index
             and @seeks(goal)
-            and scope.adds(@round, goal.route, goal.end, declared)) {
+            and scope.adds(@pass.new_keys(), goal.route, goal.end, declared)) {
         @hits.meets(goal)
       }
     }
@@ -141,14 +124,14 @@ fn Search.note_region(edit self, first: Word, content: Content) {
   claim @continues(old self)
   claim every goal: Goal {
     if @seeks(goal)
-        and not @retraces(@route.steps)
+        and not @pass.retraces(@route.steps)
         and goal.end.distance_from(first) < content.slots()
         and is_tenant(goal.route, @route, content.form(), goal.end.distance_from(first)) {
       @hits.meets(goal)
     }
   }
 
-  if @is_retracing() { return }
+  if @pass.is_retracing(@route) { return }
   nearby = @sought.within(first, content.slots() + @margin)
   if nearby.is_empty() { return }
 
@@ -235,7 +218,7 @@ fn Search.items_to_try(edit self, slot: Word, first: Word, items: Items) -> List
     }
   }
 
-  if @is_done_with(items.shape) { return single_items(@new_lists.indexes) }
+  if @is_done_with(items.shape) { return single_items(@pass.expect_new_keys().lists.indexes) }
   @likely_items(slot, first, items)
 }
 
@@ -287,85 +270,11 @@ inline fn Search.visit_entries(edit self, slot: Word, key_type: Scalar, value: F
   }
 
   // A new key would be tried last, so this map comes after those inside its entries.
-  if @round is not none { @note_map(slot, key_type, value) }
-}
-
-fn Search.note_map(edit self, slot: Word, key_type: Scalar, value: Frozen<Shape>) {
-  claim @continues(old self)
-
-  if @is_retracing() { return }
-  mixer = MapMixer(slot)
-  if @round is some(round) and round.wanted_maps.has(mixer.fingerprint()) {
-    @hits.maps.push(ReachedMap { route: @route, mixer, key_type, entry_slots: value.slots() })
-  }
+  @pass.note_map(@route, mixer, key_type, value)
 }
 
 inline fn Search.keys_of_type(edit self, key_type: Scalar) -> Frozen<List<Word>> {
   claim @continues(old self) and has_every_key(result.value, key_type, @known)
 
   @known_lists.to_try(key_type, @known.all)
-}
-
-// Whether the round before reached the value that's being searched.
-inline fn Search.is_retracing(self) -> Bool {
-  claim result == @retraces(@route.steps)
-
-  @round?.new_keys is some(new_keys) and avoids(@route.steps, new_keys)
-}
-
-// Whether the old entries or items here, which have this shape, have nothing new in them.
-inline fn Search.is_done_with(edit self, shape: Frozen<Shape>) -> Bool {
-  claim @continues(old self)
-  claim if result {
-    @retraces(@route.steps) and @scope().is_settled(@round, shape)
-  }
-
-  @is_retracing() and not @has_room_for_new_key(shape)
-}
-
-// Whether a search of such a value could come to a map or an array in which to try a new key.
-fn Search.has_room_for_new_key(edit self, shape: Frozen<Shape>) -> Bool {
-  claim @continues(old self)
-  claim result or @scope().is_settled(@round, shape)
-
-  proof @scope().settles(@round, shape)
-  if not shape.has_derived_slots { return false }
-  match shape.form {
-    :scalar(_) => false
-    :record(fields) => {
-      for at, field in fields {
-        invariant @continues(old self)
-        invariant every done in fields[..at] { @scope().is_settled(@round, done.shape) }
-
-        if @has_room_for_new_key(field.shape) { return true }
-      }
-
-      false
-    }
-    :fixed_array(items) => @has_room_for_new_key(items.shape)
-    :growing_array(items) => {
-      if not items.shape.has_derived_slots { return false }
-
-      // If the search may try no item, then looking inside one could cost far more than it does.
-      if @reach == 0 and @known_lists.indexes.is_empty() { return true }
-      @new_lists.indexes.size > 0 or @has_room_for_new_key(items.shape)
-    }
-    :mapping(key_type, value) => @new_keys_of_type(key_type).value.size > 0
-      or (@keys_of_type(key_type).value.size > 0 and @has_room_for_new_key(value))
-  }
-}
-
-fn avoids(steps: [Step], new_keys: Set<Word>) -> Bool {
-  steps.all(step => match step {
-    :field(_) => true
-    :item(index) => not new_keys.has(Word.of(u64(index)))
-    :key(key) => not new_keys.has(key)
-  })
-}
-
-fn Search.new_keys_of_type(edit self, key_type: Scalar) -> Frozen<List<Word>> {
-  claim @continues(old self) and has_every_new_key(result.value, key_type, @round)
-
-  new_keys = @round?.new_keys else panic("only a later round retraces")
-  @new_lists.of_type(key_type, new_keys)
 }

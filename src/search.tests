@@ -121,11 +121,10 @@ test "a round lists the maps that it wants and reaches, inner ones first" {
 
   written = WrittenSlots([])
   var rounds = Search.for_rounds(written, known, 3, wanted_maps)
-  rounds.visit_modules(sample())
-  hits = rounds.hits
-  expect hits.maps.map(map => map.route)
+  reached_maps = rounds.run_round(sample())
+  expect reached_maps.map(map => map.route)
     == reached.map(name => routes.parse(name, sample(), known).route)
-  expect hits.maps.map(map => map.entry_slots) == [3, 1, 1, 1]
+  expect reached_maps.map(map => map.entry_slots) == [3, 1, 1, 1]
 }
 
 test "a later round leaves out the entries and maps that it has already searched" {
@@ -137,14 +136,13 @@ test "a later round leaves out the entries and maps that it has already searched
   wanted_maps = Set.of(maps.map(name => MapMixer(slot_of(name, sample())).fingerprint()))
 
   var rounds = Search.for_rounds(written, known, 3, wanted_maps)
-  rounds.visit_modules(sample())
+  _ = rounds.run_round(sample())
   expect written.slot_of_write.map(index => rounds.hits.is_claimed(index)) == [true, false]
 
   rounds.add_keys(Set.of([Word.of(6)]))
-  rounds.visit_modules(sample())
-  hits = rounds.hits
-  expect written.slot_of_write.map(index => hits.by_slot[index].size) == [1, 1]
-  expect hits.maps.map(map => map.route)
+  reached_maps = rounds.run_round(sample())
+  expect written.slot_of_write.map(index => rounds.hits.by_slot[index].size) == [1, 1]
+  expect reached_maps.map(map => map.route)
     == maps[2..].map(name => routes.parse(name, sample(), known).route)
 }
 

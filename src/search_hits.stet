@@ -15,14 +15,10 @@ fn Content.slots(self) -> Int {
 // A sought slot is `distance` slots after a region's first.
 type Hit { region: Int, distance: Int }
 
-pub data ReachedMap { route: Route, mixer: MapMixer, key_type: Scalar, entry_slots: Int }
+pub type Hits { regions: List<Region>, by_slot: List<List<Hit>> }
 
-pub type Hits {
-  regions: List<Region>,
-  by_slot: List<List<Hit>>,
-
-  // Those that this round was the first to reach, in the order in which `explain` lists entries.
-  pub readonly maps: List<ReachedMap>,
+fn Hits.new(sought: WrittenSlots) -> Hits {
+  Hits { regions: [], by_slot: List.filled(sought.slots.size, List<Hit>()) }
 }
 
 pub fn Hits.is_claimed(self, index: Int) -> Bool { not @by_slot[index].is_empty() }

@@ -10,31 +10,16 @@ fn Search.likely_items(edit self, slot: Word, first: Word, items: Items) -> List
 
   var ranges: List<(Int, Int)> = [(0, @reach)]
   ranges.extend(single_items(@known_lists.indexes))
-  ranges.extend(@hinted_items(slot, first, items))
+  ranges.extend(@recall_hinted_items(slot, first, items))
   ranges
 }
 
-// The items that the writes point to. Many writes may point to a few, so later rounds reuse these.
-fn Search.hinted_items(edit self, slot: Word, first: Word, items: Items) -> List<(Int, Int)> {
+// The items that the writes point to: those just below a length, and those that were written.
+fn Search.hinted_items(self, slot: Word, first: Word, items: Items) -> List<(Int, Int)> {
   proved require first == mix.first_item(slot) and items.count == packing.max_items
-  claim @continues(old self) and has_hinted_items(result, slot, items.shape.size, @scope())
+  claim has_hinted_items(result, slot, items.shape.size, @scope())
 
-  array = (slot, items.shape.size)
-  if @hinted_items_by_array.get(array) is some(ranges) { return ranges }
-  all = @last_items(slot) + @written_items(first, items)
-  if @round is none or all.is_empty() { return all }
-
-  distinct = without_repeats(all)
-  @hinted_items_by_array[array] = distinct
-  distinct
-}
-
-fn without_repeats(ranges: [(Int, Int)]) -> List<(Int, Int)> {
-  claim every index: Int {
-    if covers(ranges, index) { covers(result, index) }
-  }
-
-  Set.of(ranges.filter(range => range.0 < range.1)).keys()
+  @last_items(slot) + @written_items(first, items)
 }
 
 fn single_items(indexes: [ItemIndex]) -> List<(Int, Int)> {

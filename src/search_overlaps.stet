@@ -24,7 +24,7 @@ pub fn find_overlaps(declared: Layout, known: Keys, reach: Reach) -> List<Overla
     invariant search.route.steps.size == 0
       and identical(search.sought, sought)
       and search.margin == margin
-      and search.round is none
+      and search.pass.new_keys() is none
       and identical(search.scope(), scope)
     invariant every goal: Goal {
       if goal.route.module < index

@@ -11,7 +11,9 @@ pub fn Search.for_rounds(
   claim identical(result.scope(), Scope { known: listed, writes: written.writes, reach })
   claim identical(result.written, written) and every declared: Layout { result.is_ready(declared) }
 
-  Search(sought: written, margin: 0, written, listed, reach, Round { wanted_maps })
+  var search = Search(sought: written, margin: 0, written, listed, reach)
+  search.pass = :first_round(Notes { wanted_maps })
+  search
 }
 
 // Begins the next round. `new_keys` aren't known yet.
@@ -28,16 +30,25 @@ pub fn Search.add_keys(edit self, take new_keys: Set<Word>) {
   spec earlier = @scope()
   @known.add_all(new_keys)
   @known_lists.extend(new_keys, proof_only(@known.all))
-  @new_lists = KeyLists(new_keys)
-  @hits.maps.clear()
-  edit round = @round else panic("only a search for keys has rounds")
-  round.new_keys = new_keys
+  @pass = replace(edit @pass, :plain).next_round(new_keys)
 
   prove every declared: Layout {
     if (old self).is_finished(declared) { @is_ready(declared) }
   } by {
-    if @scope().before(@round) is some(before) {
+    if @scope().before(@pass.new_keys()) is some(before) {
       more_keys_lose_no_variable(before, earlier, declared)
     }
   }
+}
+
+// Returns the wanted maps that this round was the first to reach, in the order in which `explain`
+// lists their entries.
+pub fn Search.run_round(edit self, declared: Layout) -> List<ReachedMap> {
+  proved require @is_ready(declared)
+  claim identical(@scope(), (old self).scope()) and identical(@written, old @written)
+  claim @is_finished(declared)
+
+  @visit_modules(declared)
+  edit notes = @pass.notes() else panic("a plain search has no rounds")
+  replace(edit notes.reached_maps, [])
 }

@@ -48,15 +48,21 @@ pub spec fn Scope.is_within(self, wider: Scope) -> Bool {
     and every key in @known.all { wider.known.all.has(key) }
 }
 
-// The scope of the round before, if there was one.
-pub spec fn Scope.before(self, round: Round?) -> Scope? {
-  Scope { ..self, known: @known.without(try round?.new_keys) }
+// The scope of the round before, if there was one. `added` has the keys that it found.
+pub spec fn Scope.before(self, added: Set<Word>?) -> Scope? {
+  Scope { ..self, known: @known.without(try added) }
 }
 
 // Whether the route is in this round's scope, and wasn't in that of the round before.
-pub spec fn Scope.adds(self, round: Round?, route: Route, slot: Word, declared: Layout) -> Bool {
+pub spec fn Scope.adds(
+  self,
+  added: Set<Word>?,
+  route: Route,
+  slot: Word,
+  declared: Layout,
+) -> Bool {
   @has(route, slot, declared)
-    and not (@before(round) is some(earlier) and earlier.has(route, slot, declared))
+    and not (@before(added) is some(earlier) and earlier.has(route, slot, declared))
 }
 
 // Whether an item of the growing array at `slot` is searched for the maps and arrays inside it.

@@ -62,7 +62,7 @@ spec fn Search.is_at_the_top(self) -> Bool {
 // It has found all that the round before could, if there was one.
 pub spec fn Search.is_ready(self, declared: Layout) -> Bool {
   @is_at_the_top()
-    and if @scope().before(@round) is some(earlier) {
+    and if @scope().before(@pass.new_keys()) is some(earlier) {
       @hits.has_all(earlier, @written, declared)
     } else {
       true
@@ -81,10 +81,14 @@ spec fn Search.continues(self, earlier: Search) -> Bool {
     and identical(@written, earlier.written)
     and identical(@known, earlier.known)
     and @reach == earlier.reach
-    and identical(@round, earlier.round)
+    and identical(@pass.new_keys(), earlier.pass.new_keys())
     and every goal: Goal {
       if earlier.hits.meets(goal) { @hits.meets(goal) }
     }
+}
+
+spec fn Pass.new_keys(self) -> Set<Word>? {
+  if self is :later_round(_, new_keys) { new_keys.all } else { none }
 }
 
 spec fn is_new(step: Step, new_keys: Set<Word>) -> Bool {
@@ -93,17 +97,17 @@ spec fn is_new(step: Step, new_keys: Set<Word>) -> Bool {
 }
 
 // Whether there was a round before, and it had each of the keys and indexes in `steps`.
-spec fn Search.retraces(self, steps: [Step]) -> Bool {
-  @round?.new_keys is some(new_keys) and every step in steps { not is_new(step, new_keys) }
+spec fn Pass.retraces(self, steps: [Step]) -> Bool {
+  @new_keys() is some(new_keys) and every step in steps { not is_new(step, new_keys) }
 }
 
 // Whether the round before reached all that this one does in any value of this shape.
-spec fn Scope.is_settled(self, round: Round?, shape: Frozen<Shape>) -> Bool {
+spec fn Scope.is_settled(self, added: Set<Word>?, shape: Frozen<Shape>) -> Bool {
   every goal: Goal {
     every slot: Word {
       every at: Int {
         if @reaches(slot, shape, goal.route.steps, at, goal.end)
-            and @before(round) is some(earlier) {
+            and @before(added) is some(earlier) {
           earlier.reaches(slot, shape, goal.route.steps, at, goal.end)
         }
       }
@@ -115,9 +119,9 @@ spec fn Scope.is_settled(self, round: Round?, shape: Frozen<Shape>) -> Bool {
 spec fn Search.must_reach(self, goal: Goal, slot: Word, shape: Frozen<Shape>, at: Int) -> Bool {
   steps = goal.route.steps
   @scope().reaches(slot, shape, steps, at, goal.end)
-    and not (@scope().before(@round) is some(earlier)
+    and not (@scope().before(@pass.new_keys()) is some(earlier)
       and 0 <= at <= steps.size
-      and @retraces(steps[..at])
+      and @pass.retraces(steps[..at])
       and earlier.reaches(slot, shape, steps, at, goal.end))
 }
 
@@ -174,7 +178,7 @@ spec fn Search.owes_from_array(self, goal: Goal, slot: Word, items: Items) -> Bo
     and if slots_into(items.shape.form, goal.route.steps, at + 1) is none {
       @scope().is_likely(slot, items, index) and @must_reach(goal, item, items.shape, at + 1)
     } else {
-      not @retraces(@route.steps)
+      not @pass.retraces(@route.steps)
         and @scope().reaches(item, items.shape, goal.route.steps, at + 1, goal.end)
     }
 }
@@ -202,11 +206,9 @@ spec fn has_every_key(keys: [Word], key_type: Scalar, known: Keys) -> Bool {
   }
 }
 
-spec fn has_every_new_key(keys: [Word], key_type: Scalar, round: Round?) -> Bool {
+spec fn has_every_new_key(keys: [Word], key_type: Scalar, added: Set<Word>?) -> Bool {
   every key: Word {
-    if key_type.holds(key) and round?.new_keys is some(new_keys) and new_keys.has(key) {
-      keys.has(key)
-    }
+    if key_type.holds(key) and added is some(new_keys) and new_keys.has(key) { keys.has(key) }
   }
 }
 
@@ -223,6 +225,16 @@ spec fn has_hinted_items(ranges: [(Int, Int)], slot: Word, item_size: Int, scope
             or scope.is_written(mix.first_item(slot), items, index)) {
         covers(ranges, index)
       }
+    }
+  }
+}
+
+// Whether the items that the rounds have noted for each array are all that the writes point to.
+spec fn Pass.has_hints_for(self, scope: Scope) -> Bool {
+  match self {
+    :plain => true
+    :first_round(notes) | :later_round(notes, _) => every array, ranges in notes.hinted_items {
+      has_hinted_items(ranges, array.slot, array.item_size, scope)
     }
   }
 }
@@ -290,12 +302,12 @@ proof fn plain_routes_need_no_keys(
 // Nothing is owed from a value that's being retraced, unless it takes some mixing.
 proof fn Search.plain_goals_are_new(self, goal: Goal, slot: Word, shape: Frozen<Shape>, at: Int) {
   require 0 <= at <= goal.route.steps.size
-  claim if @must_reach(goal, slot, shape, at) and @retraces(goal.route.steps[..at]) {
+  claim if @must_reach(goal, slot, shape, at) and @pass.retraces(goal.route.steps[..at]) {
     slots_into(shape.form, goal.route.steps, at) is none and shape.has_derived_slots
   }
 
   plain_routes_end_nearby(@scope(), slot, shape, goal.route.steps, at, goal.end)
-  if @scope().before(@round) is some(earlier) {
+  if @scope().before(@pass.new_keys()) is some(earlier) {
     plain_routes_need_no_keys(@scope(), earlier, slot, shape, goal.route.steps, at, goal.end)
   }
 }
@@ -313,10 +325,10 @@ proof fn Search.goal_is_passed_on(self, goal: Goal, slot: Word, shape: Frozen<Sh
   if @owes(goal, slot, shape)
       and steps.get(at) is some(step)
       and (Place { slot, offset: 0, shape }).follow(step) is some(next)
-      and @round?.new_keys is some(new_keys)
-      and @scope().before(@round) is some(earlier)
-      and @retraces(steps[..at + 1]) {
-    prove @retraces(steps[..at]) and not is_new(step, new_keys)
+      and @pass.new_keys() is some(new_keys)
+      and @scope().before(@pass.new_keys()) is some(earlier)
+      and @pass.retraces(steps[..at + 1]) {
+    prove @pass.retraces(steps[..at]) and not is_new(step, new_keys)
     prove every key: Word {
       earlier.known.all.has(key) == (@known.all.has(key) and not new_keys.has(key))
     }
@@ -352,7 +364,7 @@ proof fn Search.goals_are_passed_on(self, slot: Word, shape: Frozen<Shape>) {
     @goal_is_passed_on(goal, slot, shape)
     if shape.form is :growing_array(items)
         and goal.route.steps.get(at) is some(:item(index))
-        and @scope().before(@round) is some(earlier) {
+        and @scope().before(@pass.new_keys()) is some(earlier) {
       spec item = item_slot(mix.first_item(slot), items, index)
       plain_routes_need_no_keys(
         @scope(),
@@ -368,18 +380,18 @@ proof fn Search.goals_are_passed_on(self, slot: Word, shape: Frozen<Shape>) {
 }
 
 // Whether no step into such a value can be a new one, and each leads to a value that's settled.
-spec fn Scope.has_settled_parts(self, round: Round?, shape: Frozen<Shape>) -> Bool {
+spec fn Scope.has_settled_parts(self, added: Set<Word>?, shape: Frozen<Shape>) -> Bool {
   if not shape.has_derived_slots { return true }
-  new_keys = round?.new_keys else return true
+  new_keys = added else return true
   match shape.form {
     :scalar(_) => true
-    :record(fields) => every field in fields { @is_settled(round, field.shape) }
-    :fixed_array(items) => @is_settled(round, items.shape)
+    :record(fields) => every field in fields { @is_settled(added, field.shape) }
+    :fixed_array(items) => @is_settled(added, items.shape)
     :growing_array(items) => not items.shape.has_derived_slots
-      or (@is_settled(round, items.shape)
+      or (@is_settled(added, items.shape)
         and every index: ItemIndex { not new_keys.has(Word.of(u64(index))) })
     :mapping(key_type, value) => (every key in new_keys { not key_type.holds(key) })
-      and (@is_settled(round, value) or every key: Word {
+      and (@is_settled(added, value) or every key: Word {
         not (key_type.holds(key) and (key_type.kind is :boolean or @known.all.has(key)))
       })
   }
@@ -387,7 +399,7 @@ spec fn Scope.has_settled_parts(self, round: Round?, shape: Frozen<Shape>) -> Bo
 
 proof fn Scope.keeps_route(
   self,
-  round: Round?,
+  added: Set<Word>?,
   slot: Word,
   shape: Frozen<Shape>,
   goal: Goal,
@@ -395,13 +407,13 @@ proof fn Scope.keeps_route(
 ) {
   spec steps = goal.route.steps
 
-  require @has_settled_parts(round, shape)
+  require @has_settled_parts(added, shape)
 
-  claim if @reaches(slot, shape, steps, at, goal.end) and @before(round) is some(earlier) {
+  claim if @reaches(slot, shape, steps, at, goal.end) and @before(added) is some(earlier) {
     earlier.reaches(slot, shape, steps, at, goal.end)
   }
 
-  if @before(round) is some(earlier) and round?.new_keys is some(new_keys) {
+  if @before(added) is some(earlier) and added is some(new_keys) {
     plain_routes_end_nearby(self, slot, shape, steps, at, goal.end)
     plain_routes_need_no_keys(self, earlier, slot, shape, steps, at, goal.end)
     if shape.has_derived_slots
@@ -424,21 +436,21 @@ proof fn Scope.keeps_route(
   }
 }
 
-proof fn Scope.settles(self, round: Round?, shape: Frozen<Shape>) {
-  claim if @has_settled_parts(round, shape) { @is_settled(round, shape) }
+proof fn Scope.settles(self, added: Set<Word>?, shape: Frozen<Shape>) {
+  claim if @has_settled_parts(added, shape) { @is_settled(added, shape) }
 
-  if @has_settled_parts(round, shape) {
+  if @has_settled_parts(added, shape) {
     prove every goal: Goal {
       every slot: Word {
         every at: Int {
           if @reaches(slot, shape, goal.route.steps, at, goal.end)
-              and @before(round) is some(earlier) {
+              and @before(added) is some(earlier) {
             earlier.reaches(slot, shape, goal.route.steps, at, goal.end)
           }
         }
       }
     } by {
-      @keeps_route(round, slot, shape, goal, at)
+      @keeps_route(added, slot, shape, goal, at)
     }
   }
 }
@@ -448,12 +460,12 @@ proof fn Search.old_parts_are_not_owed(self, shape: Frozen<Shape>) {
   spec at = @route.steps.size
   claim every goal: Goal {
     every slot: Word {
-      if @retraces(@route.steps)
-          and @scope().is_settled(@round, shape)
+      if @pass.retraces(@route.steps)
+          and @scope().is_settled(@pass.new_keys(), shape)
           and starts_with(goal.route, @route)
           and goal.route.steps.get(at) is some(step)
           and @must_reach(goal, slot, shape, at + 1) {
-        @round?.new_keys is some(new_keys) and is_new(step, new_keys)
+        @pass.new_keys() is some(new_keys) and is_new(step, new_keys)
       }
     }
   }
@@ -466,7 +478,7 @@ proof fn Search.goals_are_near_or_derived(self, slot: Word, shape: Frozen<Shape>
       match slots_into(shape.form, goal.route.steps, at) {
         some(distance) => goal.end.distance_from(slot) == distance
           and distance < shape.slots()
-          and not @retraces(@route.steps)
+          and not @pass.retraces(@route.steps)
         none => shape.has_derived_slots
       }
     }
