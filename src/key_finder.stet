@@ -4,7 +4,7 @@ import ./keys { Keys }
 import ./layout { Layout }
 import ./mix { Fingerprint }
 import ./routes { Route }
-import ./search { Hits, Reach, ReachedMap, Scope, Search }
+import ./search { Hits, IncrementalSearch, Reach, ReachedMap, Scope }
 import ./shapes { Scalar }
 import ./word { Word }
 import ./writes { Write }
@@ -82,27 +82,28 @@ pub fn find(
   written = WrittenSlots(all)
   var finder = Finder(declared, all, written)
   wanted_maps = Set.of(finder.slots_by_fingerprint.keys())
-  var rounds = Search.for_rounds(written, listed, reach, wanted_maps), found = List<FoundKey>()
+  var searcher = IncrementalSearch(written, listed, reach, wanted_maps)
+  var found = List<FoundKey>()
   loop {
     invariant identical(finder.written, written) and identical(finder.declared, declared)
-    invariant identical(rounds.written, written) and rounds.is_ready(declared)
-    invariant Scope { known: listed, writes: all, reach }.is_within(rounds.scope())
-    invariant are_joined(rounds.known, listed, found)
+    invariant identical(searcher.written, written) and searcher.is_ready(declared)
+    invariant Scope { known: listed, writes: all, reach }.is_within(searcher.scope())
+    invariant are_joined(searcher.known, listed, found)
 
-    before_round(rounds.known)
-    fitted = finder.run_round(edit rounds)
-    new_keys = add_new(take fitted, rounds.known, edit found)
+    before_round(searcher.known)
+    fitted = finder.run_round(edit searcher)
+    new_keys = add_new(take fitted, searcher.known, edit found)
     if new_keys.is_empty() {
       proof search.more_keys_lose_no_variable(
         Scope { known: listed, writes: all, reach },
-        rounds.scope(),
+        searcher.scope(),
         declared,
       )
-      unclaimed = finder.unclaimed(rounds.hits)
-      return FoundKeys { known: rounds.known, found, unclaimed }
+      unclaimed = finder.unclaimed(searcher.hits)
+      return FoundKeys { known: searcher.known, found, unclaimed }
     }
 
-    rounds.add_keys(new_keys)
+    searcher.begin_next_round(new_keys)
   }
 }
 
@@ -129,13 +130,13 @@ fn add_new(take fitted: List<FoundKey>, known: Keys, edit found: List<FoundKey>)
   added
 }
 
-fn Finder.run_round(edit self, edit rounds: Search) -> List<FoundKey> {
-  proved require rounds.is_ready(@declared) and identical(rounds.written, @written)
+fn Finder.run_round(edit self, edit searcher: IncrementalSearch) -> List<FoundKey> {
+  proved require searcher.is_ready(@declared) and identical(searcher.written, @written)
   claim @has_same_inputs(old self)
 
-  spec scope = (old rounds).scope()
-  claim identical(rounds.scope(), scope) and identical(rounds.written, @written)
-  claim rounds.is_finished(@declared)
+  spec scope = (old searcher).scope()
+  claim identical(searcher.scope(), scope) and identical(searcher.written, @written)
+  claim searcher.is_finished(@declared)
 
   // A key is only found for a written slot that no variable in scope has.
   claim every each in result {
@@ -144,8 +145,8 @@ fn Finder.run_round(edit self, edit rounds: Search) -> List<FoundKey> {
     }
   }
 
-  maps = rounds.run_round(@declared)
-  @lone_fits(@note_maps(maps, rounds.hits))
+  maps = searcher.run_round(@declared)
+  @lone_fits(@note_maps(maps, searcher.hits))
 }
 
 // Returns the unclaimed slots that gained a map, by line. No other slot can have gained a key.

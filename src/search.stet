@@ -33,17 +33,17 @@ pub const default_reach = 100
 
 type Margin = Int where 0 <= it < packing.max_slots
 
-pub type Search {
+type Search {
   // A region is noted if it has a sought slot, or one of the `margin` slots just below one.
   sought: read WrittenSlots,
   margin: Margin,
-  pub readonly written: read WrittenSlots,  // These add to the items that are searched.
-  pub readonly known: Keys,
+  written: read WrittenSlots,  // These add to the items that are searched.
+  known: read Keys,
   known_lists: KeyLists,
   reach: Reach,
   pass: Pass,
-  route: Route,  // The route to the value that's being searched.
-  pub readonly hits: Hits,
+  route: Route = Route { module: 0, steps: [] },  // To the value that's being searched.
+  hits: Hits,
 }
   claim identical(@known_lists.keys, @known.all)
   claim @pass.has_hints_for(Scope { known: @known, writes: @written.writes, reach: @reach })
@@ -63,8 +63,7 @@ fn Search.new(
     known_lists: KeyLists(known.all),
     reach,
     pass: :plain,
-    route: Route { module: 0, steps: [] },
-    hits: Hits(sought),
+    hits: Hits(sought.slots.size),
   }
 }
 
@@ -77,9 +76,10 @@ pub fn run(declared: Layout, known: Keys, written: WrittenSlots, reach: Reach) -
 }
 
 fn Search.visit_modules(edit self, declared: Layout) {
-  proved require @is_ready(declared)
+  proved require @is_at_the_top()
+  proved require @hits.has_all_before(@pass, @scope(), @written, declared)
   claim identical(@scope(), (old self).scope()) and identical(@written, old @written)
-  claim @is_finished(declared)
+  claim @hits.has_all(@scope(), @written, declared)
 
   spec scope = @scope()
   for index, module in declared.modules {

@@ -11,7 +11,7 @@ fn sample() -> Layout {
       orders: map<address, map<u8, Order>>
       sides: [map<bool, u8>; 3]
       notes: map<u256, u8>
-      rounds: [Round]
+      search: [Round]
       grid: [[u256]]
     }
     module Proxy { admin: address }
@@ -69,9 +69,9 @@ test "bools needn't be listed as keys" {
 
 test "maps in a growing array are searched near its start and its end" {
   index = each(0, 2, 3, 996, 997, 999, 1000)
-  name = "Market.rounds[{index}].votes[0x{"a".repeat(40)}]"
+  name = "Market.search[{index}].votes[0x{"a".repeat(40)}]"
   found = names_at(slot_of(name, sample()), "0x" + "a".repeat(40), [
-    write_to(slot_of("Market.rounds", sample()), 1000),
+    write_to(slot_of("Market.search", sample()), 1000),
   ])
   expect found == if index is 3 | 996 | 1000 { List<Text>() } else { [name].list() }
 }
@@ -113,15 +113,15 @@ test "a length that has wrapped around doesn't make the search endless" {
 
 test "a round lists the maps that it wants and reaches, inner ones first" {
   known = keys_of("ann = 0xa11ce")
-  reached = ["Market.orders[ann]", "Market.orders", "Market.sides[1]", "Market.rounds[2].votes"]
-  unreached = ["Market.orders[0xb0b]", "Market.rounds[3].votes"]
+  reached = ["Market.orders[ann]", "Market.orders", "Market.sides[1]", "Market.search[2].votes"]
+  unreached = ["Market.orders[0xb0b]", "Market.search[3].votes"]
   wanted_maps = Set.of((reached.list() + unreached.list()).map(name => {
     MapMixer(routes.parse(name, sample(), known).place.slot).fingerprint()
   }))
 
   written = WrittenSlots([])
-  var rounds = Search.for_rounds(written, known, 3, wanted_maps)
-  reached_maps = rounds.run_round(sample())
+  var search = IncrementalSearch(written, known, 3, wanted_maps)
+  reached_maps = search.run_round(sample())
   expect reached_maps.map(map => map.route)
     == reached.map(name => routes.parse(name, sample(), known).route)
   expect reached_maps.map(map => map.entry_slots) == [3, 1, 1, 1]
@@ -132,16 +132,16 @@ test "a later round leaves out the entries and maps that it has already searched
   written = WrittenSlots(
     writes.blanks_at(["Market.notes[5]", "Market.notes[6]"].map(name => slot_of(name, sample())))
   )
-  maps = ["Market.notes", "Market.orders[5]", "Market.orders[6]", "Market.rounds[6].votes"]
+  maps = ["Market.notes", "Market.orders[5]", "Market.orders[6]", "Market.search[6].votes"]
   wanted_maps = Set.of(maps.map(name => MapMixer(slot_of(name, sample())).fingerprint()))
 
-  var rounds = Search.for_rounds(written, known, 3, wanted_maps)
-  _ = rounds.run_round(sample())
-  expect written.slot_of_write.map(index => rounds.hits.is_claimed(index)) == [true, false]
+  var search = IncrementalSearch(written, known, 3, wanted_maps)
+  _ = search.run_round(sample())
+  expect written.slot_of_write.map(index => search.hits.is_claimed(index)) == [true, false]
 
-  rounds.add_keys(Set.of([Word.of(6)]))
-  reached_maps = rounds.run_round(sample())
-  expect written.slot_of_write.map(index => rounds.hits.by_slot[index].size) == [1, 1]
+  search.begin_next_round(Set.of([Word.of(6)]))
+  reached_maps = search.run_round(sample())
+  expect written.slot_of_write.map(index => search.hits.by_slot[index].size) == [1, 1]
   expect reached_maps.map(map => map.route)
     == maps[2..].map(name => routes.parse(name, sample(), known).route)
 }

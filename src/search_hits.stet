@@ -17,8 +17,8 @@ type Hit { region: Int, distance: Int }
 
 pub type Hits { regions: List<Region>, by_slot: List<List<Hit>> }
 
-fn Hits.new(sought: WrittenSlots) -> Hits {
-  Hits { regions: [], by_slot: List.filled(sought.slots.size, List<Hit>()) }
+fn Hits.new(slots: Size) -> Hits {
+  Hits { regions: [], by_slot: List.filled(slots, List<Hit>()) }
 }
 
 pub fn Hits.is_claimed(self, index: Int) -> Bool { not @by_slot[index].is_empty() }

@@ -59,6 +59,11 @@ inline fn Pass.note_map(edit self, route: Route, mixer: MapMixer, key_type: Scal
   }
 }
 
+fn Pass.take_reached_maps(edit self) -> List<ReachedMap> {
+  edit notes = @notes() else panic("a plain search has no rounds")
+  replace(edit notes.reached_maps, [])
+}
+
 // As `hinted_items`, but the rounds only work them out once for each array.
 fn Search.recall_hinted_items(
   edit self,

@@ -50,7 +50,7 @@ spec fn Search.seeks(self, goal: Goal) -> Bool {
 
 spec fn Hits.meets(self, goal: Goal) -> Bool { @has(goal.index, goal.route, goal.gap) }
 
-pub spec fn Search.scope(self) -> Scope {
+spec fn Search.scope(self) -> Scope {
   Scope { known: @known, writes: @written.writes, reach: @reach }
 }
 
@@ -59,18 +59,28 @@ spec fn Search.is_at_the_top(self) -> Bool {
   @route.steps.size == 0 and identical(@sought, @written)
 }
 
-// It has found all that the round before could, if there was one.
-pub spec fn Search.is_ready(self, declared: Layout) -> Bool {
-  @is_at_the_top()
-    and if @scope().before(@pass.new_keys()) is some(earlier) {
-      @hits.has_all(earlier, @written, declared)
-    } else {
-      true
-    }
+// All that the round before could find has been found, if there was one.
+spec fn Hits.has_all_before(
+  self,
+  pass: Pass,
+  scope: Scope,
+  written: WrittenSlots,
+  declared: Layout,
+) -> Bool {
+  earlier = scope.before(pass.new_keys()) else return true
+  @has_all(earlier, written, declared)
 }
 
-pub spec fn Search.is_finished(self, declared: Layout) -> Bool {
-  @is_at_the_top() and @hits.has_all(@scope(), @written, declared)
+pub spec fn IncrementalSearch.scope(self) -> Scope {
+  Scope { known: @known, writes: @written.writes, reach: @reach }
+}
+
+pub spec fn IncrementalSearch.is_ready(self, declared: Layout) -> Bool {
+  @hits.has_all_before(@pass, @scope(), @written, declared)
+}
+
+pub spec fn IncrementalSearch.is_finished(self, declared: Layout) -> Bool {
+  @hits.has_all(@scope(), @written, declared)
 }
 
 // Only the hits have changed since `earlier`, and none has been lost.
