@@ -4,7 +4,12 @@
 // items. The search notes which regions hold a written slot, and only later splits those slots
 // into fields, so a large array costs no more than a small one.
 //
-// search_overlaps.stet runs the same search for `layout`, and search_rounds.stet for finding keys.
+// This file has the walk, and the module's other parts have the rest:
+// - search_items.stet picks a growing array's items, and search_pass.stet what a round can skip.
+// - search_hits.stet has the result, and turns it into claims.
+// - search_overlaps.stet runs the walk for `layout`, and search_rounds.stet for finding keys.
+// - search_scope.stet says what has to be found.
+//
 // search_cost.stet counts what it would visit, so a change to what's searched belongs there too.
 import ./attribution { Claim }
 import ./key_lists { KeyLists }
@@ -207,21 +212,6 @@ fn Search.visit_growing_array(edit self, slot: Word, items: Items) {
   }
 }
 
-fn Search.items_to_try(edit self, slot: Word, first: Word, items: Items) -> List<(Int, Int)> {
-  proved require first == mix.first_item(slot) and items.count == packing.max_items
-  claim @continues(old self)
-  claim every goal: Goal {
-    if (old self).owes_from_array(goal, slot, items)
-        and goal.route.steps.get(@route.steps.size) is some(:item(index))
-        and slots_into(items.shape.form, goal.route.steps, @route.steps.size + 1) is none {
-      covers(result, index)
-    }
-  }
-
-  if @is_done_with(items.shape) { return single_items(@pass.expect_new_keys().lists.indexes) }
-  @likely_items(slot, first, items)
-}
-
 fn Search.visit_items(edit self, first: Word, items: Items, from: Int, to: Int) {
   claim @continues(old self)
   claim @has_searched(old self, first, items, from, to)
@@ -243,13 +233,7 @@ inline fn Search.visit_entries(edit self, slot: Word, key_type: Scalar, value: F
   }
 
   mixer = MapMixer(slot)
-  proof @old_parts_are_not_owed(value)
-  candidates = if @is_done_with(value) {
-    @new_keys_of_type(key_type)
-  } else {
-    @keys_of_type(key_type)
-  }
-
+  candidates = @keys_to_try(key_type, value)
   for at, key in candidates.value {
     invariant @continues(old self)
     invariant every goal: Goal {
@@ -271,10 +255,4 @@ inline fn Search.visit_entries(edit self, slot: Word, key_type: Scalar, value: F
 
   // A new key would be tried last, so this map comes after those inside its entries.
   @pass.note_map(@route, mixer, key_type, value)
-}
-
-inline fn Search.keys_of_type(edit self, key_type: Scalar) -> Frozen<List<Word>> {
-  claim @continues(old self) and has_every_key(result.value, key_type, @known)
-
-  @known_lists.to_try(key_type, @known.all)
 }

@@ -96,6 +96,42 @@ fn without_repeats(ranges: [(Int, Int)]) -> List<(Int, Int)> {
   Set.of(ranges.filter(range => range.0 < range.1)).keys()
 }
 
+fn Search.items_to_try(edit self, slot: Word, first: Word, items: Items) -> List<(Int, Int)> {
+  proved require first == mix.first_item(slot) and items.count == packing.max_items
+  claim @continues(old self)
+  claim every goal: Goal {
+    if (old self).owes_from_array(goal, slot, items)
+        and goal.route.steps.get(@route.steps.size) is some(:item(index))
+        and slots_into(items.shape.form, goal.route.steps, @route.steps.size + 1) is none {
+      covers(result, index)
+    }
+  }
+
+  // Without this step, the proof takes a long search.
+  proof @old_parts_are_not_owed(items.shape)
+  if @is_done_with(items.shape) { return single_items(@pass.expect_new_keys().lists.indexes) }
+  @likely_items(slot, first, items)
+}
+
+inline fn Search.keys_to_try(
+  edit self,
+  key_type: Scalar,
+  value: Frozen<Shape>,
+) -> Frozen<List<Word>> {
+  claim @continues(old self)
+  claim every goal: Goal {
+    every slot: Word {
+      if (old self).owes_from_map(goal, slot, key_type, value)
+          and goal.route.steps.get(@route.steps.size) is some(:key(key)) {
+        result.value.has(key)
+      }
+    }
+  }
+
+  proof @old_parts_are_not_owed(value)
+  if @is_done_with(value) { @new_keys_of_type(key_type) } else { @keys_of_type(key_type) }
+}
+
 // Whether the old entries or items here, which have this shape, have nothing new in them.
 inline fn Search.is_done_with(edit self, shape: Frozen<Shape>) -> Bool {
   claim @continues(old self)
@@ -136,6 +172,12 @@ fn Search.has_room_for_new_key(edit self, shape: Frozen<Shape>) -> Bool {
     :mapping(key_type, value) => @new_keys_of_type(key_type).value.size > 0
       or (@keys_of_type(key_type).value.size > 0 and @has_room_for_new_key(value))
   }
+}
+
+inline fn Search.keys_of_type(edit self, key_type: Scalar) -> Frozen<List<Word>> {
+  claim @continues(old self) and has_every_key(result.value, key_type, @known)
+
+  @known_lists.to_try(key_type, @known.all)
 }
 
 fn Search.new_keys_of_type(edit self, key_type: Scalar) -> Frozen<List<Word>> {
