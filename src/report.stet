@@ -7,7 +7,7 @@ import ./layout { Layout }
 import ./routes { Route }
 import ./search
 import ./shapes { Scalar }
-import ./warnings
+import ./warnings { Discontinuity }
 import ./word { ByteIndex }
 import ./writes { Write }
 import ./written { WrittenSlots }
@@ -40,27 +40,14 @@ type Reporter {
   declared: read Layout,
   known: read Keys,
   written: read WrittenSlots,
+  write_warnings: List<Discontinuity?>,
   folds: Folds,
   totals: Totals = Totals {},
-
-  // These two go by a slot's index among the written ones.
-  contested_slots: Set<Int> = Set(),
-  latest_write_by_slot: List<Int?>,
+  contested_slots: Set<Int> = Set(),  // By their indexes among the written slots.
 
   // The paragraph for one write. Its heading is made last, once it's known to be needed.
   heading: Text = "",
   body: Text = "",
-}
-
-fn Reporter.new(
-  declared: Layout,
-  known: Keys,
-  written: WrittenSlots,
-  take folds: Folds,
-) -> Reporter {
-  var latest_write_by_slot = List<Int?>()
-  latest_write_by_slot.grow_to(written.slots.size, none)
-  Reporter { declared, known, written, folds, latest_write_by_slot }
 }
 
 spec fn has_marked_line() -> Bool {
@@ -112,7 +99,8 @@ pub fn explain<E>(
 
   written = WrittenSlots(all)
   hits = search.run(declared, known, written, reach)
-  var reporter = Reporter(declared, known, written, folds)
+  write_warnings = warnings.for_writes(written)
+  var reporter = Reporter { declared, known, written, write_warnings, folds }
   for at, write in all {
     invariant (reporter.totals.contested_slots > 0) == (Reporter.add_contest called)
     invariant (reporter.totals.unexplained_bytes > 0) == (Reporter.add_unexplained called)
@@ -183,7 +171,7 @@ fn Reporter.add_write(edit self, write: Write, at: Int, claims: [Claim], explana
   }
 
   for run in explanation.unexplained { @add_unexplained(write, run) }
-  @check_continuity(write, at)
+  if @write_warnings[at] is some(warning) { @add_warning(warning.line()) }
 }
 
 fn Reporter.add_contest(edit self, slot_index: Int, claims: [Claim]) {
@@ -294,15 +282,6 @@ fn Reporter.add_values(
   }
 
   @known.format_value(scalar, write.after.field(offset, scalar.width), edit @body)
-}
-
-fn Reporter.check_continuity(edit self, write: Write, at: Int) {
-  claim @totals
-    == Totals { ..old @totals, warnings: old @totals.warnings + Reporter.add_warning.calls.size }
-
-  previous = replace(edit @latest_write_by_slot[@written.slot_of_write[at]], at) else return
-  warning = warnings.for_write(write, @written.writes[previous]) else return
-  @add_warning(warning.line())
 }
 
 fn Reporter.add_warning(edit self, line: Str) {

@@ -114,8 +114,19 @@ pub fn Discontinuity.line(self) -> Text {
   "  !! the old value isn't what line {@previous_line} left in this slot\n"
 }
 
-// `previous` is the last write to the same slot before this one.
-pub fn for_write(write: Write, previous: Write) -> Discontinuity? {
-  if write.before == previous.after { return none }
-  Discontinuity { previous_line: previous.line_number }
+// Each write's warning, if it has one. These lookups are scattered over memory, so they're quicker
+// in a loop of their own than between the lines of a report.
+pub fn for_writes(written: WrittenSlots) -> List<Discontinuity?> {
+  var latest_by_slot = List<Int?>(), by_write = List<Discontinuity?>()
+  latest_by_slot.grow_to(written.slots.size, none)
+  by_write.grow_to(written.writes.size, none)
+  for at, write in written.writes {
+    latest = replace(edit latest_by_slot[written.slot_of_write[at]], at) else continue
+    previous = written.writes[latest]
+    if write.before != previous.after {
+      by_write[at] = Discontinuity { previous_line: previous.line_number }
+    }
+  }
+
+  by_write
 }
