@@ -174,6 +174,10 @@ fn Search.visit_derived(edit self, slot: Word, shape: Frozen<Shape>) {
         }
       }
 
+      proof @plain_fields_lead_nowhere(slot.plus(field.position.slot), field.shape)
+
+      // The call would test this too, but a call for each plain field slows a long search.
+      if not field.shape.has_derived_slots { continue }
       @route.steps.push(:field(index))
       @visit_derived(slot.plus(field.position.slot), field.shape)
       _ = @route.steps.pop()

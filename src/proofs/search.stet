@@ -499,6 +499,18 @@ proof fn Search.goals_are_near_or_derived(self, slot: Word, shape: Frozen<Shape>
   }
 }
 
+// A field with no map or growing array in it leads to no region but its own.
+proof fn Search.plain_fields_lead_nowhere(self, slot: Word, shape: Frozen<Shape>) {
+  spec at = @route.steps.size + 1
+  claim every goal: Goal {
+    if @must_reach(goal, slot, shape, at) and not shape.has_derived_slots {
+      slots_into(shape.form, goal.route.steps, at) is not none
+    }
+  } by {
+    plain_routes_end_nearby(@scope(), slot, shape, goal.route.steps, at, goal.end)
+  }
+}
+
 proof fn Search.item_goals_are_near_or_derived(self, slot: Word, items: Items) {
   require items.count == packing.max_items
 
