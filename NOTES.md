@@ -36,7 +36,6 @@ Reports and listings:
   warning for each that it's past the end of, outermost first.
 - A write whose old value isn't what the slot's previous write left gets a warning. That's about the
   write and not a change, so it keeps the heading, but doesn't keep the changes from being folded.
-- An integer is shown as a number, even if it equals a named key.
 - A bool that's neither 0 nor 1 is shown as `invalid(0x02)`.
 - Slots below 2^32 are shown in decimal, and the rest as 64 hex digits.
 - Under a variable, `layout` lists other modules' variables first. Then come entries and items, its

@@ -16,3 +16,18 @@ test "the README's example" with scenarios {
       == CommandResult { exit_code: 1, stdout: example_report.utf8_lossy() }
   })
 }
+
+const readme: [u8] = embed "../../README.md"
+const examples = embed "../../examples/"
+
+test "each of the README's sessions prints what it shows" with scenarios {
+  sessions = readme.utf8_lossy().split_text("```\n$ slotlens ").map(text => copy text)
+  expect sessions.size > 1
+  with_tool(() => {
+    for (name, contents) in examples { write_file("examples/{name}", contents) }
+    for session in sessions[1..] {
+      (command, shown) = session.cut_text("```").0.cut('\n')
+      expect run_command(command).stdout == shown
+    }
+  })
+}
