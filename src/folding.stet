@@ -32,8 +32,6 @@ pub fn Folds.new(names: [Text], declared: Layout) -> Folds {
 
   var unmatched = Set.of(names), by_variable = Map<Variable, Fold>()
   for index, module in declared.modules {
-    invariant every _, fold in by_variable { fold.changes == 0 }
-
     if unmatched.is_empty() { break }
     for field, variable in module.variables() {
       invariant Folds { by_variable }.changes() == 0

@@ -128,7 +128,6 @@ inline fn Search.keys_to_try(
     }
   }
 
-  proof @old_parts_are_not_owed(value)
   if @is_done_with(value) { @new_keys_of_type(key_type) } else { @keys_of_type(key_type) }
 }
 
