@@ -147,6 +147,15 @@ pub fn explain(write: Write, claims: [Claim]) -> Explanation {
     if is_changed or is_contested { mentions.push(Mention { index, is_changed }) }
   }
 
+  // Without this step, the proof that no change is hidden takes a long search.
+  prove every at in 0..32 {
+    every index, owner in claims {
+      if write.changes(at) and owner.stores(at) {
+        is_touched(owner, write) and mentions.has(Mention { index, is_changed: true })
+      }
+    }
+  }
+
   Explanation { is_contested, mentions, unexplained: stray_runs(write, claims) }
 }
 
